@@ -1,0 +1,6 @@
+{
+  "items": {
+    "food-scraps": {"category": "burnable"},
+    "pet-bottle": {"category": "pet"}
+  }
+}

@@ -1,0 +1,61 @@
+// trash-day --listen HOST:PORT --rules FILE
+//
+// A UDP server that tells neighborhood displays how to dispose of an item, and when it's next
+// collected.
+
+import cli
+import io
+import net
+import serving
+import settings
+import tasks
+import ./advice
+import ./protocol
+import ./rulebook { Rulebook }
+
+const max_request_size = 8192
+
+data Options is cli.Cli {
+  listen: net.Address,  // where displays send their requests
+  rules: cli.File,      // the association's rules, as JSON
+}
+
+data Datagram { sender: net.Peer, bytes: List<u8> }
+
+fn next_datagram(socket: net.Socket) -> tasks.Next<Datagram> {
+  var bytes = List<u8>()
+  match Udp.receive(socket, edit bytes, max_request_size) {
+    :ok(_, sender) => :ok(Datagram { sender, bytes })
+    :refused | :timed_out => :not_yet
+    :closed | :canceled | :malformed => :done
+  }
+}
+
+fn handle_datagram(socket: net.Socket, book: Rulebook, datagram: Datagram) {
+  reply = protocol.respond(datagram.bytes, request => advice.advise(book, request)) else return
+
+  // A reply that can't be sent is like one that's lost on the way: the display asks again.
+  _ = Udp.reply(socket, datagram.sender, reply)
+}
+
+// Returns true if it was told to stop, and false if the socket failed.
+fn serve(socket: net.Socket, book: Rulebook) -> Bool {
+  tasks.workers<Datagram>(
+    limits: tasks.request_limits,
+    () => next_datagram(socket),
+    datagram => handle_datagram(socket, book, datagram),
+  )
+  tasks.is_canceled()
+}
+
+// The exit code is 2 for a bad option or rules file, and 1 for any other failure.
+fn main() -> u8 {
+  Options { listen: address, rules } = cli.read<Options>("trash-day")
+  book = settings.json_file<Rulebook>(rules.path())
+  _serving = serving.begin()
+  socket = net.listen_udp(address.host, address.port)
+  Console.line("listening on {address}")
+  was_told_to_stop =
+    tasks.cancel_when(() => serve(socket, book), () => { _ = Signal.wait_for_term() })
+  if was_told_to_stop { 0 } else { io.report(1, "trash-day: the socket failed") }
+}

@@ -1,0 +1,54 @@
+// These tests run the real main, with the sample rules, on a simulated network and clock.
+import server/scenarios { checkpoint, send_sigterm, udp_connect_to, write_bytes }
+
+with scenarios
+
+const sample_rules: [u8] = embed "../sample-rules.json"
+
+fn with_server(scenario: fn()) {
+  scenarios.run(
+    main,
+    settings: ["--listen", "127.0.0.1:8090", "--rules", "rules.json"],
+    files: [("rules.json", sample_rules)],
+    () => {
+      udp_connect_to("hallway", 8090)
+      scenario()
+    },
+  )
+}
+
+// Returns the reply, which is empty if none came.
+fn send(datagram: [u8], display: Str = "hallway") -> Text {
+  write_bytes(display, datagram, 1s).bytes().utf8_lossy()
+}
+
+test "a display is told an item's category, with its request's id" {
+  with_server(() => {
+    expect send(`{"id":7,"item":"pet-bottle"}`) == `{"type":"answer","id":7,"category":"pet"}`
+    expect send(`{"item":"moon rock"}`) == `{"type":"unknown_item"}`
+  })
+}
+
+test "a malformed request is told what's wrong with it" {
+  with_server(() => {
+    reply = send(`{"id":3,"item":"can","colour":"red"}`)
+    expect reply.starts_with(`{"type":"error","id":3,"code":"bad_request"`)
+    expect reply.contains("colour")
+  })
+}
+
+test "a datagram that isn't a request gets no reply" {
+  with_server(() => {
+    expect send([0, 1, 0xff]) == ""
+    expect send("[1]") == ""
+    expect send(send(`{"item":"can"}`)) == ""
+  })
+}
+
+test "SIGTERM stops the server cleanly" {
+  with_server(() => {
+    since = checkpoint()
+    send_sigterm()
+    expect since.exit_codes() == [0]
+  })
+}

@@ -1,0 +1,33 @@
+// What a display and the server say to each other. A request is one datagram of JSON, and so is its
+// reply. The server remembers nothing, so a display that hears no reply just asks again.
+import format
+import json { Json }
+
+pub data Request is Json {
+  id: Int?,  // comes back in the reply, so that a display can tell a late reply from the right one
+  item: Text,
+}
+
+pub type Reply = answer(Answer) | unknown_item | error(Refusal)
+pub Reply is Json { tag = :member("type") }
+
+pub data Answer { category: Text }
+
+pub type ErrorCode = bad_request
+pub data Refusal { code: ErrorCode, message: Text }
+
+data Envelope is Json { id: Int?, reply: format.Flat<Reply> }
+
+// Returns the datagram to send back, if any. `advise` gives the reply to a well-formed request.
+pub fn respond(datagram: [u8], advise: fn(Request) -> Reply) -> Text? {
+  document = json.parse(datagram) catch _ { return none }
+
+  // No reply has an "item", so two servers can't be tricked into answering each other forever.
+  if document.at("item").as_text() is none { return none }
+
+  reply: Reply = advise(json.decode_strict<Request>(datagram)) catch e {
+    :error(Refusal { code: :bad_request, message: e.public_message() })
+  }
+
+  json.encode(Envelope { id: document.at("id").as_int(), reply: format.Flat(reply) })
+}

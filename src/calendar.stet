@@ -1,0 +1,94 @@
+// When one kind of trash is collected in one place. Dates and times of day are Tokyo's.
+import json { Json }
+import time { Date, TimeOfDay }
+
+// Japan has no daylight saving time.
+pub const utc_offset_hours = 9
+
+pub type Weekday = monday | tuesday | wednesday | thursday | friday | saturday | sunday
+
+// 2 stands for the month's second Wednesday, say, whichever row of a calendar that's in.
+pub type Week = Int where 1 <= it <= 5
+pub type Weeks = List<Week> where not it.is_empty(), "can't be empty"
+
+pub data RegularDay is Json { weekday: Weekday, weeks: Weeks = [1, 2, 3, 4, 5] }
+
+pub data Schedule {
+  regular_days: List<RegularDay>,
+  cutoff: TimeOfDay,
+  last_date: Date,  // Later holidays aren't known, so no later date is offered.
+}
+
+pub fn weekday_of(date: Date) -> Weekday {
+  claim Int(result) + 1 == date.weekday()
+
+  Weekday.all[date.weekday() - 1]
+}
+
+// How many of the month's days, up to and including `day`, fall on the same weekday as `date`.
+spec fn same_weekdays(date: Date, day: Int) -> Int {
+  if day <= 0 { return 0 }
+  same_weekdays(date, day - 1) + if date.with_day(day).weekday() == date.weekday() { 1 } else { 0 }
+}
+
+proof fn weekdays_repeat(date: Date, day: Int) {
+  require 0 <= day <= date.day
+
+  claim same_weekdays(date, day) == (day + 6 - (date.day - 1) % 7) / 7
+
+  if day > 0 {
+    weekdays_repeat(date, day - 1)
+    prove date.with_day(day).day_number() == date.day_number() - (date.day - day)
+    prove (date.with_day(day).weekday() == date.weekday()) == ((date.day - day) % 7 == 0)
+  }
+}
+
+fn week_of(date: Date) -> Week {
+  claim result == same_weekdays(date, date.day)
+
+  proof weekdays_repeat(date, date.day)
+  (date.day - 1) / 7 + 1
+}
+
+pub fn Schedule.collects_on(self, date: Date) -> Bool {
+  @regular_days.any(day => day.weekday == weekday_of(date) and day.weeks.has(week_of(date)))
+}
+
+// From this moment on, it's too late to put trash out for the date's collection.
+pub fn Schedule.cutoff_on(self, date: Date) -> Moment {
+  // Tokyo's clocks show what UTC's will nine hours later.
+  claim result + 9h == date.at(@cutoff)
+
+  date.at(@cutoff) - 1h * utc_offset_hours
+}
+
+spec fn Schedule.can_catch(self, date: Date, now: Moment) -> Bool {
+  @collects_on(date) and now < @cutoff_on(date) and date <= @last_date
+}
+
+pub fn Schedule.next_collection(self, now: Moment) -> Date? {
+  claim if result is some(date) { @can_catch(date, now) }
+
+  // No collection that could still be caught is skipped.
+  claim every other: Date {
+    if @can_catch(other, now) { result is some(date) and date <= other }
+  }
+
+  prove every other: Date {
+    (other <= @last_date) == (other.day_number() <= @last_date.day_number())
+  } by {
+    time.epoch_day_is_monotonic(@last_date, other)
+  }
+
+  // The date in UTC is today or yesterday in Tokyo, so it's early enough to start from.
+  for day in time.date(now).day_number()..@last_date.day_number() + 1 {
+    invariant every other: Date {
+      if @can_catch(other, now) { day <= other.day_number() }
+    }
+
+    date = Date.from_day_number(day)
+    if @collects_on(date) and now < @cutoff_on(date) { return date }
+  }
+
+  none
+}

@@ -1,4 +1,22 @@
+import json
 import time { Date }
+import ./rulebook { Rulebook }
+import ./rules_file { RulesFile }
+
+pub const sample_rules: [u8] = embed "../sample-rules.json"
+
+pub fn book_from(rules: [u8]) -> Rulebook {
+  Rulebook(json.decode_strict<RulesFile>(rules)) catch _ { panic("the rules have a mistake") }
+}
+
+pub fn sample_book() -> Rulebook { book_from(sample_rules) }
+
+// Returns the sample rules, with one piece of their text replaced.
+pub fn sample_with(before: Str, after: Str) -> List<u8> {
+  require sample_rules.contains(before)
+
+  sample_rules.replace(before, after)
+}
 
 pub fn date(text: Str) -> Date { Date.parse(text) else panic("not a date") }
 

@@ -12,6 +12,7 @@ import tasks
 import ./advice
 import ./protocol
 import ./rulebook { Rulebook }
+import ./rules_file { RulesFile }
 
 const max_request_size = 8192
 
@@ -48,10 +49,15 @@ fn serve(socket: net.Socket, book: Rulebook) -> Bool {
   tasks.is_canceled()
 }
 
+fn load_rules(path: Path) -> Rulebook {
+  file = settings.json_file<RulesFile>(path)
+  Rulebook(file) catch mistake { fail settings.invalid("--rules", mistake.message) }
+}
+
 // The exit code is 2 for a bad option or rules file, and 1 for any other failure.
 fn main() -> u8 {
   Options { listen: address, rules } = cli.read<Options>("trash-day")
-  book = settings.json_file<Rulebook>(rules.path())
+  book = load_rules(rules.path())
   _serving = serving.begin()
   socket = net.listen_udp(address.host, address.port)
   Console.line("listening on {address}")

@@ -1,9 +1,8 @@
 // These tests run the real main, with the sample rules, on a simulated network and clock.
 import server/scenarios { checkpoint, send_sigterm, udp_connect_to, write_bytes }
+import ./helpers { sample_rules, sample_with }
 
 with scenarios
-
-const sample_rules: [u8] = embed "../sample-rules.json"
 
 fn with_server(scenario: fn()) {
   scenarios.run(
@@ -24,7 +23,9 @@ fn send(datagram: [u8], display: Str = "hallway") -> Text {
 
 test "a display is told an item's category, with its request's id" {
   with_server(() => {
-    expect send(`{"id":7,"item":"pet-bottle"}`) == `{"type":"answer","id":7,"category":"pet"}`
+    expect send(`{"id":7,"item":"ﾍﾟｯﾄﾎﾞﾄﾙ","language":"en"}`)
+      == `{"type":"answer","id":7,"item":{"id":"pet-bottle","name":"PET bottle"},`
+        + `"category":{"id":"pet","name":"PET bottles"}}`
     expect send(`{"item":"moon rock"}`) == `{"type":"unknown_item"}`
   })
 }
@@ -50,5 +51,13 @@ test "SIGTERM stops the server cleanly" {
     since = checkpoint()
     send_sigterm()
     expect since.exit_codes() == [0]
+  })
+}
+
+test "the server doesn't start on rules that have a mistake" {
+  scenarios.run(main, autostart: false, files: [("rules.json", sample_with("残飯", ""))], () => {
+    run = scenarios.run_command("--listen 127.0.0.1:8090 --rules rules.json")
+    expect run.exit_code == 2
+    expect run.stderr.contains("item food-scraps: a name is blank")
   })
 }

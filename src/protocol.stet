@@ -6,12 +6,16 @@ import json { Json }
 pub data Request is Json {
   id: Int?,  // comes back in the reply, so that a display can tell a late reply from the right one
   item: Text,
+  language: Text?,
 }
 
 pub type Reply = answer(Answer) | unknown_item | error(Refusal)
 pub Reply is Json { tag = :member("type") }
 
-pub data Answer { category: Text }
+// `name` is for the resident to read, in their language.
+pub data Named { id: Text, name: Text }
+
+pub data Answer { item: Named, category: Named }
 
 pub type ErrorCode = bad_request
 pub data Refusal { code: ErrorCode, message: Text }

@@ -1,5 +1,40 @@
-// The association's rules.
-import json { Json }
+// The association's rules, once they've been checked, and the lookups that a request needs.
+import ./names
+import ./rules_file { Mistake, RulesFile }
 
-pub data Item { category: Text }
-pub data Rulebook is Json { items: Map<Text, Item> }
+// Each id in `file` refers to something, and each wording has every language.
+pub type Rulebook { pub readonly file: RulesFile, items_by_key: Map<Text, Text> }
+
+fn index_items(file: RulesFile) -> Map<Text, Text> {
+  var index = Map<Text, Text>()
+  for id, item in file.items {
+    for name in item.name.values() + item.also + [id] {
+      key = names.item_key(name, file.readings)
+      if key.is_empty() { fail Mistake { message: "item {id}: a name is blank" } }
+      owner = index.get_or_insert(key, id)
+      if owner != id {
+        fail Mistake { message: "item {id}: {name} is also a name of {owner}" }
+      }
+    }
+  }
+
+  index
+}
+
+pub fn Rulebook.new(take file: RulesFile) -> Rulebook {
+  file.check()
+  Rulebook { items_by_key: index_items(file), file }
+}
+
+// Returns the id of the item that has this name.
+pub fn Rulebook.find_item(self, name: Str) -> Text? {
+  @items_by_key.get(names.item_key(name, @file.readings))
+}
+
+// Chooses the language for a tag such as en-US. The file's first is for all other readers.
+pub fn Rulebook.language_for(self, tag: Text?) -> Text {
+  wanted = tag else return @file.languages[0]
+  @file.languages.first_where(language => language.equals_no_case_ascii(wanted))
+    else @file.languages.first_where(language => language.equals_no_case_ascii(wanted.cut('-').0))
+    else @file.languages[0]
+}

@@ -1,0 +1,29 @@
+import json
+import ./helpers { sample_book, sample_with }
+
+// Returns what's said about the sample rules once one piece of their text is replaced.
+fn complaint(right: Str, wrong: Str) -> Text {
+  file = json.decode_strict<RulesFile>(sample_with(right, wrong)) catch e { return "{e}" }
+  _ = Rulebook(file) catch mistake { return "{mistake.message}" }
+  ""
+}
+
+test "an item is found by its id, a translation or a variant spelling" {
+  name = each("food-scraps", "Kitchen Waste", "음식물쓰레기", "生ゴミ", "なまごみ", "ﾅﾏｺﾞﾐ")
+  expect sample_book().find_item(name) == "food-scraps"
+}
+
+expect sample_book().find_item(each("", "・", "ペット", "ペットボトルロケット")) is none
+expect sample_book().language_for(each("en", "EN", "en-US")) == "en"
+expect sample_book().language_for("fr") == "ja"
+expect sample_book().language_for(none) == "ja"
+
+test "two items can't share a name, however it's spelled" {
+  expect complaint("残飯", "ぺっとぼとる")
+    == `item pet-bottle: "ペットボトル" is also a name of food-scraps`
+}
+
+test "a blank name or a missing translation is refused" {
+  expect complaint("残飯", "・") == "item food-scraps: a name is blank"
+  expect complaint(`, "en": "Burnable"`, "") == "category burnable: needs a translation for en"
+}

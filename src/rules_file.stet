@@ -1,0 +1,48 @@
+// The file in which the association writes its rules, and the mistakes that it's checked for.
+import json { Json }
+import ./names { Readings }
+
+// The same thing said in each of the file's languages, by the language's code.
+pub type Wording = Map<Text, Text>
+
+pub type Languages = List<Text> where not it.is_empty(), "can't be empty"
+
+pub data Category { name: Wording }
+
+pub data Item {
+  name: Wording,
+  also: List<Text> = [],  // other names, in any language
+  category: Text,
+}
+
+// Each Map's keys are ids, by which the rest of the file refers to its entries.
+pub data RulesFile is Json {
+  languages: Languages,
+  readings: Readings = Map(),
+  categories: Map<Text, Category>,
+  items: Map<Text, Item>,
+}
+
+pub data Mistake { message: LogLine }
+
+fn check_id<T>(place: LogLine, id: Str, kind: LogLine, entries: Map<Text, T>) {
+  if not entries.has(id) { fail Mistake { message: "{place}: there's no {kind} {id}" } }
+}
+
+fn RulesFile.check_wording(self, place: LogLine, wording: Wording) {
+  if @languages.first_where(language => not wording.has(language)) is some(missing) {
+    fail Mistake { message: "{place}: needs a translation for {missing}" }
+  }
+}
+
+fn RulesFile.check_item(self, place: LogLine, item: Item) {
+  @check_wording(place, item.name)
+  check_id(place, item.category, "category", @categories)
+}
+
+// Fails with the first Mistake that it finds.
+pub fn RulesFile.check(self) {
+  if @readings.has("") { fail Mistake { message: "readings: a kanji is empty" } }
+  for id, category in @categories { @check_wording("category {id}", category.name) }
+  for id, item in @items { @check_item("item {id}", item) }
+}

@@ -16,5 +16,24 @@
       "also": ["PETボトル", "宝特瓶", "페트병", "chai PET"],
       "category": "pet"
     }
-  }
+  },
+  "areas": {
+    "east": {
+      "blocks": ["1-1", "1-2", "1-3", "1-12"],
+      "cutoff": "08:00",
+      "rounds": {
+        "burnable": {"days": [{"weekday": "monday"}, {"weekday": "thursday"}]},
+        "pet": {"days": [{"weekday": "saturday"}]}
+      }
+    },
+    "west": {
+      "blocks": ["2-1", "2-2", "2-3"],
+      "cutoff": "08:00",
+      "rounds": {
+        "burnable": {"days": [{"weekday": "tuesday"}, {"weekday": "friday"}], "cutoff": "07:30"},
+        "pet": {"days": [{"weekday": "thursday"}]}
+      }
+    }
+  },
+  "calendar_ends": "2028-03-31"
 }

@@ -33,7 +33,8 @@ fn next_datagram(socket: net.Socket) -> tasks.Next<Datagram> {
 }
 
 fn handle_datagram(socket: net.Socket, book: Rulebook, datagram: Datagram) {
-  reply = protocol.respond(datagram.bytes, request => advice.advise(book, request)) else return
+  reply = protocol.respond(datagram.bytes, request => advice.advise(book, request, Clock.now()))
+    else return
 
   // A reply that can't be sent is like one that's lost on the way: the display asks again.
   _ = Udp.reply(socket, datagram.sender, reply)

@@ -1,6 +1,6 @@
 // These tests run the real main, with the sample rules, on a simulated network and clock.
 import server/scenarios { checkpoint, send_sigterm, udp_connect_to, write_bytes }
-import ./helpers { sample_rules, sample_with }
+import ./helpers { sample_rules, sample_with, tokyo }
 
 with scenarios
 
@@ -21,18 +21,36 @@ fn send(datagram: [u8], display: Str = "hallway") -> Text {
   write_bytes(display, datagram, 1s).bytes().utf8_lossy()
 }
 
-test "a display is told an item's category, with its request's id" {
+fn set_clock(tokyo_time: Str) {
+  scenarios.move_clock(tokyo(tokyo_time) - Moment.from_ms(checkpoint().at))
+}
+
+test "a display is told an item's category and its next collection, with its request's id" {
   with_server(() => {
-    expect send(`{"id":7,"item":"ﾍﾟｯﾄﾎﾞﾄﾙ","language":"en"}`)
+    set_clock("2027-01-08T12:00:00")
+    expect send(`{"id":7,"block":"1丁目2番","item":"ﾍﾟｯﾄﾎﾞﾄﾙ","language":"en"}`)
       == `{"type":"answer","id":7,"item":{"id":"pet-bottle","name":"PET bottle"},`
-        + `"category":{"id":"pet","name":"PET bottles"}}`
-    expect send(`{"item":"moon rock"}`) == `{"type":"unknown_item"}`
+        + `"category":{"id":"pet","name":"PET bottles"},"method":"curbside",`
+        + `"collection":{"date":"2027-01-09","weekday":"saturday",`
+        + `"put_out_by":"2027-01-09T08:00:00+09:00"}}`
+    expect send(`{"block":"1-2","item":"moon rock"}`) == `{"type":"unknown_item"}`
+    expect send(`{"block":"9-9","item":"生ごみ"}`).contains(`"code":"unknown_block"`)
+  })
+}
+
+test "the same request gets a later date once the round's own cutoff passes" {
+  with_server(() => {
+    request = `{"block":"2-1","item":"生ごみ"}`
+    set_clock("2027-01-08T07:29:50")
+    expect send(request).contains(`"put_out_by":"2027-01-08T07:30:00+09:00"`)
+    scenarios.wait(10s)
+    expect send(request).contains(`"put_out_by":"2027-01-12T07:30:00+09:00"`)
   })
 }
 
 test "a malformed request is told what's wrong with it" {
   with_server(() => {
-    reply = send(`{"id":3,"item":"can","colour":"red"}`)
+    reply = send(`{"id":3,"block":"1-2","item":"can","colour":"red"}`)
     expect reply.starts_with(`{"type":"error","id":3,"code":"bad_request"`)
     expect reply.contains("colour")
   })

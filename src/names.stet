@@ -80,3 +80,48 @@ pub fn item_key(name: Str, readings: Readings) -> Text {
 
   key.trim_suffix("ー")
 }
+
+const address_words: List<Text> = [
+  "丁目", "番地", "番", "の", "ノ", "chome", "chōme", "banchi", "ban",
+]
+
+const kanji_digits: List<Char> = "〇一二三四五六七八九".char_list()
+
+type AddressPart = number | word | gap
+
+fn address_part(c: Char) -> AddressPart {
+  if c.is_digit() or c == '十' or kanji_digits.has(c) { return :number }
+  if is_dash(c) or is_ignored(c) { :gap } else { :word }
+}
+
+// Writes a number such as 二十三 or 03 in plain digits.
+fn plain_digits(number: [Char]) -> Text {
+  var digits = ""
+  for at, c in number {
+    if c == '十' {
+      if at == 0 { digits.add("1") }
+      if at == number.size - 1 { digits.add("0") }
+    } else if kanji_digits.find(c) is some(digit) {
+      digits.add_int(digit)
+    } else {
+      digits.push_char(c)
+    }
+  }
+
+  if digits.to_int() is some(value) { "{value}" } else { digits }
+}
+
+// 一丁目2番 and 1-chome 2 both become 1-2. Numbers are kept apart, so that 1-12 isn't 11-2.
+pub fn block_key(block: Str) -> Text {
+  var parts = List<Text>()
+  chars = fold(block).char_list()
+  for run in chars.chunks_by(c => address_part(c)) {
+    match address_part(run[0]) {
+      :number => parts.push(plain_digits(run))
+      :word => parts.push(run.map(c => "{c}").join(""))
+      :gap => {}
+    }
+  }
+
+  parts.filter(word => not address_words.has(word)).join("-")
+}

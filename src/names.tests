@@ -25,3 +25,15 @@ test "different words have different keys" {
 }
 
 test "spaces around a name never matter" (name: Text) { expect key(" {name}　") == key(name) }
+
+expect block_key(each("1-2", "１－２", "1ー2", "一丁目二番", "1丁目2番地", "1の2", "1-Chome 02"))
+  == "1-2"
+
+expect block_key("十丁目二十番") == "10-20"
+expect block_key("十一丁目二十三番") == "11-23"
+expect block_key("1-12") != block_key("11-2")
+expect block_key("東1-2") != block_key("西1-2")
+
+test "a block's numbers are kept as they are" (chome: u8, block: u16) {
+  expect block_key("{chome}丁目{block}番") == "{chome}-{block}"
+}

@@ -2,9 +2,13 @@
 // reply. The server remembers nothing, so a display that hears no reply just asks again.
 import format
 import json { Json }
+import time { Date }
+import ./calendar { Weekday }
+import ./rules_file { Method }
 
 pub data Request is Json {
   id: Int?,  // comes back in the reply, so that a display can tell a late reply from the right one
+  block: Text,
   item: Text,
   language: Text?,
 }
@@ -15,9 +19,17 @@ pub Reply is Json { tag = :member("type") }
 // `name` is for the resident to read, in their language.
 pub data Named { id: Text, name: Text }
 
-pub data Answer { item: Named, category: Named }
+pub data Answer {
+  item: Named,
+  category: Named,
+  method: Method,
+  collection: Collection? = none,  // none if it isn't curbside, or the calendar has run out
+}
 
-pub type ErrorCode = bad_request
+// `put_out_by` is the cutoff as a timestamp. A display mustn't show the collection after it.
+pub data Collection { date: Date, weekday: Weekday, put_out_by: Text }
+
+pub type ErrorCode = bad_request | unknown_block
 pub data Refusal { code: ErrorCode, message: Text }
 
 data Envelope is Json { id: Int?, reply: format.Flat<Reply> }

@@ -1,9 +1,14 @@
 // The association's rules, once they've been checked, and the lookups that a request needs.
+import ./calendar { Schedule }
 import ./names
 import ./rules_file { Mistake, RulesFile }
 
 // Each id in `file` refers to something, and each wording has every language.
-pub type Rulebook { pub readonly file: RulesFile, items_by_key: Map<Text, Text> }
+pub type Rulebook {
+  pub readonly file: RulesFile,
+  items_by_key: Map<Text, Text>,
+  areas_by_key: Map<Text, Text>,
+}
 
 fn index_items(file: RulesFile) -> Map<Text, Text> {
   var index = Map<Text, Text>()
@@ -21,14 +26,45 @@ fn index_items(file: RulesFile) -> Map<Text, Text> {
   index
 }
 
+fn index_blocks(file: RulesFile) -> Map<Text, Text> {
+  var index = Map<Text, Text>()
+  for id, area in file.areas {
+    for block in area.blocks {
+      key = names.block_key(block)
+      if key.is_empty() { fail Mistake { message: "area {id}: a block is blank" } }
+      if index.has(key) {
+        fail Mistake { message: "area {id}: block {block} is listed twice" }
+      }
+
+      index[key] = id
+    }
+  }
+
+  index
+}
+
 pub fn Rulebook.new(take file: RulesFile) -> Rulebook {
   file.check()
-  Rulebook { items_by_key: index_items(file), file }
+  Rulebook { items_by_key: index_items(file), areas_by_key: index_blocks(file), file }
 }
 
 // Returns the id of the item that has this name.
 pub fn Rulebook.find_item(self, name: Str) -> Text? {
   @items_by_key.get(names.item_key(name, @file.readings))
+}
+
+// Returns the id of the area that this block is in.
+pub fn Rulebook.find_area(self, block: Str) -> Text? { @areas_by_key.get(names.block_key(block)) }
+
+// Returns none for a category that isn't collected at the curb.
+pub fn Rulebook.schedule(self, area_id: Str, category_id: Str) -> Schedule? {
+  area = @file.areas[area_id]
+  round = try area.rounds.get(category_id)
+  Schedule {
+    regular_days: round.days,
+    cutoff: round.cutoff else area.cutoff,
+    last_date: @file.calendar_ends,
+  }
 }
 
 // Chooses the language for a tag such as en-US. The file's first is for all other readers.

@@ -27,3 +27,19 @@ test "a blank name or a missing translation is refused" {
   expect complaint("残飯", "・") == "item food-scraps: a name is blank"
   expect complaint(`, "en": "Burnable"`, "") == "category burnable: needs a translation for en"
 }
+
+expect sample_book().find_area("一丁目十二番") == "east"
+expect sample_book().find_area(each("11-2", "1", "1-2-3", "")) is none
+
+test "a block can't be in two areas" {
+  expect complaint(`"2-3"`, `"1 chome 3"`) == `area west: block "1 chome 3" is listed twice`
+}
+
+test "an area has days for each curbside category, and for no other" {
+  expect complaint(`[{"weekday": "saturday"}]`, "[]") == "area east: pet has no days"
+  expect complaint(`"pet": {"days"`, `"pets": {"days"`) == "area east: there's no category pets"
+  expect complaint(`"pet": {"name"`, `"pet": {"method": "booking", "name"`)
+    == "area east: pet isn't collected at the curb"
+  expect complaint(`"pet": {"name"`, `"oil": {"name": {"ja": "油", "en": "Oil"}}, "pet": {"name"`)
+    == "area east: needs a round for oil"
+}

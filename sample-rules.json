@@ -35,5 +35,22 @@
       }
     }
   },
+  "holidays": [
+    {
+      "name": {"ja": "秋祭り", "en": "Autumn festival"},
+      "areas": ["east"],
+      "change": {"moved": {"from": "2027-09-18", "to": "2027-09-21"}}
+    },
+    {
+      "name": {"ja": "年末の特別収集", "en": "Extra year-end collection"},
+      "areas": ["west"],
+      "categories": ["burnable"],
+      "change": {"extra": "2027-12-30"}
+    },
+    {
+      "name": {"ja": "年末年始", "en": "New Year holidays"},
+      "change": {"closed": {"from": "2027-12-31", "through": "2028-01-03"}}
+    }
+  ],
   "calendar_ends": "2028-03-31"
 }

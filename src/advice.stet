@@ -15,10 +15,13 @@ fn Inquiry.collection(self, category_id: Str) -> Collection? {
   schedule = try @book.schedule(@area_id, category_id)
   date = try schedule.next_collection(@now)
   cutoff = Timestamp.of(schedule.cutoff_on(date))
+  holidays = @book.file.holidays_for(@area_id, category_id)
+    .filter(holiday => schedule.is_explained_by(holiday.change, date, @now))
   Collection {
     date,
     weekday: calendar.weekday_of(date),
     put_out_by: cutoff.format_with_offset(calendar.utc_offset_hours * 60),
+    holidays: holidays.map(holiday => holiday.name[@language]),
   }
 }
 

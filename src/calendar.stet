@@ -13,8 +13,16 @@ pub type Weeks = List<Week> where not it.is_empty(), "can't be empty"
 
 pub data RegularDay is Json { weekday: Weekday, weeks: Weeks = [1, 2, 3, 4, 5] }
 
+pub data Closure { from: Date, through: Date } where from <= through, "can't end before it begins"
+
+// It moves only the regular collection of `from`, so a whole week's can each slip by a day.
+pub data Move { from: Date, to: Date }
+
+pub type Change = closed(Closure) | moved(Move) | extra(Date)
+
 pub data Schedule {
   regular_days: List<RegularDay>,
+  changes: List<Change> = [],
   cutoff: TimeOfDay,
   last_date: Date,  // Later holidays aren't known, so no later date is offered.
 }
@@ -50,8 +58,44 @@ fn week_of(date: Date) -> Week {
   (date.day - 1) / 7 + 1
 }
 
-pub fn Schedule.collects_on(self, date: Date) -> Bool {
+fn Schedule.is_regular(self, date: Date) -> Bool {
+  claim result == any day in @regular_days {
+    Int(day.weekday) + 1 == date.weekday()
+      and any week in day.weeks { week == same_weekdays(date, date.day) }
+  }
+
   @regular_days.any(day => day.weekday == weekday_of(date) and day.weeks.has(week_of(date)))
+}
+
+fn Change.closes(self, date: Date) -> Bool {
+  self is :closed(closure) and closure.from <= date <= closure.through
+}
+
+fn Change.moves_away(self, date: Date) -> Bool { self is :moved(move) and move.from == date }
+
+fn Schedule.adds(self, change: Change, date: Date) -> Bool {
+  match change {
+    :closed(_) => false
+    :moved(move) => move.to == date and @is_regular(move.from)
+    :extra(extra) => extra == date
+  }
+}
+
+// Whether the date would have a collection if nothing were closed.
+fn Schedule.is_planned(self, date: Date) -> Bool {
+  @changes.any(change => @adds(change, date))
+    or (@is_regular(date) and not @changes.any(change => change.moves_away(date)))
+}
+
+fn Schedule.collects_on(self, date: Date) -> Bool {
+  // Nobody is sent to the curb on a closed day, whatever other changes say.
+  claim every change in @changes {
+    if change is :closed(closure) and closure.from <= date <= closure.through { not result }
+  }
+
+  claim if @changes.is_empty() { result == @is_regular(date) }
+
+  @is_planned(date) and not @changes.any(change => change.closes(date))
 }
 
 // From this moment on, it's too late to put trash out for the date's collection.
@@ -91,4 +135,14 @@ pub fn Schedule.next_collection(self, now: Moment) -> Date? {
   }
 
   none
+}
+
+// Whether `change` is a reason why the next collection is on `next`: it put one there, or took away
+// an earlier one that could still have been caught.
+pub fn Schedule.is_explained_by(self, change: Change, next: Date, now: Moment) -> Bool {
+  @adds(change, next) or time.date(now).through(next).any(date => {
+    is_lost =
+      (change.closes(date) and @is_planned(date)) or (change.moves_away(date) and @is_regular(date))
+    is_lost and date < next and now < @cutoff_on(date)
+  })
 }

@@ -26,8 +26,12 @@ pub data Answer {
   collection: Collection? = none,  // none if it isn't curbside, or the calendar has run out
 }
 
-// `put_out_by` is the cutoff as a timestamp. A display mustn't show the collection after it.
-pub data Collection { date: Date, weekday: Weekday, put_out_by: Text }
+pub data Collection {
+  date: Date,
+  weekday: Weekday,
+  put_out_by: Text,      // the cutoff as a timestamp, after which a display mustn't show this date
+  holidays: List<Text>,  // the names of those that changed the date
+}
 
 pub type ErrorCode = bad_request | unknown_block
 pub data Refusal { code: ErrorCode, message: Text }

@@ -62,6 +62,7 @@ pub fn Rulebook.schedule(self, area_id: Str, category_id: Str) -> Schedule? {
   round = try area.rounds.get(category_id)
   Schedule {
     regular_days: round.days,
+    changes: @file.holidays_for(area_id, category_id).map(holiday => holiday.change),
     cutoff: round.cutoff else area.cutoff,
     last_date: @file.calendar_ends,
   }

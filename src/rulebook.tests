@@ -43,3 +43,12 @@ test "an area has days for each curbside category, and for no other" {
   expect complaint(`"pet": {"name"`, `"oil": {"name": {"ja": "油", "en": "Oil"}}, "pet": {"name"`)
     == "area east: needs a round for oil"
 }
+
+test "a holiday that can't be meant is refused" {
+  expect complaint(`["east"]`, `["north"]`) == "holiday 1: there's no area north"
+  expect complaint("2028-01-03", "2027-01-03").contains("can't end before it begins")
+
+  festival = `"change": {"moved": {"from": "2027-09-18", "to": "2027-09-21"}}`
+  expect complaint(festival, festival + `}, {"name": {"ja": "台風", "en": "Typhoon"}, ` + festival)
+    == "area east: burnable is moved twice from 2027-09-18"
+}

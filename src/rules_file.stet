@@ -1,7 +1,7 @@
 // The file in which the association writes its rules, and the mistakes that it's checked for.
 import json { Json }
 import time { Date, TimeOfDay }
-import ./calendar { RegularDay }
+import ./calendar { Change, RegularDay }
 import ./names { Readings }
 
 // The same thing said in each of the file's languages, by the language's code.
@@ -26,6 +26,15 @@ pub data Round { days: List<RegularDay>, cutoff: TimeOfDay? }
 // Blocks that share a calendar. `rounds` has an entry for each curbside category.
 pub data Area { blocks: List<Text>, cutoff: TimeOfDay, rounds: Map<Text, Round> }
 
+// An optional list of ids limits an entry to those. If it's left out, the entry is for them all.
+pub type Ids = List<Text> where not it.is_empty(), "can't be empty"
+
+pub fn covers(limit: Ids?, id: Str) -> Bool {
+  if limit is some(ids) { ids.has(id) } else { true }
+}
+
+pub data Holiday { name: Wording, areas: Ids?, categories: Ids?, change: Change }
+
 // Each Map's keys are ids, by which the rest of the file refers to its entries.
 pub data RulesFile is Json {
   languages: Languages,
@@ -33,13 +42,25 @@ pub data RulesFile is Json {
   categories: Map<Text, Category>,
   items: Map<Text, Item>,
   areas: Map<Text, Area>,
+  holidays: List<Holiday> = [],
   calendar_ends: Date,
+}
+
+pub fn RulesFile.holidays_for(self, area_id: Str, category_id: Str) -> List<Holiday> {
+  @holidays.filter(
+    holiday => covers(holiday.areas, area_id) and covers(holiday.categories, category_id)
+  )
 }
 
 pub data Mistake { message: LogLine }
 
 fn check_id<T>(place: LogLine, id: Str, kind: LogLine, entries: Map<Text, T>) {
   if not entries.has(id) { fail Mistake { message: "{place}: there's no {kind} {id}" } }
+}
+
+fn check_ids<T>(place: LogLine, limit: Ids?, kind: LogLine, entries: Map<Text, T>) {
+  ids = limit else return
+  for id in ids { check_id(place, id, kind, entries) }
 }
 
 fn RulesFile.check_wording(self, place: LogLine, wording: Wording) {
@@ -69,10 +90,30 @@ fn RulesFile.check_area(self, place: LogLine, area: Area) {
   }
 }
 
+fn RulesFile.check_holiday(self, place: LogLine, holiday: Holiday) {
+  @check_wording(place, holiday.name)
+  check_ids(place, holiday.areas, "area", @areas)
+  check_ids(place, holiday.categories, "category", @categories)
+}
+
+// A collection that was moved twice would be offered on both of its new days.
+fn RulesFile.check_moves(self, area_id: Str, category_id: Str) {
+  var moved = Set<Date>()
+  for holiday in @holidays_for(area_id, category_id) {
+    if holiday.change is :moved(move) and not moved.add(move.from) {
+      fail Mistake { message: "area {area_id}: {category_id} is moved twice from {move.from}" }
+    }
+  }
+}
+
 // Fails with the first Mistake that it finds.
 pub fn RulesFile.check(self) {
   if @readings.has("") { fail Mistake { message: "readings: a kanji is empty" } }
   for id, category in @categories { @check_wording("category {id}", category.name) }
   for id, item in @items { @check_item("item {id}", item) }
-  for id, area in @areas { @check_area("area {id}", area) }
+  for at, holiday in @holidays { @check_holiday("holiday {at + 1}", holiday) }
+  for id, area in @areas {
+    @check_area("area {id}", area)
+    for category_id, _ in area.rounds { @check_moves(id, category_id) }
+  }
 }

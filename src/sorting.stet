@@ -1,0 +1,46 @@
+// Sorts an item about which everything is known.
+
+// For each detail, such as material or size, the position of the option that's true of the item.
+pub type Case = List<Size>
+
+// Holds if the detail is any one of these options.
+pub data Condition { detail: Size, options: List<Size> }
+
+pub data Rule { conditions: List<Condition>, category: Text }
+
+// Steps that say the same thing have the same `instruction`.
+pub data Step { conditions: List<Condition>, categories: List<Text>, instruction: Size }
+
+// The rules for one item in one area.
+pub data Sorter { rules: List<Rule>, otherwise: Text, steps: List<Step> = [] }
+
+// All that the details decide. The date follows from the category.
+pub data Outcome { category: Text, instructions: List<Size> }
+
+fn meets(case: Case, conditions: [Condition]) -> Bool {
+  conditions.all(
+    condition => case.get(condition.detail) is some(option) and condition.options.has(option)
+  )
+}
+
+// The first rule that matches wins.
+pub fn Sorter.category(self, case: Case) -> Str {
+  rule = @rules.first_where(each => meets(case, each.conditions)) else return @otherwise
+  rule.category
+}
+
+fn Sorter.instructions(self, case: Case, category: Str) -> List<Size> {
+  var instructions = List<Size>()
+  for step in @steps {
+    if step.categories.has(category) and meets(case, step.conditions) {
+      instructions.push_unique(step.instruction)
+    }
+  }
+
+  instructions.sorted()
+}
+
+pub fn Sorter.outcome(self, case: Case) -> Outcome {
+  category = @category(case)
+  Outcome { category, instructions: @instructions(case, category) }
+}

@@ -1,28 +1,160 @@
 {
   "languages": ["ja", "en"],
-  "readings": {"缶": "かん", "瓶": "びん", "壜": "びん", "段": "だん", "生": "なま", "空き": "あき"},
+  "readings": {
+    "空き": "あき", "空": "あき", "缶": "かん", "瓶": "びん", "壜": "びん", "段": "だん", "生": "なま",
+    "傘": "かさ", "乾": "かん", "電池": "でんち", "椅子": "いす", "包丁": "ほうちょう"
+  },
   "categories": {
     "burnable": {"name": {"ja": "燃やすごみ", "en": "Burnable"}},
-    "pet": {"name": {"ja": "ペットボトル", "en": "PET bottles"}}
+    "unburnable": {"name": {"ja": "燃やさないごみ", "en": "Non-burnable"}},
+    "plastic": {"name": {"ja": "資源プラスチック", "en": "Recyclable plastic"}},
+    "recyclable": {"name": {"ja": "びん・缶・古紙", "en": "Bottles, cans and paper"}},
+    "pet": {"name": {"ja": "ペットボトル", "en": "PET bottles"}},
+    "bulky": {"name": {"ja": "粗大ごみ", "en": "Bulky waste"}, "method": "booking"},
+    "drop-box": {"name": {"ja": "拠点回収", "en": "Collection box"}, "method": "drop_off"},
+    "appliance": {"name": {"ja": "家電リサイクル", "en": "Appliance recycling"}, "method": "booking"}
+  },
+  "details": {
+    "size": {
+      "question": {"ja": "いちばん長い辺は何cmですか？", "en": "How long is its longest side, in cm?"},
+      "options": {
+        "small": {"name": {"ja": "30cm以下", "en": "30 cm or less"}, "up_to": 30},
+        "large": {"name": {"ja": "30cmを超える", "en": "Over 30 cm"}}
+      }
+    },
+    "material": {
+      "question": {"ja": "主な素材は何ですか？", "en": "What is it mostly made of?"},
+      "options": {
+        "paper": {"name": {"ja": "紙", "en": "Paper"}},
+        "wood": {"name": {"ja": "木", "en": "Wood"}},
+        "cloth": {"name": {"ja": "布・革・ゴム", "en": "Cloth, leather or rubber"}},
+        "plastic": {"name": {"ja": "プラスチック", "en": "Plastic"}},
+        "metal": {"name": {"ja": "金属", "en": "Metal"}},
+        "glass": {"name": {"ja": "ガラス", "en": "Glass"}},
+        "ceramic": {"name": {"ja": "陶磁器", "en": "Ceramic"}}
+      }
+    },
+    "condition": {
+      "question": {"ja": "汚れは落とせますか？", "en": "Is it clean, or can you get it clean?"},
+      "options": {
+        "clean": {"name": {"ja": "はい", "en": "Yes"}},
+        "dirty": {"name": {"ja": "いいえ", "en": "No"}}
+      }
+    },
+    "battery": {
+      "question": {"ja": "電池は入っていますか？", "en": "Does it have a battery?"},
+      "usually": "none",
+      "options": {
+        "none": {"name": {"ja": "入っていない", "en": "No"}},
+        "removable": {"name": {"ja": "取り外せる", "en": "Yes, and it comes out"}},
+        "built-in": {"name": {"ja": "取り外せない", "en": "Yes, built in"}}
+      }
+    },
+    "rechargeable": {
+      "question": {"ja": "充電式またはボタン型ですか？", "en": "Is it rechargeable, or a button cell?"},
+      "usually": "no",
+      "options": {
+        "yes": {"name": {"ja": "はい", "en": "Yes"}},
+        "no": {"name": {"ja": "いいえ", "en": "No"}}
+      }
+    }
   },
   "items": {
     "food-scraps": {
       "name": {"ja": "生ごみ", "en": "food scraps"},
-      "also": ["残飯", "kitchen waste", "厨余垃圾", "음식물 쓰레기", "thức ăn thừa"],
-      "category": "burnable"
+      "also": ["残飯", "kitchen waste", "厨余垃圾", "음식물 쓰레기", "thức ăn thừa"]
     },
     "pet-bottle": {
       "name": {"ja": "ペットボトル", "en": "PET bottle"},
       "also": ["PETボトル", "宝特瓶", "페트병", "chai PET"],
-      "category": "pet"
+      "details": {"material": ["plastic"]}
+    },
+    "glass-bottle": {
+      "name": {"ja": "びん", "en": "glass bottle"},
+      "also": ["空き瓶", "ガラス瓶", "jar", "玻璃瓶", "유리병", "chai thủy tinh"],
+      "details": {"material": ["glass"]}
+    },
+    "can": {
+      "name": {"ja": "缶", "en": "food or drink can"},
+      "also": ["空き缶", "アルミ缶", "スチール缶", "易拉罐", "캔"],
+      "details": {"material": ["metal"], "size": ["small"]}
+    },
+    "spray-can": {
+      "name": {"ja": "スプレー缶", "en": "spray can"},
+      "also": ["カセットボンベ", "aerosol", "喷雾罐", "스프레이 캔", "bình xịt"],
+      "details": {"material": ["metal"]}
+    },
+    "cardboard": {
+      "name": {"ja": "段ボール", "en": "cardboard"},
+      "also": ["cardboard box", "纸箱", "골판지", "thùng carton"]
+    },
+    "battery": {
+      "name": {"ja": "電池", "en": "battery"},
+      "also": ["乾電池", "バッテリー", "batteries", "电池", "건전지"],
+      "details": {"material": ["metal"], "rechargeable": ["yes", "no"]}
+    },
+    "power-bank": {
+      "name": {"ja": "モバイルバッテリー", "en": "power bank"},
+      "also": ["充电宝", "보조 배터리", "sạc dự phòng"]
+    },
+    "umbrella": {
+      "name": {"ja": "傘", "en": "umbrella"},
+      "also": ["ビニール傘", "ビニールがさ", "雨伞", "우산", "cái ô"],
+      "details": {"material": ["metal"]}
+    },
+    "frying-pan": {
+      "name": {"ja": "フライパン", "en": "frying pan"},
+      "also": ["skillet", "平底锅", "프라이팬", "chảo"],
+      "details": {"material": ["metal"]}
+    },
+    "knife": {
+      "name": {"ja": "包丁", "en": "kitchen knife"},
+      "also": ["ナイフ", "菜刀", "식칼", "con dao"],
+      "details": {"material": ["metal", "ceramic"]}
+    },
+    "plate": {
+      "name": {"ja": "皿", "en": "plate"},
+      "also": ["さら", "お皿", "食器", "dish", "盘子", "접시", "cái đĩa"]
+    },
+    "toy": {
+      "name": {"ja": "おもちゃ", "en": "toy"},
+      "also": ["玩具", "장난감", "đồ chơi"],
+      "details": {"battery": ["none", "removable", "built-in"]}
+    },
+    "chair": {
+      "name": {"ja": "椅子", "en": "chair"},
+      "also": ["의자", "cái ghế"],
+      "details": {"size": ["large"]}
+    },
+    "television": {
+      "name": {"ja": "テレビ", "en": "television"},
+      "also": ["TV", "电视", "텔레비전", "tivi"]
     }
   },
+  "rules": [
+    {"items": ["television"], "category": "appliance"},
+    {"items": ["power-bank"], "category": "drop-box"},
+    {"when": {"battery": ["built-in"]}, "category": "drop-box"},
+    {"items": ["battery"], "when": {"rechargeable": ["yes"]}, "category": "drop-box"},
+    {"items": ["battery", "spray-can", "umbrella", "knife"], "category": "unburnable"},
+    {"items": ["pet-bottle"], "when": {"condition": ["clean"]}, "category": "pet"},
+    {"items": ["glass-bottle", "can", "cardboard"], "when": {"condition": ["clean"]}, "category": "recyclable"},
+    {"items": ["food-scraps", "pet-bottle", "cardboard"], "category": "burnable"},
+    {"items": ["glass-bottle"], "category": "unburnable"},
+    {"when": {"size": ["large"]}, "category": "bulky"},
+    {"when": {"material": ["metal", "glass", "ceramic"]}, "category": "unburnable"},
+    {"when": {"material": ["plastic"], "condition": ["clean"]}, "category": "plastic"}
+  ],
+  "otherwise": "burnable",
   "areas": {
     "east": {
       "blocks": ["1-1", "1-2", "1-3", "1-12"],
       "cutoff": "08:00",
       "rounds": {
         "burnable": {"days": [{"weekday": "monday"}, {"weekday": "thursday"}]},
+        "unburnable": {"days": [{"weekday": "wednesday", "weeks": [2, 4]}]},
+        "plastic": {"days": [{"weekday": "friday"}]},
+        "recyclable": {"days": [{"weekday": "tuesday"}]},
         "pet": {"days": [{"weekday": "saturday"}]}
       }
     },
@@ -31,6 +163,9 @@
       "cutoff": "08:00",
       "rounds": {
         "burnable": {"days": [{"weekday": "tuesday"}, {"weekday": "friday"}], "cutoff": "07:30"},
+        "unburnable": {"days": [{"weekday": "saturday", "weeks": [1, 3]}]},
+        "plastic": {"days": [{"weekday": "wednesday"}]},
+        "recyclable": {"days": [{"weekday": "monday"}]},
         "pet": {"days": [{"weekday": "thursday"}]}
       }
     }

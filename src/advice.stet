@@ -1,7 +1,9 @@
 // Works out the reply to a request.
 import time { Timestamp }
 import ./calendar
-import ./protocol { Answer, Collection, Named, Refusal, Reply, Request }
+import ./details { Value }
+import ./protocol { Answer, Collection, Named, Question, Refusal, Reply, Request }
+import ./questions { Options }
 import ./rulebook { Rulebook }
 
 // A request whose block and item have been recognized.
@@ -35,11 +37,40 @@ fn Inquiry.answer(self, category_id: Str) -> Answer {
   }
 }
 
+fn Inquiry.question(self, position: Size) -> Question {
+  detail_id = @book.file.details.keys()[position]
+  detail = @book.file.details[detail_id]
+  Question {
+    item: @item(),
+    detail: detail_id,
+    text: detail.question[@language],
+    options: detail.options.map((id, option) => Named { id, name: option.name[@language] }),
+  }
+}
+
+// The resident can see the item, so what they say replaces what its entry says.
+fn Inquiry.possible_options(self, known: Map<Text, Value>) -> List<Options> {
+  var possible = @book.possible_options(@item_id)
+  for id, value in known {
+    position = @book.file.details.keys().find(id)
+      else fail Refusal { code: :bad_detail, message: "there's no detail called {id}" }
+    option = @book.file.details[id].position_of(value)
+      else fail Refusal { code: :bad_detail, message: "{id} has no such option" }
+    possible[position] = [option]
+  }
+
+  possible
+}
+
 pub fn advise(book: Rulebook, request: Request, now: Moment) -> Reply {
   language = book.language_for(request.language)
   area_id = book.find_area(request.block)
     else return :error(Refusal { code: :unknown_block, message: "the rules don't list this block" })
   item_id = book.find_item(request.item) else return :unknown_item
   inquiry = Inquiry { book, area_id, item_id, language, now }
-  :answer(inquiry.answer(book.file.items[item_id].category))
+  possible = inquiry.possible_options(request.details) catch refusal { return :error(refusal) }
+  match questions.decide(book.sorter(area_id, item_id), possible) {
+    :settled(outcome) => :answer(inquiry.answer(outcome.category))
+    :ask(detail) => :question(inquiry.question(detail))
+  }
 }

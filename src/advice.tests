@@ -1,8 +1,62 @@
-import ./helpers { sample_book, tokyo }
+import json
+import ./helpers { book_from, sample_book, sample_with, tokyo }
+
+fn request_for(block: Str, item: Str, known: Str) -> Request {
+  details = json.try_decode<Map<Text, Value>>(known) else panic("not details")
+  Request { id: none, block, item, language: "en", details }
+}
+
+// Returns the gist of the reply.
+fn sort(item: Str, known: Str = `{}`, block: Str = "1-1", book: Rulebook = sample_book()) -> Text {
+  match advise(book, request_for(block, item, known), tokyo("2027-01-08T12:00:00")) {
+    :answer(answer) => answer.category.id
+    :question(question) => "{question.detail}?"
+    :unknown_item => "unknown"
+    :error(refusal) => refusal.message
+  }
+}
+
+test "size is asked about only where it matters" {
+  expect sort("frying pan") == "size?"
+  expect sort("umbrella") == "unburnable"
+  expect sort("chair") == "bulky"
+}
+
+test "a size may be measured or chosen, and a limit belongs to the smaller option" {
+  expect sort("frying pan", each(`{"size":30}`, `{"size":"small"}`)) == "unburnable"
+  expect sort("frying pan", each(`{"size":30.1}`, `{"size":"large"}`)) == "bulky"
+}
+
+test "each answer leads to the next question, until the category is settled" {
+  expect sort("toy") == "battery?"
+  expect sort("toy", `{"battery":"built-in"}`) == "drop-box"
+  expect sort("toy", `{"battery":"none"}`) == "size?"
+  expect sort("toy", `{"battery":"none","size":9}`) == "material?"
+  expect sort("toy", `{"battery":"none","size":9,"material":"wood"}`) == "burnable"
+  expect sort("toy", `{"battery":"none","size":9,"material":"plastic"}`) == "condition?"
+}
+
+test "what the resident says replaces what the item's entry says" {
+  expect sort("chair", `{"size":12,"material":"wood"}`) == "burnable"
+  expect sort("chair", `{"battery":"built-in"}`) == "drop-box"
+}
+
+test "a rule can be for one area" {
+  book = book_from(sample_with(`"category": "plastic"`, `"areas": ["west"], "category": "plastic"`))
+  known = `{"size":20,"material":"plastic"}`
+  expect sort("plate", known, "1-1", book) == "burnable"
+  expect sort("plate", known, "2-1", book) == "condition?"
+}
+
+test "a detail that the rules don't know is refused, and not ignored" {
+  expect sort("plate", `{"weight":3}`) == "there's no detail called weight"
+  expect sort("plate", each(`{"material":"cheese"}`, `{"material":1}`))
+    == "material has no such option"
+}
 
 // Returns the date of the item's next collection, followed by the holidays that changed it.
 fn next_date(block: Str, item: Str, today: Str) -> Text {
-  request = Request { id: none, block, item, language: "en" }
+  request = request_for(block, item, `{"condition":"clean"}`)
   :answer(answer) =
     advise(sample_book(), request, tokyo("{today}T12:00:00")) else panic("no answer")
   collection = answer.collection else return "none"

@@ -28,13 +28,33 @@ fn set_clock(tokyo_time: Str) {
 test "a display is told an item's category and its next collection, with its request's id" {
   with_server(() => {
     set_clock("2027-01-08T12:00:00")
-    expect send(`{"id":7,"block":"1丁目2番","item":"ﾍﾟｯﾄﾎﾞﾄﾙ","language":"en"}`)
+    expect send(
+      `{"id":7,"block":"1丁目2番","item":"ﾍﾟｯﾄﾎﾞﾄﾙ","language":"en","details":{"condition":"clean"}}`
+    )
       == `{"type":"answer","id":7,"item":{"id":"pet-bottle","name":"PET bottle"},`
         + `"category":{"id":"pet","name":"PET bottles"},"method":"curbside",`
         + `"collection":{"date":"2027-01-09","weekday":"saturday",`
         + `"put_out_by":"2027-01-09T08:00:00+09:00","holidays":[]}}`
     expect send(`{"block":"1-2","item":"moon rock"}`) == `{"type":"unknown_item"}`
     expect send(`{"block":"9-9","item":"生ごみ"}`).contains(`"code":"unknown_block"`)
+  })
+}
+
+test "a question comes with its options, in the resident's language" {
+  with_server(() => {
+    expect send(`{"block":"1-2","item":"平底锅"}`)
+      == `{"type":"question","item":{"id":"frying-pan","name":"フライパン"},"detail":"size",`
+        + `"text":"いちばん長い辺は何cmですか？",`
+        + `"options":[{"id":"small","name":"30cm以下"},{"id":"large","name":"30cmを超える"}]}`
+  })
+}
+
+test "a size that nothing could have is refused" {
+  with_server(() => {
+    for size in ["0", "-5", "1e999", "null"] {
+      expect send(`{"block":"1-2","item":"toy","details":{"size":` + size + `}}`)
+        .contains("bad_request")
+    }
   })
 }
 

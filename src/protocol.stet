@@ -4,6 +4,7 @@ import format
 import json { Json }
 import time { Date }
 import ./calendar { Weekday }
+import ./details { Value }
 import ./rules_file { Method }
 
 pub data Request is Json {
@@ -11,9 +12,10 @@ pub data Request is Json {
   block: Text,
   item: Text,
   language: Text?,
+  details: Map<Text, Value> = Map(),
 }
 
-pub type Reply = answer(Answer) | unknown_item | error(Refusal)
+pub type Reply = answer(Answer) | question(Question) | unknown_item | error(Refusal)
 pub Reply is Json { tag = :member("type") }
 
 // `name` is for the resident to read, in their language.
@@ -33,7 +35,10 @@ pub data Collection {
   holidays: List<Text>,  // the names of those that changed the date
 }
 
-pub type ErrorCode = bad_request | unknown_block
+// To answer, the display sends its request again with `detail` added to the details.
+pub data Question { item: Named, detail: Text, text: Text, options: List<Named> }
+
+pub type ErrorCode = bad_request | unknown_block | bad_detail
 pub data Refusal { code: ErrorCode, message: Text }
 
 data Envelope is Json { id: Int?, reply: format.Flat<Reply> }

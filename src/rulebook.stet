@@ -1,7 +1,12 @@
 // The association's rules, once they've been checked, and the lookups that a request needs.
 import ./calendar { Schedule }
 import ./names
-import ./rules_file { Mistake, RulesFile }
+import ./questions { Options }
+import ./rules_file { Mistake, OptionsByDetail, RulesFile, covers }
+import ./sorting { Condition, Sorter }
+
+// A request sorts every case that its item could be, so this bounds the work that it takes.
+const max_cases = 4096
 
 // Each id in `file` refers to something, and each wording has every language.
 pub type Rulebook {
@@ -43,9 +48,21 @@ fn index_blocks(file: RulesFile) -> Map<Text, Text> {
   index
 }
 
+fn Rulebook.check_cases(self, item_id: Str) {
+  var cases = 1
+  for options in @possible_options(item_id) {
+    cases *= options.size
+    if cases > max_cases {
+      fail Mistake { message: "item {item_id}: its details have over {max_cases} combinations" }
+    }
+  }
+}
+
 pub fn Rulebook.new(take file: RulesFile) -> Rulebook {
   file.check()
-  Rulebook { items_by_key: index_items(file), areas_by_key: index_blocks(file), file }
+  book = Rulebook { items_by_key: index_items(file), areas_by_key: index_blocks(file), file }
+  for id, _ in book.file.items { book.check_cases(id) }
+  book
 }
 
 // Returns the id of the item that has this name.
@@ -55,6 +72,46 @@ pub fn Rulebook.find_item(self, name: Str) -> Text? {
 
 // Returns the id of the area that this block is in.
 pub fn Rulebook.find_area(self, block: Str) -> Text? { @areas_by_key.get(names.block_key(block)) }
+
+// Returns where the entry with a checked id comes in the file.
+fn position<T>(entries: Map<Text, T>, id: Str) -> Size {
+  entries.keys().find(id) else panic("the file's ids were checked")
+}
+
+fn Rulebook.option_positions(self, detail_id: Str, ids: [Text]) -> Options {
+  Set.of(ids.map(id => position(@file.details[detail_id].options, id))).keys()
+}
+
+// Returns what each detail may be, going by the item's entry alone.
+pub fn Rulebook.possible_options(self, item_id: Str) -> List<Options> {
+  item = @file.items[item_id]
+  @file.details.map((id, detail) => {
+    if item.details.get(id) is some(listed) { return @option_positions(id, listed) }
+    if detail.usually is some(usual) { return @option_positions(id, [usual]) }
+    @option_positions(id, detail.options.keys())
+  })
+}
+
+fn Rulebook.conditions(self, when: OptionsByDetail) -> List<Condition> {
+  when.map((id, options) => Condition {
+    detail: position(@file.details, id),
+    options: @option_positions(id, options),
+  })
+}
+
+pub fn Rulebook.sorter(self, area_id: Str, item_id: Str) -> Sorter {
+  var sorter = Sorter { rules: [], otherwise: @file.otherwise }
+  for rule in @file.rules {
+    if covers(rule.areas, area_id) and covers(rule.items, item_id) {
+      sorter.rules.push(sorting.Rule {
+        conditions: @conditions(rule.when),
+        category: rule.category,
+      })
+    }
+  }
+
+  sorter
+}
 
 // Returns none for a category that isn't collected at the curb.
 pub fn Rulebook.schedule(self, area_id: Str, category_id: Str) -> Schedule? {

@@ -52,3 +52,27 @@ test "a holiday that can't be meant is refused" {
   expect complaint(festival, festival + `}, {"name": {"ja": "台風", "en": "Typhoon"}, ` + festival)
     == "area east: burnable is moved twice from 2027-09-18"
 }
+
+test "a rule or an item can only name what the file defines" {
+  expect complaint(`["television"]`, `["radio"]`) == "rule 1: there's no item radio"
+  expect complaint(`["built-in"]`, `["solar"]`) == "rule 3: there's no option solar"
+  expect complaint(`"size": ["small"]`, `"age": ["old"]`) == "item can: there's no detail age"
+  expect complaint(`"usually": "no"`, `"usually": "nay"`)
+    == "detail rechargeable: there's no option nay"
+  expect complaint(`"otherwise": "burnable"`, `"otherwise": "x"`)
+    == "otherwise: there's no category x"
+}
+
+test "the sizes have to cover every measurement, in order" {
+  ending = each(`, "up_to": 99`, `, "up_to": 30}, "huge": {"name": {"ja": "特大", "en": "Huge"}`)
+  expect complaint(`"Over 30 cm"}`, `"Over 30 cm"}` + ending)
+    .starts_with("detail size: up_to must rise")
+}
+
+test "an item can't leave too many details open" {
+  var file = json.decode_strict<RulesFile>(helpers.sample_rules)
+  for number in 0..64 { file.details["extra-{number}"] = file.details["condition"] }
+  expect Rulebook(file) fails Mistake {
+    message: "item food-scraps: its details have over 4096 combinations",
+  }
+}

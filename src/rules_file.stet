@@ -2,6 +2,7 @@
 import json { Json }
 import time { Date, TimeOfDay }
 import ./calendar { Change, RegularDay }
+import ./details { Detail }
 import ./names { Readings }
 
 // The same thing said in each of the file's languages, by the language's code.
@@ -14,11 +15,15 @@ pub type Method = curbside | booking | drop_off
 
 pub data Category { name: Wording, method: Method = :curbside }
 
+pub type OptionsByDetail = Map<Text, Ids>
+
 pub data Item {
   name: Wording,
-  also: List<Text> = [],  // other names, in any language
-  category: Text,
+  also: List<Text> = [],             // other names, in any language
+  details: OptionsByDetail = Map(),  // what it may be, unless the display says otherwise
 }
+
+pub data Rule { items: Ids?, areas: Ids?, when: OptionsByDetail = Map(), category: Text }
 
 // When one category is collected in one area. Its cutoff is the area's unless it has its own.
 pub data Round { days: List<RegularDay>, cutoff: TimeOfDay? }
@@ -40,7 +45,10 @@ pub data RulesFile is Json {
   languages: Languages,
   readings: Readings = Map(),
   categories: Map<Text, Category>,
+  details: Map<Text, Detail>,
   items: Map<Text, Item>,
+  rules: List<Rule>,
+  otherwise: Text,  // the category if no rule matches
   areas: Map<Text, Area>,
   holidays: List<Holiday> = [],
   calendar_ends: Date,
@@ -69,9 +77,33 @@ fn RulesFile.check_wording(self, place: LogLine, wording: Wording) {
   }
 }
 
+fn RulesFile.check_detail(self, place: LogLine, detail: Detail) {
+  @check_wording(place, detail.question)
+  for id, option in detail.options { @check_wording("{place}, option {id}", option.name) }
+  if detail.options.is_empty() { fail Mistake { message: "{place}: has no options" } }
+  if detail.usually is some(id) { check_id(place, id, "option", detail.options) }
+  if detail.is_measured() and not detail.has_rising_limits() {
+    fail Mistake { message: "{place}: up_to must rise, and be on every option but the last" }
+  }
+}
+
+fn RulesFile.check_options(self, place: LogLine, options: OptionsByDetail) {
+  for detail_id, ids in options {
+    check_id(place, detail_id, "detail", @details)
+    check_ids(place, ids, "option", @details[detail_id].options)
+  }
+}
+
 fn RulesFile.check_item(self, place: LogLine, item: Item) {
   @check_wording(place, item.name)
-  check_id(place, item.category, "category", @categories)
+  @check_options(place, item.details)
+}
+
+fn RulesFile.check_rule(self, place: LogLine, rule: Rule) {
+  check_ids(place, rule.items, "item", @items)
+  check_ids(place, rule.areas, "area", @areas)
+  @check_options(place, rule.when)
+  check_id(place, rule.category, "category", @categories)
 }
 
 fn RulesFile.check_area(self, place: LogLine, area: Area) {
@@ -110,7 +142,10 @@ fn RulesFile.check_moves(self, area_id: Str, category_id: Str) {
 pub fn RulesFile.check(self) {
   if @readings.has("") { fail Mistake { message: "readings: a kanji is empty" } }
   for id, category in @categories { @check_wording("category {id}", category.name) }
+  for id, detail in @details { @check_detail("detail {id}", detail) }
   for id, item in @items { @check_item("item {id}", item) }
+  for at, rule in @rules { @check_rule("rule {at + 1}", rule) }
+  check_id("otherwise", @otherwise, "category", @categories)
   for at, holiday in @holidays { @check_holiday("holiday {at + 1}", holiday) }
   for id, area in @areas {
     @check_area("area {id}", area)

@@ -146,6 +146,67 @@
     {"when": {"material": ["plastic"], "condition": ["clean"]}, "category": "plastic"}
   ],
   "otherwise": "burnable",
+  "steps": [
+    {
+      "when": {"battery": ["removable"]},
+      "text": {"ja": "電池を取り外し、別に出してください。", "en": "Take out the batteries, and sort them separately."}
+    },
+    {
+      "items": ["battery", "power-bank"],
+      "text": {"ja": "端子にテープを貼ってください。", "en": "Tape over the terminals."}
+    },
+    {
+      "items": ["spray-can"],
+      "text": {"ja": "中身を使い切り、穴は開けないでください。", "en": "Use it up, and don't puncture it."}
+    },
+    {
+      "items": ["food-scraps"],
+      "text": {"ja": "水気をよく切ってください。", "en": "Drain it well."}
+    },
+    {
+      "categories": ["pet"],
+      "text": {"ja": "キャップとラベルを外してください。", "en": "Remove the cap and the label."}
+    },
+    {
+      "categories": ["pet", "plastic"],
+      "text": {"ja": "水ですすいでください。", "en": "Rinse it."}
+    },
+    {
+      "items": ["glass-bottle", "can"],
+      "categories": ["recyclable"],
+      "text": {"ja": "水ですすいでください。", "en": "Rinse it."}
+    },
+    {
+      "items": ["cardboard"],
+      "categories": ["recyclable"],
+      "text": {"ja": "たたんで、ひもで縛ってください。", "en": "Flatten it, and tie it with string."}
+    },
+    {
+      "items": ["knife"],
+      "text": {"ja": "紙で包み、「キケン」と書いてください。", "en": "Wrap it in paper, and write キケン (danger) on it."}
+    },
+    {
+      "categories": ["unburnable"],
+      "when": {"material": ["glass", "ceramic"]},
+      "text": {"ja": "紙で包み、「キケン」と書いてください。", "en": "Wrap it in paper, and write キケン (danger) on it."}
+    },
+    {
+      "categories": ["burnable", "unburnable", "plastic"],
+      "text": {"ja": "中身の見える袋で出してください。", "en": "Put it out in a see-through bag."}
+    },
+    {
+      "categories": ["bulky"],
+      "text": {"ja": "粗大ごみ受付センターに申し込み、処理券を貼ってください。", "en": "Book a pickup with the bulky waste center, and attach a fee sticker."}
+    },
+    {
+      "categories": ["drop-box"],
+      "text": {"ja": "町会会館の回収ボックスに入れてください。", "en": "Take it to the box at the association's hall."}
+    },
+    {
+      "categories": ["appliance"],
+      "text": {"ja": "販売店に引き取りを依頼してください。", "en": "Ask the retailer to take it back."}
+    }
+  ],
   "areas": {
     "east": {
       "blocks": ["1-1", "1-2", "1-3", "1-12"],

@@ -5,6 +5,7 @@ import ./details { Value }
 import ./protocol { Answer, Collection, Named, Question, Refusal, Reply, Request }
 import ./questions { Options }
 import ./rulebook { Rulebook }
+import ./sorting { Outcome }
 
 // A request whose block and item have been recognized.
 type Inquiry { book: read Rulebook, area_id: Text, item_id: Text, language: Text, now: Moment }
@@ -27,13 +28,14 @@ fn Inquiry.collection(self, category_id: Str) -> Collection? {
   }
 }
 
-fn Inquiry.answer(self, category_id: Str) -> Answer {
-  category = @book.file.categories[category_id]
+fn Inquiry.answer(self, outcome: Outcome) -> Answer {
+  category = @book.file.categories[outcome.category]
   Answer {
     item: @item(),
-    category: Named { id: category_id, name: category.name[@language] },
+    category: Named { id: outcome.category, name: category.name[@language] },
     method: category.method,
-    collection: @collection(category_id),
+    steps: outcome.instructions.map(at => @book.file.steps[at].text[@language]),
+    collection: @collection(outcome.category),
   }
 }
 
@@ -70,7 +72,7 @@ pub fn advise(book: Rulebook, request: Request, now: Moment) -> Reply {
   inquiry = Inquiry { book, area_id, item_id, language, now }
   possible = inquiry.possible_options(request.details) catch refusal { return :error(refusal) }
   match questions.decide(book.sorter(area_id, item_id), possible) {
-    :settled(outcome) => :answer(inquiry.answer(outcome.category))
+    :settled(outcome) => :answer(inquiry.answer(outcome))
     :ask(detail) => :question(inquiry.question(detail))
   }
 }

@@ -54,6 +54,28 @@ test "a detail that the rules don't know is refused, and not ignored" {
     == "material has no such option"
 }
 
+fn answer_for(item: Str, known: Str) -> Answer {
+  reply = advise(sample_book(), request_for("1-1", item, known), tokyo("2027-01-08T12:00:00"))
+  :answer(answer) = reply else panic("no answer")
+  answer
+}
+
+test "steps come from the details and the category, in the file's order" {
+  expect answer_for("toy", `{"size":9,"material":"wood","battery":"removable"}`).steps
+    == ["Take out the batteries, and sort them separately.", "Put it out in a see-through bag."]
+}
+
+test "two steps with the same text are one, so nothing is asked to choose between them" {
+  expect answer_for("kitchen knife", each(`{}`, `{"material":"ceramic"}`)).steps
+    == ["Wrap it in paper, and write キケン (danger) on it.", "Put it out in a see-through bag."]
+}
+
+test "bulky waste has a step for booking it, and no date" {
+  answer = answer_for("chair", `{}`)
+  expect answer.method is :booking and answer.collection is none
+  expect answer.steps == ["Book a pickup with the bulky waste center, and attach a fee sticker."]
+}
+
 // Returns the date of the item's next collection, followed by the holidays that changed it.
 fn next_date(block: Str, item: Str, today: Str) -> Text {
   request = request_for(block, item, `{"condition":"clean"}`)

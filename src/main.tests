@@ -33,6 +33,7 @@ test "a display is told an item's category and its next collection, with its req
     )
       == `{"type":"answer","id":7,"item":{"id":"pet-bottle","name":"PET bottle"},`
         + `"category":{"id":"pet","name":"PET bottles"},"method":"curbside",`
+        + `"steps":["Remove the cap and the label.","Rinse it."],`
         + `"collection":{"date":"2027-01-09","weekday":"saturday",`
         + `"put_out_by":"2027-01-09T08:00:00+09:00","holidays":[]}}`
     expect send(`{"block":"1-2","item":"moon rock"}`) == `{"type":"unknown_item"}`

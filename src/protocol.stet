@@ -25,6 +25,7 @@ pub data Answer {
   item: Named,
   category: Named,
   method: Method,
+  steps: List<Text>,
   collection: Collection? = none,  // none if it isn't curbside, or the calendar has run out
 }
 

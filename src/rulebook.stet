@@ -99,6 +99,7 @@ fn Rulebook.conditions(self, when: OptionsByDetail) -> List<Condition> {
   })
 }
 
+// Each of the sorter's instructions is the position of the file's first step with that text.
 pub fn Rulebook.sorter(self, area_id: Str, item_id: Str) -> Sorter {
   var sorter = Sorter { rules: [], otherwise: @file.otherwise }
   for rule in @file.rules {
@@ -106,6 +107,16 @@ pub fn Rulebook.sorter(self, area_id: Str, item_id: Str) -> Sorter {
       sorter.rules.push(sorting.Rule {
         conditions: @conditions(rule.when),
         category: rule.category,
+      })
+    }
+  }
+
+  for at, step in @file.steps {
+    if covers(step.areas, area_id) and covers(step.items, item_id) {
+      sorter.steps.push(sorting.Step {
+        conditions: @conditions(step.when),
+        categories: @file.categories.keys().filter(id => covers(step.categories, id)),
+        instruction: @file.steps[..at].find_where(earlier => earlier.text == step.text) else at,
       })
     }
   }

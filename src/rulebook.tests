@@ -76,3 +76,5 @@ test "an item can't leave too many details open" {
     message: "item food-scraps: its details have over 4096 combinations",
   }
 }
+
+expect complaint(`["bulky"]`, `["big"]`) == "step 12: there's no category big"

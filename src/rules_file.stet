@@ -25,6 +25,14 @@ pub data Item {
 
 pub data Rule { items: Ids?, areas: Ids?, when: OptionsByDetail = Map(), category: Text }
 
+pub data Step {
+  items: Ids?,
+  areas: Ids?,
+  categories: Ids?,
+  when: OptionsByDetail = Map(),
+  text: Wording,
+}
+
 // When one category is collected in one area. Its cutoff is the area's unless it has its own.
 pub data Round { days: List<RegularDay>, cutoff: TimeOfDay? }
 
@@ -49,6 +57,7 @@ pub data RulesFile is Json {
   items: Map<Text, Item>,
   rules: List<Rule>,
   otherwise: Text,  // the category if no rule matches
+  steps: List<Step> = [],
   areas: Map<Text, Area>,
   holidays: List<Holiday> = [],
   calendar_ends: Date,
@@ -106,6 +115,14 @@ fn RulesFile.check_rule(self, place: LogLine, rule: Rule) {
   check_id(place, rule.category, "category", @categories)
 }
 
+fn RulesFile.check_step(self, place: LogLine, step: Step) {
+  check_ids(place, step.items, "item", @items)
+  check_ids(place, step.areas, "area", @areas)
+  check_ids(place, step.categories, "category", @categories)
+  @check_options(place, step.when)
+  @check_wording(place, step.text)
+}
+
 fn RulesFile.check_area(self, place: LogLine, area: Area) {
   for id, round in area.rounds {
     check_id(place, id, "category", @categories)
@@ -146,6 +163,7 @@ pub fn RulesFile.check(self) {
   for id, item in @items { @check_item("item {id}", item) }
   for at, rule in @rules { @check_rule("rule {at + 1}", rule) }
   check_id("otherwise", @otherwise, "category", @categories)
+  for at, step in @steps { @check_step("step {at + 1}", step) }
   for at, holiday in @holidays { @check_holiday("holiday {at + 1}", holiday) }
   for id, area in @areas {
     @check_area("area {id}", area)

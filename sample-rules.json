@@ -129,8 +129,13 @@
     "television": {
       "name": {"ja": "テレビ", "en": "television"},
       "also": ["TV", "电视", "텔레비전", "tivi"]
+    },
+    "other": {
+      "name": {"ja": "その他の品物", "en": "something else"},
+      "details": {"battery": ["none", "removable", "built-in"]}
     }
   },
+  "unlisted_item": "other",
   "rules": [
     {"items": ["television"], "category": "appliance"},
     {"items": ["power-bank"], "category": "drop-box"},

@@ -2,7 +2,7 @@
 import time { Timestamp }
 import ./calendar
 import ./details { Value }
-import ./protocol { Answer, Collection, Named, Question, Refusal, Reply, Request }
+import ./protocol { Answer, Collection, Named, Question, Refusal, Reply, Request, Suggestions }
 import ./questions { Options }
 import ./rulebook { Rulebook }
 import ./sorting { Outcome }
@@ -10,9 +10,11 @@ import ./sorting { Outcome }
 // A request whose block and item have been recognized.
 type Inquiry { book: read Rulebook, area_id: Text, item_id: Text, language: Text, now: Moment }
 
-fn Inquiry.item(self) -> Named {
-  Named { id: @item_id, name: @book.file.items[@item_id].name[@language] }
+fn named_item(book: Rulebook, id: Str, language: Str) -> Named {
+  Named { id, name: book.file.items[id].name[language] }
 }
+
+fn Inquiry.item(self) -> Named { named_item(@book, @item_id, @language) }
 
 fn Inquiry.collection(self, category_id: Str) -> Collection? {
   schedule = try @book.schedule(@area_id, category_id)
@@ -68,7 +70,11 @@ pub fn advise(book: Rulebook, request: Request, now: Moment) -> Reply {
   language = book.language_for(request.language)
   area_id = book.find_area(request.block)
     else return :error(Refusal { code: :unknown_block, message: "the rules don't list this block" })
-  item_id = book.find_item(request.item) else return :unknown_item
+  item_id = book.find_item(request.item) else {
+    suggestions = book.suggest_items(request.item).map(id => named_item(book, id, language))
+    return :unknown_item(Suggestions { suggestions })
+  }
+
   inquiry = Inquiry { book, area_id, item_id, language, now }
   possible = inquiry.possible_options(request.details) catch refusal { return :error(refusal) }
   match questions.decide(book.sorter(area_id, item_id), possible) {

@@ -11,7 +11,7 @@ fn sort(item: Str, known: Str = `{}`, block: Str = "1-1", book: Rulebook = sampl
   match advise(book, request_for(block, item, known), tokyo("2027-01-08T12:00:00")) {
     :answer(answer) => answer.category.id
     :question(question) => "{question.detail}?"
-    :unknown_item => "unknown"
+    :unknown_item(offer) => "maybe {offer.suggestions.map(each => each.id).join(", ")}"
     :error(refusal) => refusal.message
   }
 }
@@ -39,6 +39,15 @@ test "each answer leads to the next question, until the category is settled" {
 test "what the resident says replaces what the item's entry says" {
   expect sort("chair", `{"size":12,"material":"wood"}`) == "burnable"
   expect sort("chair", `{"battery":"built-in"}`) == "drop-box"
+}
+
+test "a near miss is offered as a choice, and never sorted as if it were a match" {
+  expect sort("フライバン") == "maybe frying-pan, other"
+  expect sort("折りたたみ傘") == "maybe umbrella, other"
+}
+
+test "an item that isn't listed is sorted by its details alone" {
+  expect sort("other", `{"battery":"none","size":20,"material":"ceramic"}`) == "unburnable"
 }
 
 test "a rule can be for one area" {

@@ -36,7 +36,8 @@ test "a display is told an item's category and its next collection, with its req
         + `"steps":["Remove the cap and the label.","Rinse it."],`
         + `"collection":{"date":"2027-01-09","weekday":"saturday",`
         + `"put_out_by":"2027-01-09T08:00:00+09:00","holidays":[]}}`
-    expect send(`{"block":"1-2","item":"moon rock"}`) == `{"type":"unknown_item"}`
+    expect send(`{"block":"1-2","item":"moon rock"}`)
+      == `{"type":"unknown_item","suggestions":[{"id":"other","name":"その他の品物"}]}`
     expect send(`{"block":"9-9","item":"生ごみ"}`).contains(`"code":"unknown_block"`)
   })
 }

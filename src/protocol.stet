@@ -15,7 +15,7 @@ pub data Request is Json {
   details: Map<Text, Value> = Map(),
 }
 
-pub type Reply = answer(Answer) | question(Question) | unknown_item | error(Refusal)
+pub type Reply = answer(Answer) | question(Question) | unknown_item(Suggestions) | error(Refusal)
 pub Reply is Json { tag = :member("type") }
 
 // `name` is for the resident to read, in their language.
@@ -39,6 +39,9 @@ pub data Collection {
 // To answer, the display sends its request again with `detail` added to the details.
 pub data Question { item: Named, detail: Text, text: Text, options: List<Named> }
 
+// To choose one, the display sends its request again with that one's id as the item.
+pub data Suggestions { suggestions: List<Named> }
+
 pub type ErrorCode = bad_request | unknown_block | bad_detail
 pub data Refusal { code: ErrorCode, message: Text }
 
@@ -48,7 +51,7 @@ data Envelope is Json { id: Int?, reply: format.Flat<Reply> }
 pub fn respond(datagram: [u8], advise: fn(Request) -> Reply) -> Text? {
   document = json.parse(datagram) catch _ { return none }
 
-  // No reply has an "item", so two servers can't be tricked into answering each other forever.
+  // No reply has text for an "item", so two servers can't be made to answer each other forever.
   if document.at("item").as_text() is none { return none }
 
   reply: Reply = advise(json.decode_strict<Request>(datagram)) catch e {

@@ -4,6 +4,7 @@ import ./names
 import ./questions { Options }
 import ./rules_file { Mistake, OptionsByDetail, RulesFile, covers }
 import ./sorting { Condition, Sorter }
+import ./suggestions
 
 // A request sorts every case that its item could be, so this bounds the work that it takes.
 const max_cases = 4096
@@ -68,6 +69,13 @@ pub fn Rulebook.new(take file: RulesFile) -> Rulebook {
 // Returns the id of the item that has this name.
 pub fn Rulebook.find_item(self, name: Str) -> Text? {
   @items_by_key.get(names.item_key(name, @file.readings))
+}
+
+// Returns the ids of the items to offer for a name that none has. The last is for anything else.
+pub fn Rulebook.suggest_items(self, name: Str) -> List<Text> {
+  closest = suggestions.closest_items(names.item_key(name, @file.readings), @items_by_key)
+  unlisted = @file.unlisted_item else return closest
+  closest.filter(id => id != unlisted) + [unlisted]
 }
 
 // Returns the id of the area that this block is in.

@@ -55,6 +55,7 @@ pub data RulesFile is Json {
   categories: Map<Text, Category>,
   details: Map<Text, Detail>,
   items: Map<Text, Item>,
+  unlisted_item: Text?,  // an item that stands for anything that has no entry of its own
   rules: List<Rule>,
   otherwise: Text,  // the category if no rule matches
   steps: List<Step> = [],
@@ -161,6 +162,7 @@ pub fn RulesFile.check(self) {
   for id, category in @categories { @check_wording("category {id}", category.name) }
   for id, detail in @details { @check_detail("detail {id}", detail) }
   for id, item in @items { @check_item("item {id}", item) }
+  if @unlisted_item is some(id) { check_id("unlisted_item", id, "item", @items) }
   for at, rule in @rules { @check_rule("rule {at + 1}", rule) }
   check_id("otherwise", @otherwise, "category", @categories)
   for at, step in @steps { @check_step("step {at + 1}", step) }

@@ -12,6 +12,7 @@ fn sort(item: Str, known: Str = `{}`, block: Str = "1-1", book: Rulebook = sampl
     :answer(answer) => answer.category.id
     :question(question) => "{question.detail}?"
     :unknown_item(offer) => "maybe {offer.suggestions.map(each => each.id).join(", ")}"
+    :pad(_) => panic("only the protocol asks for padding")
     :error(refusal) => refusal.message
   }
 }

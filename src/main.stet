@@ -14,8 +14,6 @@ import ./protocol
 import ./rulebook { Rulebook }
 import ./rules_file { RulesFile }
 
-const max_request_size = 8192
-
 data Options is cli.Cli {
   listen: net.Address,  // where displays send their requests
   rules: cli.File,      // the association's rules, as JSON
@@ -25,7 +23,7 @@ data Datagram { sender: net.Peer, bytes: List<u8> }
 
 fn next_datagram(socket: net.Socket) -> tasks.Next<Datagram> {
   var bytes = List<u8>()
-  match Udp.receive(socket, edit bytes, max_request_size) {
+  match Udp.receive(socket, edit bytes, protocol.max_request_size) {
     :ok(_, sender) => :ok(Datagram { sender, bytes })
     :refused | :timed_out => :not_yet
     :closed | :canceled | :malformed => :done
@@ -33,8 +31,12 @@ fn next_datagram(socket: net.Socket) -> tasks.Next<Datagram> {
 }
 
 fn handle_datagram(socket: net.Socket, book: Rulebook, datagram: Datagram) {
-  reply = protocol.respond(datagram.bytes, request => advice.advise(book, request, Clock.now()))
-    else return
+  sender = datagram.sender.endpoint() else return  // One with no address can't be replied to.
+  reply = protocol.respond(
+    sender.address,
+    datagram.bytes,
+    request => advice.advise(book, request, Clock.now()),
+  ) else return
 
   // A reply that can't be sent is like one that's lost on the way: the display asks again.
   _ = Udp.reply(socket, datagram.sender, reply)

@@ -111,3 +111,60 @@ test "nothing is collected over the New Year" {
 test "once the calendar has run out, an item is still sorted but has no date" {
   expect next_date("1-1", "food scraps", "2028-03-31") == "none"
 }
+
+// Reads the east area's non-burnable days off a wall calendar, by counting each month's Wednesdays.
+fn second_and_fourth_wednesdays_of_2027() -> List<Text> {
+  var dates = List<Text>(), days_to_wednesday = 5  // The year begins on a Friday.
+  for month, length in [31, 28, 31, 30, 31, 30, 31, 31, 30, 31, 30, 31] {
+    var seen = 0
+    for day in 1..=length {
+      if days_to_wednesday == 0 {
+        days_to_wednesday = 7
+        seen += 1
+        if seen is 2 | 4 {
+          dates.push("2027-{(month + 1).zero_pad(2)}-{day.zero_pad(2)}")
+        }
+      }
+
+      days_to_wednesday -= 1
+    }
+  }
+
+  dates
+}
+
+test "all year, each cutoff hands over to the next second or fourth Wednesday" {
+  book = sample_book()
+  dates = second_and_fourth_wednesdays_of_2027()
+  expect dates.size == 24
+  for at in 0..dates.size - 1 {
+    for (time_of_day, expected) in [("07:59:59", dates[at]), ("08:00:00", dates[at + 1])] {
+      reply = advise(book, request_for("1-1", "かさ", `{}`), tokyo("{dates[at]}T{time_of_day}"))
+      expect reply is :answer(answer)
+        and answer.collection?.put_out_by == "{expected}T08:00:00+09:00"
+    }
+  }
+}
+
+test "no rechargeable or built-in battery is sent to the curb, where it could set a truck on fire" {
+  book = sample_book()
+  for id, _ in book.file.items {
+    expect sort(id, `{"battery":"built-in"}`, "1-1", book) is "drop-box" | "appliance"
+  }
+
+  expect sort("power bank", `{"battery":"none","material":"plastic","size":9}`) == "drop-box"
+  expect sort("battery") == "rechargeable?"
+}
+
+test "any name at any time gets a reply, and never a cutoff that has passed" (
+  name: Text,
+  now: Moment,
+) {
+  book = sample_book()
+  for item in [name, "umbrella"] {
+    if advise(book, request_for("1-1", item, `{}`), now) is :answer(answer)
+        and answer.collection is some(collection) {
+      expect time.parse(collection.put_out_by) is some(cutoff) and now < cutoff
+    }
+  }
+}

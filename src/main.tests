@@ -86,6 +86,18 @@ test "a datagram that isn't a request gets no reply" {
   })
 }
 
+test "displays that ask at the same time each get their own reply" {
+  with_server(() => {
+    items = ["umbrella", "chair", "toy"]
+    for item in items { udp_connect_to(item, 8090) }
+    replies = simulate(
+      only: [],
+      () => tasks.map_index(3, at => send(`{"block":"1-1","item":"` + items[at] + `"}`, items[at])),
+    )
+    for at, reply in replies { expect reply.contains(`"item":{"id":"` + items[at]) }
+  })
+}
+
 test "SIGTERM stops the server cleanly" {
   with_server(() => {
     since = checkpoint()

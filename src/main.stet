@@ -63,7 +63,9 @@ fn main() -> u8 {
   book = load_rules(rules.path())
   _serving = serving.begin()
   socket = net.listen_udp(address.host, address.port)
-  Console.line("listening on {address}")
+  Log.line("collections are known through {book.file.calendar_ends}")
+  port = LocalPort.of_socket(socket) else Int(address.port)
+  Console.line("listening on {address.line_with_port(port)}")
   was_told_to_stop =
     tasks.cancel_when(() => serve(socket, book), () => { _ = Signal.wait_for_term() })
   if was_told_to_stop { 0 } else { io.report(1, "trash-day: the socket failed") }

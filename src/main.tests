@@ -98,6 +98,15 @@ test "displays that ask at the same time each get their own reply" {
   })
 }
 
+test "each start tells the operator when the calendar runs out" {
+  with_server(() => {
+    send_sigterm()
+    since = checkpoint()
+    scenarios.start([])
+    expect since.was_logged("collections are known through 2028-03-31")
+  })
+}
+
 test "SIGTERM stops the server cleanly" {
   with_server(() => {
     since = checkpoint()

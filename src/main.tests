@@ -75,6 +75,7 @@ test "a malformed request is told what's wrong with it" {
     reply = send(`{"id":3,"block":"1-2","item":"can","colour":"red"}`)
     expect reply.starts_with(`{"type":"error","id":3,"code":"bad_request"`)
     expect reply.contains("colour")
+    expect send(`{"block":"1-2"}`).contains("bad_request")
   })
 }
 
@@ -82,6 +83,7 @@ test "a datagram that isn't a request gets no reply" {
   with_server(() => {
     expect send([0, 1, 0xff]) == ""
     expect send("[1]") == ""
+    expect send(send(`{"block":"1-2","item":"umbrella"}`)) == ""
     expect send(send(`{"item":"can"}`)) == ""
   })
 }

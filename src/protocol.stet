@@ -93,8 +93,8 @@ fn encode_within(room: Int, id: Int?, take reply: Reply) -> Text? {
 pub fn respond(sender: Addr, datagram: [u8], advise: fn(Request) -> Reply) -> Text? {
   document = json.parse(datagram) catch _ { return none }
 
-  // No reply has text for an "item", so two servers can't be made to answer each other forever.
-  if document.at("item").as_text() is none { return none }
+  // No reply has text for either, so two servers can't be made to answer each other forever.
+  if ["block", "item"].all(field => document.at(field).as_text() is none) { return none }
 
   reply: Reply = advise(json.decode_strict<Request>(datagram)) catch e {
     :error(Refusal { code: :bad_request, message: e.public_message() })

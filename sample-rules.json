@@ -66,7 +66,7 @@
     },
     "pet-bottle": {
       "name": {"ja": "ペットボトル", "en": "PET bottle"},
-      "also": ["PETボトル", "宝特瓶", "페트병", "chai PET"],
+      "also": ["PETボトル", "plastic drink bottle", "宝特瓶", "페트병", "chai PET"],
       "details": {"material": ["plastic"]}
     },
     "glass-bottle": {

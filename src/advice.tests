@@ -44,6 +44,7 @@ test "what the resident says replaces what the item's entry says" {
 
 test "a near miss is offered as a choice, and never sorted as if it were a match" {
   expect sort("フライバン") == "maybe frying-pan, other"
+  expect sort("plastic bottle") == "maybe glass-bottle, pet-bottle, other"
   expect sort("折りたたみ傘") == "maybe umbrella, other"
 }
 

@@ -63,7 +63,11 @@ fn lengthens(before: Str, c: Char) -> Bool {
 // end, where コンピューター and コンピュータ are both usual.
 pub fn item_key(name: Str, readings: Readings) -> Text {
   var text = fold(name)
-  for kanji, reading in readings { text = text.replace(kanji, reading) }
+
+  // Longer spellings go first, so that the reading of 空 doesn't spoil that of 空き.
+  for kanji in readings.keys().sorted_by(each => -each.size) {
+    text = text.replace(kanji, readings[kanji])
+  }
 
   var sounds = ""
   for c in text.chars { sounds.push_char(to_hiragana(c)) }

@@ -24,6 +24,11 @@ test "different words have different keys" {
   expect key(one) != key(other)
 }
 
+test "the order of the readings doesn't matter" {
+  readings: Readings = Map.of_pairs([("空", "あき"), ("空き", "あき"), ("缶", "かん")])
+  expect item_key(each("空き缶", "空缶", "アキカン"), readings) == "あきかん"
+}
+
 test "spaces around a name never matter" (name: Text) { expect key(" {name}　") == key(name) }
 
 expect block_key(each("1-2", "１－２", "1ー2", "一丁目二番", "1丁目2番地", "1の2", "1-Chome 02"))

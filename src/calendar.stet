@@ -44,11 +44,7 @@ proof fn weekdays_repeat(date: Date, day: Int) {
 
   claim same_weekdays(date, day) == (day + 6 - (date.day - 1) % 7) / 7
 
-  if day > 0 {
-    weekdays_repeat(date, day - 1)
-    prove date.with_day(day).day_number() == date.day_number() - (date.day - day)
-    prove (date.with_day(day).weekday() == date.weekday()) == ((date.day - day) % 7 == 0)
-  }
+  if day > 0 { weekdays_repeat(date, day - 1) }
 }
 
 fn week_of(date: Date) -> Week {
@@ -116,12 +112,6 @@ pub fn Schedule.next_collection(self, now: Moment) -> Date? {
   // No collection that could still be caught is skipped.
   claim every other: Date {
     if @can_catch(other, now) { result is some(date) and date <= other }
-  }
-
-  prove every other: Date {
-    (other <= @last_date) == (other.day_number() <= @last_date.day_number())
-  } by {
-    time.epoch_day_is_monotonic(@last_date, other)
   }
 
   // The date in UTC is today or yesterday in Tokyo, so it's early enough to start from.

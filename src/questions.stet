@@ -34,6 +34,7 @@ spec fn can_assume(sorter: Sorter, possible: [Options], detail: Int) -> Bool {
 }
 
 fn all_cases(possible: [Options]) -> List<Case> {
+  claim terminates
   claim every case in result { is_possible(case, possible) }
   claim every case: Case {
     if is_possible(case, possible) { result.has(case) }
@@ -46,10 +47,8 @@ fn all_cases(possible: [Options]) -> List<Case> {
   prove every case: Case {
     if is_possible(case, possible) { cases.has(case) }
   } by {
-    prove is_possible(case[..last], possible[..last])
     prove shorter.has(case[..last])
     prove case == case[..last] + [case[last]]
-    prove options.map(option => case[..last] + [option]).has(case)
   }
 
   cases
@@ -77,7 +76,6 @@ fn Goal.depends_on(self, sorter: Sorter, possible: [Options], detail: Size) -> B
   if possible[detail].size == 1 { return false }
   for case in all_cases(possible) {
     other = with_option(case, detail, possible[detail][0])
-    prove is_possible(other, possible)
     if @outcome(sorter, case) != @outcome(sorter, other) { return true }
   }
 
@@ -105,7 +103,6 @@ fn Goal.best_question(self, sorter: Sorter, possible: [Options]) -> Size? {
 
   var relevant = List<Size>()
   for detail in 0..possible.size {
-    invariant every each in relevant { matters(sorter, possible, each) }
     invariant if relevant.is_empty() and self is :everything {
       every each in 0..detail { can_assume(sorter, possible, each) }
     }
@@ -133,10 +130,7 @@ proof fn sorts_like_first(
 
   claim sorter.outcome(case) == sorter.outcome(first)
 
-  if left == 0 {
-    prove case == first
-  } else {
-    prove can_assume(sorter, possible, left - 1)
+  if left > 0 {
     sorts_like_first(
       sorter,
       possible,

@@ -1,7 +1,9 @@
 # Notes
 
 ## Open questions
-- SPEC.md gives neither a wire format nor the association's rules. A request and its reply are each one JSON datagram, and the rules come from a file that the association writes.
+- SPEC.md gives neither a wire format nor the association's rules. A request and its reply are each one JSON datagram, and the rules come from a file that the association writes. sample-rules.json is made up, and has to be replaced before residents rely on it.
+- Should bulky waste have a date? Its pickup is booked, so an answer gives the step for booking and no date. The same goes for items that are dropped off.
+- Do national holidays stop a collection? Tokyo's wards mostly collect on them, so only the changes in the rules file count.
 
 ## Rules that always hold
 1. I'm never offered a collection whose morning cutoff has passed.
@@ -10,3 +12,14 @@
 4. I'm only asked a question if my answer could change the result.
 5. I'm never given a guess: an answer is right whatever the details that I wasn't asked about.
 6. However I spell a name, I'm never told about one listed item or block when I typed another.
+
+## Other rules
+- At the cutoff's very moment, it has passed.
+- The best question is the one that settles the category in the most cases, and then the one that leaves the fewest categories open. Each combination of details counts equally, and ties go to the file's first detail.
+- A detail that changes only the steps is asked about too, once the category is settled.
+- A detail that the display sends replaces what the item's entry says, so a question lists all of its options. An unknown detail or field is an error.
+- Names match whatever their width, case, kind of kana, small kana, spaces, punctuation, or way of writing a long vowel. A long vowel counts unless it ends the name. Voicing marks and accents count.
+- A near miss is never taken as a match. Up to three are suggested, followed by the item for anything unlisted.
+- 1-2, 一丁目二番 and 1-chome 2 are the same block. An address with a house number, such as 1-2-3, isn't a block.
+- A closure beats a moved or an extra collection. A move takes only that day's regular collections, and can't be listed twice.
+- A datagram gets no reply if it's too large, isn't JSON, or has neither a block nor an item as text.

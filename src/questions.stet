@@ -42,6 +42,8 @@ fn all_cases(possible: [Options]) -> List<Case> {
 
   options = possible.last() else return [[]]
   last = possible.size - 1
+
+  // allow(deep-input): there is one level for each detail in the rules file, whatever is requested.
   shorter = all_cases(possible[..last])
   cases = shorter.flat_map(case => options.map(option => case + [option]))
   prove every case: Case {

@@ -10,7 +10,7 @@
 2. The date I'm given is the next real collection: none is skipped, and none falls on a closed day.
 3. "Second and fourth Wednesday" is counted within the month, so a fifth Wednesday never shifts it.
 4. I'm only asked a question if my answer could change the result.
-5. I'm never given a guess: an answer is right whatever the details that I wasn't asked about.
+5. I'm never given a guess: an answer is right for everything that my item could still be. What its entry says about a detail, or else that detail's `usually`, is taken on trust unless I say otherwise. So a chair is bulky waste, with no question, until I mention its built-in battery.
 6. However I spell a name, I'm never told about one listed item or block when I typed another.
 
 ## Other rules

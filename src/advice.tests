@@ -42,6 +42,14 @@ test "what the resident says replaces what the item's entry says" {
   expect sort("chair", `{"battery":"built-in"}`) == "drop-box"
 }
 
+test "an item's entry and `usually` are taken on trust, and without them the detail is asked about" {
+  expect sort("chair") == "bulky"
+  expect sort("chair", book: book_from(sample_with(`"usually": "none",`, ""))) == "battery?"
+
+  any_size = sample_with(`"details": {"size": ["large"]}`, `"details": {}`)
+  expect sort("chair", book: book_from(any_size)) == "size?"
+}
+
 test "a near miss is offered as a choice, and never sorted as if it were a match" {
   expect sort("フライバン") == "maybe frying-pan, other"
   expect sort("plastic bottle") == "maybe glass-bottle, pet-bottle, other"

@@ -91,6 +91,20 @@ fn Schedule.collects_on(self, date: Date) -> Bool {
 
   claim if @changes.is_empty() { result == @is_regular(date) }
 
+  // These say which days the changes add and take away, without the helpers that the code uses.
+  spec is_closed = any change in @changes {
+    change is :closed(closure) and closure.from <= date <= closure.through
+  }
+
+  spec is_extra = any change in @changes { change is :extra(extra) and extra == date }
+  spec is_moved_to = any change in @changes {
+    change is :moved(move) and move.to == date and @is_regular(move.from)
+  }
+
+  spec is_moved_from = any change in @changes { change is :moved(move) and move.from == date }
+  claim result
+    == (not is_closed and (is_extra or is_moved_to or (@is_regular(date) and not is_moved_from)))
+
   @is_planned(date) and not @changes.any(change => change.closes(date))
 }
 

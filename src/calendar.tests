@@ -85,3 +85,78 @@ test "a change explains the date only while the collection that it took away cou
   expect schedule.is_explained_by(change, date("2027-03-24"), tokyo("2027-03-10T07:00:00"))
   expect not schedule.is_explained_by(change, date("2027-03-24"), tokyo("2027-03-10T08:00:00"))
 }
+
+// A position in three weeks that begin on Monday, February 21, 2028. They're few enough for changes
+// to overlap, and include a month's end, whose leap day is a fifth Tuesday.
+type Square = Int where 0 <= it <= 20
+type Mark = closed(Square, Square) | moved(Square, Square) | extra(Square)
+
+const week_of_square: List<Int> = [3, 4, 4, 4, 4, 4, 4, 4, 5, 1, 1, 1, 1, 1, 1, 1, 2, 2, 2, 2, 2]
+
+fn date_of(square: Square) -> Date {
+  date("2028-02-21").plus_days(square) else panic("not a date")
+}
+
+fn Mark.change(self) -> Change {
+  match self {
+    :closed(a, b) => :closed(Closure { from: date_of(min(a, b)), through: date_of(max(a, b)) })
+    :moved(from, to) => :moved(Move { from: date_of(from), to: date_of(to) })
+    :extra(square) => :extra(date_of(square))
+  }
+}
+
+// Rings the regular days on a wall calendar, and then rubs out and adds rings for the changes.
+fn ringed_squares(days: [RegularDay], marks: [Mark]) -> List<Bool> {
+  regular = List.filled_by(21, square => {
+    days.any(day => Int(day.weekday) == square % 7 and day.weeks.has(week_of_square[square]))
+  })
+
+  var ringed = copy regular
+  for mark in marks {
+    if mark is :moved(from, _) { ringed[from] = false }
+  }
+
+  for mark in marks {
+    if mark is :moved(from, to) and regular[from] { ringed[to] = true }
+    if mark is :extra(square) { ringed[square] = true }
+  }
+
+  for mark in marks {
+    if mark is :closed(a, b) {
+      for square in min(a, b)..=max(a, b) { ringed[square] = false }
+    }
+  }
+
+  ringed
+}
+
+fn marked_schedule(regular_days: [RegularDay], marks: [Mark]) -> Schedule {
+  changes = marks.map(mark => mark.change())
+  Schedule { ..wednesdays(), regular_days, changes, last_date: date_of(20) }
+}
+
+test "any changes give the dates on a wall calendar" (days: List<RegularDay>, marks: List<Mark>) {
+  schedule = marked_schedule(days, marks)
+  var next: Date? = none
+  for square, is_ringed in reverse ringed_squares(days, marks) {
+    expect schedule.next_collection(tokyo("{date_of(square)}T08:00:00")) == next
+    if is_ringed { next = date_of(square) }
+    expect schedule.next_collection(tokyo("{date_of(square)}T07:59:59")) == next
+  }
+}
+
+test "a change explains the date if the date would be another without it" (
+  days: List<RegularDay>,
+  marks: List<Mark>,
+) {
+  schedule = marked_schedule(days, marks)
+  for today in 0..=20 {
+    now = tokyo("{date_of(today)}T07:00:00")
+    next = schedule.next_collection(now) else return
+    for at, change in schedule.changes {
+      var without = copy schedule
+      without.changes.remove(at)
+      if without.next_collection(now) != next { expect schedule.is_explained_by(change, next, now) }
+    }
+  }
+}

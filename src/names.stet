@@ -85,9 +85,8 @@ pub fn item_key(name: Str, readings: Readings) -> Text {
   key.trim_suffix("ー")
 }
 
-const address_words: List<Text> = [
-  "丁目", "番地", "番", "の", "ノ", "chome", "chōme", "banchi", "ban",
-]
+const chome_words: List<Text> = ["丁目", "chome", "chōme"]
+const ban_words: List<Text> = ["番地", "番", "banchi", "ban"]
 
 const kanji_digits: List<Char> = "〇一二三四五六七八九".char_list()
 
@@ -115,10 +114,12 @@ fn plain_digits(number: [Char]) -> Text {
   if digits.to_int() is some(value) { "{value}" } else { digits }
 }
 
-// 一丁目2番 and 1-chome 2 both become 1-2. Numbers are kept apart, so that 1-12 isn't 11-2.
-pub fn block_key(block: Str) -> Text {
+// Splits an address into its words and its numbers, which are in plain digits.
+fn address_parts(address: Str) -> List<Text> {
   var parts = List<Text>()
-  chars = fold(block).char_list()
+
+  // What can't be seen is no gap, or it would turn 12 into 1-2.
+  chars = fold(address).char_list().filter(c => not unicode.is_default_ignorable(c))
   for run in chars.chunks_by(c => address_part(c)) {
     match address_part(run[0]) {
       :number => parts.push(plain_digits(run))
@@ -127,5 +128,27 @@ pub fn block_key(block: Str) -> Text {
     }
   }
 
-  parts.filter(word => not address_words.has(word)).join("-")
+  parts
+}
+
+fn count_numbers(parts: [Text]) -> Size { parts.count(each => each[0].is_digit()) }
+
+// 一丁目2番 and 1-chome 2 both become 1-2. Numbers are kept apart, so that 1-12 isn't 11-2. A word
+// is kept if it shows that the chome may not be the first number, so that 2-ban 1-chome isn't 2-1.
+pub fn block_key(block: Str) -> Text {
+  parts = address_parts(block)
+  var kept = List<Text>()
+  for at, each in parts {
+    if chome_words.has(each) {
+      if count_numbers(kept.last_items(2)) == 2 and count_numbers(parts[at..]) == 0 {
+        kept.push("chome")
+      }
+    } else if ban_words.has(each) {
+      if count_numbers(kept.last_items(1)) == 0 { kept.push("ban") }
+    } else if each is not "の" | "ノ" {
+      kept.push(each)
+    }
+  }
+
+  kept.join("-")
 }

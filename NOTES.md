@@ -18,7 +18,7 @@
 - The best question is the one that settles the category in the most cases, and then the one that leaves the fewest categories open. Each combination of details counts equally, and ties go to the file's first detail.
 - A detail that changes only the steps is asked about too, once the category is settled.
 - A detail that the display sends replaces what the item's entry says, so a question lists all of its options. An unknown detail or field is an error.
-- Names match whatever their width, case, kind of kana, small kana, spaces, punctuation, or way of writing a long vowel. A long vowel counts unless it ends the name. Voicing marks and accents count.
+- Names match whatever their width, case, kind of kana, small kana, spaces, punctuation, or way of writing a long vowel. A dash after a kana is a long vowel, and a long vowel counts unless it ends the name. Voicing marks and accents count.
 - A near miss is never taken as a match. Up to three are suggested, followed by the item for anything unlisted.
 - 1-2, 一丁目二番 and 1-chome 2 are the same block. An address with a house number, such as 1-2-3, isn't a block. Nor is one whose chome comes last, such as 2-ban 1-chome or 2-1-chome, since its order would be a guess.
 - A closure beats a moved or an extra collection. A move takes only that day's regular collections, and can't be listed twice.

@@ -59,27 +59,42 @@ fn lengthens(before: Str, c: Char) -> Bool {
     )
 }
 
-// A long vowel counts inside a word, so that ビール (beer) isn't ビル (building), but not at its
-// end, where コンピューター and コンピュータ are both usual.
-pub fn item_key(name: Str, readings: Readings) -> Text {
-  var text = fold(name)
-
-  // Longer spellings go first, so that the reading of 空 doesn't spoil that of 空き.
-  for kanji in readings.keys().sorted_by(each => -each.size) {
-    text = text.replace(kanji, readings[kanji])
+// Evens out the ways of writing a text, but for its kanji and its long vowels.
+fn plain_spelling(text: Str) -> Text {
+  var plain = "", is_after_kana = false
+  for typed in fold(text).chars {
+    c = to_hiragana(typed)
+    if is_dash(c) {
+      if is_after_kana { plain.add("ー") }
+    } else if not is_ignored(c) {
+      plain.push_char(c)
+      is_after_kana = c is 'ぁ'..='ゖ'
+    }
   }
 
-  var sounds = ""
-  for c in text.chars { sounds.push_char(to_hiragana(c)) }
-  for (variant, usual) in same_sounds { sounds = sounds.replace(variant, usual) }
+  for (variant, usual) in same_sounds { plain = plain.replace(variant, usual) }
+  plain
+}
+
+// Readings in their plain spelling, in the order that they're applied.
+pub type Dictionary { entries: List<(Text, Text)> }
+
+pub fn Dictionary.new(readings: Readings) -> Dictionary {
+  entries = readings.map((kanji, kana) => (plain_spelling(kanji), plain_spelling(kana)))
+
+  // Longer spellings go first, so that the reading of 空 doesn't spoil that of 空き.
+  Dictionary { entries: entries.sorted_by(((kanji, _)) => -kanji.size) }
+}
+
+// A long vowel counts inside a word, so that ビール (beer) isn't ビル (building), but not at its
+// end, where コンピューター and コンピュータ are both usual.
+pub fn item_key(name: Str, dictionary: Dictionary) -> Text {
+  var sounds = plain_spelling(name)
+  for (kanji, kana) in dictionary.entries { sounds = sounds.replace(kanji, kana) }
 
   var key = ""
   for c in sounds.chars {
-    if lengthens(key, c) {
-      key.add("ー")
-    } else if not is_dash(c) and not is_ignored(c) {
-      key.push_char(c)
-    }
+    if lengthens(key, c) { key.add("ー") } else if not is_dash(c) { key.push_char(c) }
   }
 
   key.trim_suffix("ー")

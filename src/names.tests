@@ -1,5 +1,5 @@
 fn key(name: Str) -> Text {
-  item_key(name, Map.of_pairs([("缶", "かん"), ("段", "だん")]))
+  item_key(name, Dictionary(Map.of_pairs([("缶", "かん"), ("段", "だん")])))
 }
 
 test "spellings of one name share a key" {
@@ -26,7 +26,14 @@ test "different words have different keys" {
 
 test "the order of the readings doesn't matter" {
   readings: Readings = Map.of_pairs([("空", "あき"), ("空き", "あき"), ("缶", "かん")])
-  expect item_key(each("空き缶", "空缶", "アキカン"), readings) == "あきかん"
+  expect item_key(each("空き缶", "空缶", "アキカン"), Dictionary(readings)) == "あきかん"
+}
+
+test "a reading applies whatever the spaces, punctuation and kind of kana in it" {
+  dictionary = Dictionary(Map.of_pairs([("電池", "でんち"), ("空き", "アキ"), ("取ッ手", "ﾄｯﾃ")]))
+  expect item_key(each("電池", "電 池", "電・池", "電-池"), dictionary) == "でんち"
+  expect item_key("空キびん", dictionary) == "あきびん"
+  expect item_key("取っ手", dictionary) == item_key("とって", dictionary)
 }
 
 test "spaces around a name never matter" (name: Text) { expect key(" {name}　") == key(name) }

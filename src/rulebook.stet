@@ -1,6 +1,6 @@
 // The association's rules, once they've been checked, and the lookups that a request needs.
 import ./calendar { Schedule }
-import ./names
+import ./names { Dictionary }
 import ./questions { Options }
 import ./rules_file { Mistake, OptionsByDetail, RulesFile, covers }
 import ./sorting { Condition, Sorter }
@@ -12,15 +12,16 @@ const max_cases = 4096
 // Each id in `file` refers to something, and each wording has every language.
 pub type Rulebook {
   pub readonly file: RulesFile,
+  dictionary: Dictionary,
   items_by_key: Map<Text, Text>,
   areas_by_key: Map<Text, Text>,
 }
 
-fn index_items(file: RulesFile) -> Map<Text, Text> {
+fn index_items(file: RulesFile, dictionary: Dictionary) -> Map<Text, Text> {
   var index = Map<Text, Text>()
   for id, item in file.items {
     for name in item.name.values() + item.also + [id] {
-      key = names.item_key(name, file.readings)
+      key = names.item_key(name, dictionary)
       if key.is_empty() { fail Mistake { message: "item {id}: a name is blank" } }
       owner = index.get_or_insert(key, id)
       if owner != id {
@@ -61,19 +62,21 @@ fn Rulebook.check_cases(self, item_id: Str) {
 
 pub fn Rulebook.new(take file: RulesFile) -> Rulebook {
   file.check()
-  book = Rulebook { items_by_key: index_items(file), areas_by_key: index_blocks(file), file }
+  dictionary = Dictionary(file.readings)
+  items_by_key = index_items(file, dictionary)
+  book = Rulebook { areas_by_key: index_blocks(file), items_by_key, dictionary, file }
   for id, _ in book.file.items { book.check_cases(id) }
   book
 }
 
 // Returns the id of the item that has this name.
 pub fn Rulebook.find_item(self, name: Str) -> Text? {
-  @items_by_key.get(names.item_key(name, @file.readings))
+  @items_by_key.get(names.item_key(name, @dictionary))
 }
 
 // Returns the ids of the items to offer for a name that none has. The last is for anything else.
 pub fn Rulebook.suggest_items(self, name: Str) -> List<Text> {
-  closest = suggestions.closest_items(names.item_key(name, @file.readings), @items_by_key)
+  closest = suggestions.closest_items(names.item_key(name, @dictionary), @items_by_key)
   unlisted = @file.unlisted_item else return closest
   closest.filter(id => id != unlisted) + [unlisted]
 }

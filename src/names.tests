@@ -88,3 +88,97 @@ test "no two blocks share a key, however each is written" {
 test "any text has a block key, which spaces around it don't change" (block: Text) {
   expect block_key(" {block}　") == block_key(block)
 }
+
+// The kana that each have a sound of their own, by their vowel: a, i, u, e and o.
+const kana_by_vowel: List<Text> = [
+  "あかさたなはまやらわがざだばぱ",
+  "いきしちにひみりぎじびぴ",
+  "うくすつぬふむゆるぐずぶぷ",
+  "えけせてねへめれげぜでべぺ",
+  "おこそとのほもよろごぞどぼぽ",
+]
+
+const same_vowel: List<Text> = ["あ", "い", "う", "えい", "おう"]
+
+// Returns two of the names that have the same key, if any do.
+fn clash(names: [Text]) -> (Text, Text)? {
+  var owners = Map<Text, Text>()
+  no_readings = Dictionary(Map())
+  for name in names {
+    owner = owners.get_or_insert(item_key(name, no_readings), name)
+    if owner != name { return (owner, name) }
+  }
+
+  none
+}
+
+test "all words of one or two kana stay apart, with or without a long vowel inside" {
+  var words = List<Text>()
+  for vowel, kana in kana_by_vowel {
+    for first in kana.chars {
+      words.push("{first}")
+      for second in (kana_by_vowel.join("") + "ん").chars {
+        words.push("{first}ー{second}")
+        if not same_vowel[vowel].contains("{second}") { words.push("{first}{second}") }
+      }
+    }
+  }
+
+  expect clash(words) is none
+}
+
+test "all words of one or two letters or digits stay apart, and accents count" {
+  letters = "abcdefghijklmnopqrstuvwxyz0123456789àáảãạăâđèéêệíñôơöưựü".char_list()
+  var words = letters.map(c => "{c}")
+  for first in letters { words += letters.map(second => "{first}{second}") }
+  expect clash(words) is none
+}
+
+test "all kanji and all hangul syllables stay apart" {
+  (first, last) = each((0x4e00, 0x9fff), (0xac00, 0xd7a3))
+  words = List.filled_by(last - first + 1, at => "{Char.of(u32(first + at)) else panic("no char")}")
+  expect clash(words) is none
+}
+
+type VowelNumber = Int where 0 <= it <= 4
+
+// One syllable of a word, followed by some choices in how to type it.
+data Syllable {
+  vowel: VowelNumber,
+  consonant: u8,
+  is_long: Bool,
+  is_katakana: Bool,
+  long_mark: u8,
+  gap: u8,
+}
+
+fn pick(choices: Str, number: Int) -> Char { choices.char_list()[number % choices.char_count()] }
+
+fn Syllable.kana(self) -> Char { pick(kana_by_vowel[@vowel], @consonant) }
+
+// Each syllable ends in ん, so that the next can't be heard as its long vowel.
+fn Syllable.sound(self) -> Text {
+  if @is_long { "{@kana()}ーん" } else { "{@kana()}ん" }
+}
+
+fn Syllable.typed(self) -> Text {
+  katakana = Char.of(u32(Int(@kana()) - Int('あ') + Int('ア'))) else panic("no char")
+  long_mark = if @is_long { "{pick("ーｰ-―〜" + same_vowel[@vowel], @long_mark)}" } else { "" }
+  gap = pick(" 　・、(\u{200b}", @gap)
+  if @is_katakana { "{katakana}{long_mark}ﾝ{gap}" } else { "{@kana()}{gap}{long_mark}ん" }
+}
+
+test "two words have the same key just if they sound the same, however they're typed" (
+  word: List<Syllable>,
+  other: Syllable,
+) {
+  usual = key(word.map(each => each.sound()).join(""))
+  expect key(word.map(each => each.typed()).join("")) == usual
+  for at, syllable in word {
+    for replacement in [other, Syllable { ..syllable, is_long: not syllable.is_long }] {
+      changed = word[..at] + [replacement] + word[at + 1..]
+      expect (key(changed.map(each => each.typed()).join("")) == usual)
+        == (replacement.sound() == syllable.sound())
+    }
+  }
+}

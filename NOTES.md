@@ -17,6 +17,7 @@
 - At the cutoff's very moment, it has passed.
 - The best question is the one that settles the category in the most cases, and then the one that leaves the fewest categories open. Each combination of details counts equally, and ties go to the file's first detail.
 - A detail that changes only the steps is asked about too, once the category is settled.
+- Steps that read the same in the resident's language are one step, which comes where the file first has those words.
 - A detail that the display sends replaces what the item's entry says, so a question lists all of its options. An unknown detail or field is an error.
 - Names match whatever their width, case, kind of kana, small kana, spaces, punctuation, or way of writing a long vowel. A dash after a kana is a long vowel, and a long vowel counts unless it ends the name. Voicing marks and accents count.
 - A near miss is never taken as a match. Up to three are suggested, followed by the item for anything unlisted.

@@ -77,7 +77,7 @@ pub fn advise(book: Rulebook, request: Request, now: Moment) -> Reply {
 
   inquiry = Inquiry { book, area_id, item_id, language, now }
   possible = inquiry.possible_options(request.details) catch refusal { return :error(refusal) }
-  match questions.decide(book.sorter(area_id, item_id), possible) {
+  match questions.decide(book.sorter(area_id, item_id, language), possible) {
     :settled(outcome) => :answer(inquiry.answer(outcome))
     :ask(detail) => :question(inquiry.question(detail))
   }

@@ -89,6 +89,22 @@ test "two steps with the same text are one, so nothing is asked to choose betwee
     == ["Wrap it in paper, and write キケン (danger) on it.", "Put it out in a see-through bag."]
 }
 
+test "nothing is asked to choose between steps that read the same in the resident's language" {
+  book = book_from(
+    sample_with(
+      `"steps": [`,
+      `"steps": [{"when": {"condition": ["clean"]}, "text": {"ja": "すすぐ", "en": "Wash it."}},`
+        + `{"when": {"condition": ["dirty"]}, "text": {"ja": "洗う", "en": "Wash it."}},`,
+    )
+  )
+  request = request_for("1-1", "umbrella", `{}`)
+  now = tokyo("2027-01-08T12:00:00")
+  expect advise(book, request, now) is :answer(answer)
+    and answer.steps == ["Wash it.", "Put it out in a see-through bag."]
+  expect advise(book, Request { ..request, language: "ja" }, now) is :question(question)
+    and question.detail == "condition"
+}
+
 test "bulky waste has a step for booking it, and no date" {
   answer = answer_for("chair", `{}`)
   expect answer.method is :booking and answer.collection is none

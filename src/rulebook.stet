@@ -110,8 +110,9 @@ fn Rulebook.conditions(self, when: OptionsByDetail) -> List<Condition> {
   })
 }
 
-// Each of the sorter's instructions is the position of the file's first step with that text.
-pub fn Rulebook.sorter(self, area_id: Str, item_id: Str) -> Sorter {
+// Each of the sorter's instructions is the position of the file's first step with that text in this
+// language. So nobody is asked to choose between steps that read the same to them.
+pub fn Rulebook.sorter(self, area_id: Str, item_id: Str, language: Str) -> Sorter {
   var sorter = Sorter { rules: [], otherwise: @file.otherwise }
   for rule in @file.rules {
     if covers(rule.areas, area_id) and covers(rule.items, item_id) {
@@ -127,7 +128,9 @@ pub fn Rulebook.sorter(self, area_id: Str, item_id: Str) -> Sorter {
       sorter.steps.push(sorting.Step {
         conditions: @conditions(step.when),
         categories: @file.categories.keys().filter(id => covers(step.categories, id)),
-        instruction: @file.steps[..at].find_where(earlier => earlier.text == step.text) else at,
+        instruction: @file.steps[..at].find_where(
+          earlier => earlier.text[language] == step.text[language]
+        ) else at,
       })
     }
   }

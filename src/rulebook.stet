@@ -16,11 +16,64 @@ pub type Rulebook {
   items_by_key: Map<Text, Text>,
   areas_by_key: Map<Text, Text>,
 }
+  // A key leads to an entry just if it's the key of one of that entry's names or blocks.
+  claim @dictionary == Dictionary(@file.readings)
+  claim every key: Text, id: Text {
+    (@items_by_key.get(key) == id) == item_has_key(@file, @dictionary, id, key)
+  }
+  claim every key: Text, id: Text {
+    (@areas_by_key.get(key) == id) == area_has_key(@file, id, key)
+  }
+
+spec fn item_has_key(file: RulesFile, dictionary: Dictionary, id: Str, key: Str) -> Bool {
+  item = file.items.get(id) else return false
+  names.item_key(id, dictionary) == key
+    or (any _, name in item.name { names.item_key(name, dictionary) == key })
+    or any name in item.also { names.item_key(name, dictionary) == key }
+}
+
+spec fn area_has_key(file: RulesFile, id: Str, key: Str) -> Bool {
+  file.areas.get(id) is some(area) and any block in area.blocks { names.block_key(block) == key }
+}
+
+// Whether `typed` is a spelling of the item's id, or of one of its names.
+pub spec fn Rulebook.is_name_of(self, typed: Str, item_id: Str) -> Bool {
+  item_has_key(@file, @dictionary, item_id, names.item_key(typed, @dictionary))
+}
+
+// Whether `typed` is a spelling of one of the area's blocks.
+pub spec fn Rulebook.is_block_of(self, typed: Str, area_id: Str) -> Bool {
+  area_has_key(@file, area_id, names.block_key(typed))
+}
 
 fn index_items(file: RulesFile, dictionary: Dictionary) -> Map<Text, Text> {
+  claim if succeeds {
+    every key: Text, id: Text {
+      (result.get(key) == id) == item_has_key(file, dictionary, id, key)
+    }
+  }
+
   var index = Map<Text, Text>()
   for id, item in file.items {
-    for name in item.name.values() + item.also + [id] {
+    invariant every key, owner in index { item_has_key(file, dictionary, owner, key) }
+    invariant every key: Text, done: Text {
+      if item_has_key(file, dictionary, done, key) { _rest.has(done) or index.get(key) == done }
+    }
+
+    spec before = index
+    all_names = item.name.values() + item.also + [id]
+    prove every name in all_names {
+      item_has_key(file, dictionary, id, names.item_key(name, dictionary))
+    }
+
+    prove all_names.has(id)
+    prove every name in item.also { all_names.has(name) }
+    prove every _, name in item.name { all_names.has(name) }
+    for at, name in all_names {
+      invariant every key, owner in index { item_has_key(file, dictionary, owner, key) }
+      invariant every key, owner in before { index.get(key) == owner }
+      invariant every done in all_names[..at] { index.get(names.item_key(done, dictionary)) == id }
+
       key = names.item_key(name, dictionary)
       if key.is_empty() { fail Mistake { message: "item {id}: a name is blank" } }
       owner = index.get_or_insert(key, id)
@@ -34,9 +87,23 @@ fn index_items(file: RulesFile, dictionary: Dictionary) -> Map<Text, Text> {
 }
 
 fn index_blocks(file: RulesFile) -> Map<Text, Text> {
+  claim if succeeds {
+    every key: Text, id: Text { (result.get(key) == id) == area_has_key(file, id, key) }
+  }
+
   var index = Map<Text, Text>()
   for id, area in file.areas {
-    for block in area.blocks {
+    invariant every key, owner in index { area_has_key(file, owner, key) }
+    invariant every key: Text, done: Text {
+      if area_has_key(file, done, key) { _rest.has(done) or index.get(key) == done }
+    }
+
+    spec before = index
+    for at, block in area.blocks {
+      invariant every key, owner in index { area_has_key(file, owner, key) }
+      invariant every key, owner in before { index.get(key) == owner }
+      invariant every done in area.blocks[..at] { index.get(names.block_key(done)) == id }
+
       key = names.block_key(block)
       if key.is_empty() { fail Mistake { message: "area {id}: a block is blank" } }
       if index.has(key) {
@@ -71,6 +138,8 @@ pub fn Rulebook.new(take file: RulesFile) -> Rulebook {
 
 // Returns the id of the item that has this name.
 pub fn Rulebook.find_item(self, name: Str) -> Text? {
+  claim every id: Text { (result == id) == @is_name_of(name, id) }
+
   @items_by_key.get(names.item_key(name, @dictionary))
 }
 
@@ -82,7 +151,11 @@ pub fn Rulebook.suggest_items(self, name: Str) -> List<Text> {
 }
 
 // Returns the id of the area that this block is in.
-pub fn Rulebook.find_area(self, block: Str) -> Text? { @areas_by_key.get(names.block_key(block)) }
+pub fn Rulebook.find_area(self, block: Str) -> Text? {
+  claim every id: Text { (result == id) == @is_block_of(block, id) }
+
+  @areas_by_key.get(names.block_key(block))
+}
 
 // Returns where the entry with a checked id comes in the file.
 fn position<T>(entries: Map<Text, T>, id: Str) -> Size {

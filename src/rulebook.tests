@@ -78,3 +78,40 @@ test "an item can't leave too many details open" {
 }
 
 expect complaint(`["bulky"]`, `["big"]`) == "step 12: there's no category big"
+
+// Writes ASCII in full width and in capitals, swaps the two kinds of kana, and adds spaces around.
+fn respelled(name: Str) -> Text {
+  var text = " "
+  for c in name.upper_ascii().chars {
+    shift = match c {
+      '!'..='~' => Int('！') - Int('!')
+      'ぁ'..='ゖ' => Int('ア') - Int('あ')
+      'ァ'..='ヶ' => Int('あ') - Int('ア')
+      else => 0
+    }
+
+    text.push_char(Char.of(u32(Int(c) + shift)) else panic("no char"))
+  }
+
+  text + "\u{3000}"
+}
+
+test "every name and block in the sample finds its own entry, as written and respelled" {
+  book = sample_book()
+  for id, item in book.file.items {
+    for name in item.name.values() + item.also + [id] {
+      spaced = name.char_list().map(c => "{c}").join(" ")
+      for typed in [name, respelled(name), spaced] { expect book.find_item(typed) == id }
+    }
+  }
+
+  for id, area in book.file.areas {
+    for block in area.blocks {
+      for typed in [block, respelled(block)] { expect book.find_area(typed) == id }
+    }
+  }
+}
+
+test "an item's name can't be another's id" {
+  expect complaint("残飯", "Other") == "item other: other is also a name of food-scraps"
+}

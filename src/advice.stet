@@ -2,6 +2,7 @@
 import time { Timestamp }
 import ./calendar
 import ./details { Value }
+import ./promises
 import ./protocol { Answer, Collection, Named, Question, Refusal, Reply, Request, Suggestions }
 import ./questions { Options }
 import ./rulebook { Rulebook }
@@ -16,16 +17,31 @@ fn named_item(book: Rulebook, id: Str, language: Str) -> Named {
 
 fn Inquiry.item(self) -> Named { named_item(@book, @item_id, @language) }
 
+fn tokyo_timestamp(moment: Moment) -> Text {
+  claim if time.min_millis <= moment.ms() <= time.max_millis { time.parse(result) == moment }
+
+  timestamp = Timestamp.of(moment)
+  spec parts = timestamp.to_parts()
+  proof time.fraction_digits_give_nanos(parts.1)
+  proof time.timestamp_round_trip(
+    parts.0,
+    time.without_trailing_zeros(zero_padded(parts.1, 9)),
+    540,
+  )
+  timestamp.format_with_offset(calendar.utc_offset_hours * 60)
+}
+
 fn Inquiry.collection(self, category_id: Str) -> Collection? {
+  claim promises.is_next_collection(@book.file, @area_id, category_id, @now, result)
+
   schedule = try @book.schedule(@area_id, category_id)
   date = try schedule.next_collection(@now)
-  cutoff = Timestamp.of(schedule.cutoff_on(date))
   holidays = @book.file.holidays_for(@area_id, category_id)
     .filter(holiday => schedule.is_explained_by(holiday.change, date, @now))
   Collection {
     date,
     weekday: calendar.weekday_of(date),
-    put_out_by: cutoff.format_with_offset(calendar.utc_offset_hours * 60),
+    put_out_by: tokyo_timestamp(schedule.cutoff_on(date)),
     holidays: holidays.map(holiday => holiday.name[@language]),
   }
 }
@@ -67,6 +83,16 @@ fn Inquiry.possible_options(self, known: Map<Text, Value>) -> List<Options> {
 }
 
 pub fn advise(book: Rulebook, request: Request, now: Moment) -> Reply {
+  // Rules 1 to 3, for the asker's area and the answer's category.
+  claim if result is :answer(answer) {
+    any area_id, _ in book.file.areas {
+      book.is_block_of(request.block, area_id)
+        and promises.is_next_collection(
+          book.file, area_id, answer.category.id, now, answer.collection,
+        )
+    }
+  }
+
   language = book.language_for(request.language)
   area_id = book.find_area(request.block)
     else return :error(Refusal { code: :unknown_block, message: "the rules don't list this block" })

@@ -54,11 +54,16 @@ fn week_of(date: Date) -> Week {
   (date.day - 1) / 7 + 1
 }
 
-fn Schedule.is_regular(self, date: Date) -> Bool {
-  claim result == any day in @regular_days {
+// Whether the date is one of these days, counting weeks within its month.
+pub spec fn falls_on(days: [RegularDay], date: Date) -> Bool {
+  any day in days {
     Int(day.weekday) + 1 == date.weekday()
       and any week in day.weeks { week == same_weekdays(date, date.day) }
   }
+}
+
+fn Schedule.is_regular(self, date: Date) -> Bool {
+  claim result == falls_on(@regular_days, date)
 
   @regular_days.any(day => day.weekday == weekday_of(date) and day.weeks.has(week_of(date)))
 }
@@ -116,7 +121,7 @@ pub fn Schedule.cutoff_on(self, date: Date) -> Moment {
   date.at(@cutoff) - 1h * utc_offset_hours
 }
 
-spec fn Schedule.can_catch(self, date: Date, now: Moment) -> Bool {
+pub spec fn Schedule.can_catch(self, date: Date, now: Moment) -> Bool {
   @collects_on(date) and now < @cutoff_on(date) and date <= @last_date
 }
 

@@ -1,6 +1,8 @@
 // The association's rules, once they've been checked, and the lookups that a request needs.
+import time { Date }
 import ./calendar { Schedule }
 import ./names { Dictionary }
+import ./promises
 import ./questions { Options }
 import ./rules_file { Mistake, OptionsByDetail, RulesFile, covers }
 import ./sorting { Condition, Sorter }
@@ -213,6 +215,17 @@ pub fn Rulebook.sorter(self, area_id: Str, item_id: Str, language: Str) -> Sorte
 
 // Returns none for a category that isn't collected at the curb.
 pub fn Rulebook.schedule(self, area_id: Str, category_id: Str) -> Schedule? {
+  claim every date: Date, now: Moment {
+    (result is some(schedule) and schedule.can_catch(date, now))
+      == promises.can_catch(@file, area_id, category_id, date, now)
+  }
+
+  claim if result is some(schedule) {
+    every date: Date {
+      promises.cutoff(@file, area_id, category_id, date) == schedule.cutoff_on(date)
+    }
+  }
+
   area = @file.areas[area_id]
   round = try area.rounds.get(category_id)
   Schedule {

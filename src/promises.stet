@@ -3,7 +3,8 @@
 import time { Date }
 import ./calendar
 import ./protocol { Collection }
-import ./rules_file { Ids, RulesFile }
+import ./rules_file { Ids, OptionsByDetail, RulesFile, Step }
+import ./sorting { Case }
 
 pub spec fn is_for(limit: Ids?, id: Str) -> Bool {
   limit is none or (limit is some(ids) and ids.has(id))
@@ -70,4 +71,45 @@ pub spec fn is_next_collection(
     // Tokyo's year 0 begins before the earliest timestamp.
     and (collection.date.year == 0
       or time.parse(collection.put_out_by) == cutoff(file, area_id, category_id, collection.date))
+}
+
+// The id of the option that a case has for this detail.
+pub spec fn option_in(file: RulesFile, case: Case, detail_id: Str) -> Text? {
+  detail = try file.details.get(detail_id)
+  position = try file.details.keys().find(detail_id)
+  detail.options.keys().get(try case.get(position))
+}
+
+pub spec fn holds(file: RulesFile, when: OptionsByDetail, case: Case) -> Bool {
+  opaque
+  every id, options in when {
+    option_in(file, case, id) is some(option) and options.has(option)
+  }
+}
+
+// The category of the first rule that matches, or else the file's `otherwise`.
+pub spec fn category_of(file: RulesFile, area_id: Str, item_id: Str, case: Case) -> Text {
+  opaque
+
+  claim if file.defines_its_categories() { file.categories.has(result) }
+
+  rules = file.rules.filter(rule => is_for(rule.areas, area_id) and is_for(rule.items, item_id))
+  at = rules.find_where(rule => holds(file, rule.when, case)) else return file.otherwise
+  rules[at].category
+}
+
+pub spec fn concerns(step: Step, area_id: Str, item_id: Str) -> Bool {
+  is_for(step.areas, area_id) and is_for(step.items, item_id)
+}
+
+pub spec fn needs_step(
+  file: RulesFile,
+  area_id: Str,
+  item_id: Str,
+  case: Case,
+  step: Step,
+) -> Bool {
+  concerns(step, area_id, item_id)
+    and is_for(step.categories, category_of(file, area_id, item_id, case))
+    and holds(file, step.when, case)
 }

@@ -5,7 +5,7 @@ import ./names { Dictionary }
 import ./promises
 import ./questions { Options }
 import ./rules_file { Mistake, OptionsByDetail, RulesFile, covers }
-import ./sorting { Condition, Sorter }
+import ./sorting { Case, Condition, Sorter }
 import ./suggestions
 
 // A request sorts every case that its item could be, so this bounds the work that it takes.
@@ -18,6 +18,8 @@ pub type Rulebook {
   items_by_key: Map<Text, Text>,
   areas_by_key: Map<Text, Text>,
 }
+  claim @file.defines_its_categories()
+
   // A key leads to an entry just if it's the key of one of that entry's names or blocks.
   claim @dictionary == Dictionary(@file.readings)
   claim every key: Text, id: Text {
@@ -165,6 +167,11 @@ fn position<T>(entries: Map<Text, T>, id: Str) -> Size {
 }
 
 fn Rulebook.option_positions(self, detail_id: Str, ids: [Text]) -> Options {
+  claim @file.details.has(detail_id)
+  claim every at: Size {
+    result.has(at) == (@file.details[detail_id].options.keys().get(at) is some(id) and ids.has(id))
+  }
+
   Set.of(ids.map(id => position(@file.details[detail_id].options, id))).keys()
 }
 
@@ -179,38 +186,118 @@ pub fn Rulebook.possible_options(self, item_id: Str) -> List<Options> {
 }
 
 fn Rulebook.conditions(self, when: OptionsByDetail) -> List<Condition> {
+  claim every case: Case {
+    sorting.meets(case, result) == promises.holds(@file, when, case)
+  }
+
   when.map((id, options) => Condition {
     detail: position(@file.details, id),
     options: @option_positions(id, options),
   })
 }
 
-// Each of the sorter's instructions is the position of the file's first step with that text in this
-// language. So nobody is asked to choose between steps that read the same to them.
-pub fn Rulebook.sorter(self, area_id: Str, item_id: Str, language: Str) -> Sorter {
-  var sorter = Sorter { rules: [], otherwise: @file.otherwise }
-  for rule in @file.rules {
-    if covers(rule.areas, area_id) and covers(rule.items, item_id) {
-      sorter.rules.push(sorting.Rule {
-        conditions: @conditions(rule.when),
-        category: rule.category,
-      })
+// Returns the position of the file's first step that reads the same as this one. Each of a sorter's
+// instructions is such a position, so nobody is asked to choose between steps that read the same.
+fn Rulebook.first_alike(self, at: Size, language: Str) -> Size {
+  claim result <= at < @file.steps.size and @is_first_alike(result, language)
+  claim @file.steps[result].text.get(language) == @file.steps[at].text.get(language)
+
+  text = @file.steps[at].text[language]
+  @file.steps[..at].find_where(earlier => earlier.text[language] == text) else at
+}
+
+pub spec fn Rulebook.step_text(self, at: Int, language: Str) -> Text? {
+  step = try @file.steps.get(at)
+  step.text.get(language)
+}
+
+pub spec fn Rulebook.is_first_alike(self, at: Int, language: Str) -> Bool {
+  @step_text(at, language) is not none
+    and every earlier in 0..at { @step_text(earlier, language) != @step_text(at, language) }
+}
+
+// Whether the instruction stands for one of the steps that this case needs.
+pub spec fn Rulebook.needs(
+  self,
+  area_id: Str,
+  item_id: Str,
+  language: Str,
+  case: Case,
+  instruction: Size,
+) -> Bool {
+  @is_first_alike(instruction, language) and any step in @file.steps {
+    promises.needs_step(@file, area_id, item_id, case, step)
+      and step.text.get(language) == @step_text(instruction, language)
+  }
+}
+
+// Whether `step` says what the file's step at this position does, and in the same cases.
+spec fn Rulebook.stands_for(self, step: sorting.Step, at: Int, language: Str) -> Bool {
+  opaque
+  written = @file.steps.get(at) else return false
+  @is_first_alike(step.instruction, language)
+    and @step_text(step.instruction, language) == written.text.get(language)
+    and (every case: Case {
+      sorting.meets(case, step.conditions) == promises.holds(@file, written.when, case)
+    })
+    and every id, _ in @file.categories {
+      step.categories.has(id) == promises.is_for(written.categories, id)
     }
+}
+
+fn Rulebook.sorting_step(self, at: Size, language: Str) -> sorting.Step {
+  claim @stands_for(result, at, language)
+
+  step = @file.steps[at]
+  sorting.Step {
+    conditions: @conditions(step.when),
+    categories: @file.categories.keys().filter(id => covers(step.categories, id)),
+    instruction: @first_alike(at, language),
+  }
+}
+
+fn Rulebook.sorting_steps(self, area_id: Str, item_id: Str, language: Str) -> List<sorting.Step> {
+  claim every case: Case, instruction: Size {
+    sorting.gives(result, case, promises.category_of(@file, area_id, item_id, case), instruction)
+      == @needs(area_id, item_id, language, case, instruction)
   }
 
+  var steps = List<sorting.Step>()
   for at, step in @file.steps {
+    invariant every made in steps {
+      any done in 0..at {
+        promises.concerns(@file.steps[done], area_id, item_id) and @stands_for(made, done, language)
+      }
+    }
+
+    invariant every done in 0..at {
+      if promises.concerns(@file.steps[done], area_id, item_id) {
+        any made in steps { @stands_for(made, done, language) }
+      }
+    }
+
     if covers(step.areas, area_id) and covers(step.items, item_id) {
-      sorter.steps.push(sorting.Step {
-        conditions: @conditions(step.when),
-        categories: @file.categories.keys().filter(id => covers(step.categories, id)),
-        instruction: @file.steps[..at].find_where(
-          earlier => earlier.text[language] == step.text[language]
-        ) else at,
-      })
+      steps.push(@sorting_step(at, language))
     }
   }
 
-  sorter
+  steps
+}
+
+pub fn Rulebook.sorter(self, area_id: Str, item_id: Str, language: Str) -> Sorter {
+  claim every case: Case {
+    result.category(case) == promises.category_of(@file, area_id, item_id, case)
+  }
+
+  claim every case: Case, instruction: Size {
+    result.outcome(case).instructions.has(instruction)
+      == @needs(area_id, item_id, language, case, instruction)
+  }
+
+  rules = @file.rules
+    .filter(rule => covers(rule.areas, area_id) and covers(rule.items, item_id))
+    .map(rule => sorting.Rule { conditions: @conditions(rule.when), category: rule.category })
+  Sorter { rules, otherwise: @file.otherwise, steps: @sorting_steps(area_id, item_id, language) }
 }
 
 // Returns none for a category that isn't collected at the curb.

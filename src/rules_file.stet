@@ -156,8 +156,14 @@ fn RulesFile.check_moves(self, area_id: Str, category_id: Str) {
   }
 }
 
+pub spec fn RulesFile.defines_its_categories(self) -> Bool {
+  @categories.has(@otherwise) and every rule in @rules { @categories.has(rule.category) }
+}
+
 // Fails with the first Mistake that it finds.
 pub fn RulesFile.check(self) {
+  claim if succeeds { @defines_its_categories() }
+
   if @readings.has("") { fail Mistake { message: "readings: a kanji is empty" } }
   for id, category in @categories { @check_wording("category {id}", category.name) }
   for id, detail in @details { @check_detail("detail {id}", detail) }

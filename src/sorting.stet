@@ -17,7 +17,7 @@ pub data Sorter { rules: List<Rule>, otherwise: Text, steps: List<Step> = [] }
 // All that the details decide. The date follows from the category.
 pub data Outcome { category: Text, instructions: List<Size> }
 
-fn meets(case: Case, conditions: [Condition]) -> Bool {
+pub fn meets(case: Case, conditions: [Condition]) -> Bool {
   conditions.all(
     condition => case.get(condition.detail) is some(option) and condition.options.has(option)
   )
@@ -29,9 +29,22 @@ pub fn Sorter.category(self, case: Case) -> Str {
   rule.category
 }
 
+pub spec fn gives(steps: [Step], case: Case, category: Str, instruction: Size) -> Bool {
+  any step in steps {
+    step.instruction == instruction
+      and step.categories.has(category)
+      and meets(case, step.conditions)
+  }
+}
+
 fn Sorter.instructions(self, case: Case, category: Str) -> List<Size> {
+  claim every each: Size { result.has(each) == gives(@steps, case, category, each) }
+  claim result.strictly_sorted((a, b) => a < b)
+
   var instructions = List<Size>()
   for step in @steps {
+    invariant instructions.all_distinct(each => each)
+
     if step.categories.has(category) and meets(case, step.conditions) {
       instructions.push_unique(step.instruction)
     }

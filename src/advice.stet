@@ -6,7 +6,7 @@ import ./promises
 import ./protocol { Answer, Collection, Named, Question, Refusal, Reply, Request, Suggestions }
 import ./questions { Options }
 import ./rulebook { Rulebook }
-import ./sorting { Outcome }
+import ./sorting { Case, Outcome }
 
 // A request whose block and item have been recognized.
 type Inquiry { book: read Rulebook, area_id: Text, item_id: Text, language: Text, now: Moment }
@@ -70,8 +70,28 @@ fn Inquiry.question(self, position: Size) -> Question {
 
 // The resident can see the item, so what they say replaces what its entry says.
 fn Inquiry.possible_options(self, known: Map<Text, Value>) -> List<Options> {
+  claim succeeds == promises.are_understood(@book.file, known)
+  claim if succeeds {
+    every case: Case {
+      questions.is_possible(case, result) == promises.could_be(@book.file, @item_id, known, case)
+    }
+  }
+
   var possible = @book.possible_options(@item_id)
   for id, value in known {
+    invariant possible.size == @book.file.details.size
+    invariant every place, each in @book.file.details.keys() {
+      every at: Size {
+        possible[place].has(at)
+          == (@book.file.details[each].options.keys().get(at) is some(option_id)
+            and if known.get(each) is some(said) and not _rest.has(each) {
+              promises.means(@book.file.details[each], said, option_id)
+            } else {
+              promises.is_presumed(@book.file, @item_id, each, option_id)
+            })
+      }
+    }
+
     position = @book.file.details.keys().find(id)
       else fail Refusal { code: :bad_detail, message: "there's no detail called {id}" }
     option = @book.file.details[id].position_of(value)

@@ -1,5 +1,6 @@
 // What the association may ask about an item, such as its material or its size.
 import json { Json }
+import ./promises
 import ./rules_file { Wording }
 
 pub type Amount = Decimal(3)
@@ -34,10 +35,13 @@ pub fn Detail.has_rising_limits(self) -> Bool {
 
 // Returns the position of the option that a value stands for.
 pub fn Detail.position_of(self, value: Value) -> Size? {
+  claim if result is some(at) { at < @options.size }
+  claim every at, id in @options.keys() { (result == at) == promises.means(self, value, id) }
+
   match value {
     :option(id) => @options.keys().find(id)
     :measured(_) if not @is_measured() => none
     :measured(amount) =>
-      @options.count((_, option) => option.up_to is some(limit) and limit < amount)
+      @options.values().find_where(option => amount <= (option.up_to else amount))
   }
 }

@@ -2,6 +2,7 @@
 // claims, and calls none of the code that works out a reply, so that one slip can't change both.
 import time { Date }
 import ./calendar
+import ./details { Detail, Value }
 import ./protocol { Collection }
 import ./rules_file { Ids, OptionsByDetail, RulesFile, Step }
 import ./sorting { Case }
@@ -112,4 +113,46 @@ pub spec fn needs_step(
   concerns(step, area_id, item_id)
     and is_for(step.categories, category_of(file, area_id, item_id, case))
     and holds(file, step.when, case)
+}
+
+// Whether what a display sent is this option. A measurement is the first option that it fits.
+pub spec fn means(detail: Detail, value: Value, option_id: Str) -> Bool {
+  position = detail.options.keys().find(option_id) else return false
+  match value {
+    :option(id) => id == option_id
+    :measured(amount) => {
+      options = detail.options.values()
+      (any option in options { option.up_to is not none })
+        and (every at in 0..position { options[at].up_to is some(limit) and limit < amount })
+        and amount <= (options[position].up_to else amount)
+    }
+  }
+}
+
+// Whether the item may have this option, if the resident hasn't said. This is taken on trust.
+pub spec fn is_presumed(file: RulesFile, item_id: Str, detail_id: Str, option_id: Str) -> Bool {
+  item = file.items.get(item_id) else return false
+  detail = file.details.get(detail_id) else return false
+  if item.details.get(detail_id) is some(listed) { return listed.has(option_id) }
+  if detail.usually is some(usual) { option_id == usual } else { true }
+}
+
+// Whether the item could still be this case, given the details that the display sent.
+pub spec fn could_be(file: RulesFile, item_id: Str, known: Map<Text, Value>, case: Case) -> Bool {
+  case.size == file.details.size and every id, detail in file.details {
+    option_in(file, case, id) is some(option)
+      and if known.get(id) is some(value) {
+        means(detail, value, option)
+      } else {
+        is_presumed(file, item_id, id, option)
+      }
+  }
+}
+
+// Whether each detail that the display sent is one of the file's, with one of its options.
+pub spec fn are_understood(file: RulesFile, known: Map<Text, Value>) -> Bool {
+  every id, value in known {
+    file.details.get(id) is some(detail)
+      and any option in detail.options.keys() { means(detail, value, option) }
+  }
 }

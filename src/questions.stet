@@ -10,7 +10,7 @@ pub type Decision = settled(Outcome) | ask(detail: Size)
 // The part of an outcome that a question is meant to settle.
 type Goal = category | everything
 
-spec fn is_possible(case: [Size], possible: [Options]) -> Bool {
+pub spec fn is_possible(case: [Size], possible: [Options]) -> Bool {
   case.size == possible.size and every detail in 0..case.size { possible[detail].has(case[detail]) }
 }
 

@@ -175,14 +175,35 @@ fn Rulebook.option_positions(self, detail_id: Str, ids: [Text]) -> Options {
   Set.of(ids.map(id => position(@file.details[detail_id].options, id))).keys()
 }
 
+fn Rulebook.presumed_options(self, item_id: Str, detail_id: Str) -> Options {
+  claim @file.details.has(detail_id)
+  claim every at: Size {
+    result.has(at)
+      == (@file.details[detail_id].options.keys().get(at) is some(id)
+        and promises.is_presumed(@file, item_id, detail_id, id))
+  }
+
+  detail = @file.details[detail_id]
+  if @file.items[item_id].details.get(detail_id) is some(listed) {
+    return @option_positions(detail_id, listed)
+  }
+
+  if detail.usually is some(usual) { return @option_positions(detail_id, [usual]) }
+  @option_positions(detail_id, detail.options.keys())
+}
+
 // Returns what each detail may be, going by the item's entry alone.
 pub fn Rulebook.possible_options(self, item_id: Str) -> List<Options> {
-  item = @file.items[item_id]
-  @file.details.map((id, detail) => {
-    if item.details.get(id) is some(listed) { return @option_positions(id, listed) }
-    if detail.usually is some(usual) { return @option_positions(id, [usual]) }
-    @option_positions(id, detail.options.keys())
-  })
+  claim result.size == @file.details.size
+  claim every place, detail_id in @file.details.keys() {
+    every at: Size {
+      result[place].has(at)
+        == (@file.details[detail_id].options.keys().get(at) is some(id)
+          and promises.is_presumed(@file, item_id, detail_id, id))
+    }
+  }
+
+  @file.details.map((id, _) => @presumed_options(item_id, id))
 }
 
 fn Rulebook.conditions(self, when: OptionsByDetail) -> List<Condition> {

@@ -46,7 +46,31 @@ fn Inquiry.collection(self, category_id: Str) -> Collection? {
   }
 }
 
+spec fn Inquiry.is_outcome_of(self, case: Case, outcome: Outcome) -> Bool {
+  outcome.category == promises.category_of(@book.file, @area_id, @item_id, case)
+    and every at: Size {
+      outcome.instructions.has(at) == @book.needs(@area_id, @item_id, @language, case, at)
+    }
+}
+
 fn Inquiry.answer(self, outcome: Outcome) -> Answer {
+  claim result.item.id == @item_id and result.category.id == outcome.category
+  claim promises.is_next_collection(@book.file, @area_id, outcome.category, @now, result.collection)
+  claim every case: Case, text: Text {
+    if @is_outcome_of(case, outcome) {
+      result.steps.has(text)
+        == promises.is_told(@book.file, @area_id, @item_id, @language, case, text)
+    }
+  }
+
+  prove every step in @book.file.steps {
+    if step.text.get(@language) is some(text) { @book.has_first_alike(text, @language) }
+  } by {
+    if step.text.get(@language) is some(text) {
+      rulebook.some_step_is_first(@book, text, @language)
+    }
+  }
+
   category = @book.file.categories[outcome.category]
   Answer {
     item: @item(),
@@ -102,15 +126,43 @@ fn Inquiry.possible_options(self, known: Map<Text, Value>) -> List<Options> {
   possible
 }
 
-pub fn advise(book: Rulebook, request: Request, now: Moment) -> Reply {
-  // Rules 1 to 3, for the asker's area and the answer's category.
-  claim if result is :answer(answer) {
-    any area_id, _ in book.file.areas {
-      book.is_block_of(request.block, area_id)
-        and promises.is_next_collection(
-          book.file, area_id, answer.category.id, now, answer.collection,
-        )
+fn Inquiry.reply(self, known: Map<Text, Value>) -> Reply {
+  claim promises.keeps_rules(@book.file, @area_id, @item_id, @language, known, @now, result)
+
+  possible = @possible_options(known) catch refusal { return :error(refusal) }
+  sorter = @book.sorter(@area_id, @item_id, @language)
+  match questions.decide(sorter, possible) {
+    :settled(outcome) => {
+      prove every case: Case {
+        if promises.could_be(@book.file, @item_id, known, case) { @is_outcome_of(case, outcome) }
+      }
+
+      :answer(@answer(outcome))
     }
+    :ask(detail) => :question(@question(detail))
+  }
+}
+
+pub fn advise(book: Rulebook, request: Request, now: Moment) -> Reply {
+  // A request for a listed block and item gets a reply that keeps rules 1 to 5 for them.
+  claim every area_id: Text, item_id: Text {
+    if book.is_block_of(request.block, area_id) and book.is_name_of(request.item, item_id) {
+      promises.keeps_rules(
+        book.file,
+        area_id,
+        item_id,
+        book.language_for(request.language),
+        request.details,
+        now,
+        result,
+      )
+    }
+  }
+
+  // No other is answered or asked about. With the claim above, that's rule 6.
+  claim if result is :answer(_) | :question(_) {
+    (any area_id: Text { book.is_block_of(request.block, area_id) })
+      and any item_id: Text { book.is_name_of(request.item, item_id) }
   }
 
   language = book.language_for(request.language)
@@ -121,10 +173,5 @@ pub fn advise(book: Rulebook, request: Request, now: Moment) -> Reply {
     return :unknown_item(Suggestions { suggestions })
   }
 
-  inquiry = Inquiry { book, area_id, item_id, language, now }
-  possible = inquiry.possible_options(request.details) catch refusal { return :error(refusal) }
-  match questions.decide(book.sorter(area_id, item_id, language), possible) {
-    :settled(outcome) => :answer(inquiry.answer(outcome))
-    :ask(detail) => :question(inquiry.question(detail))
-  }
+  Inquiry { book, area_id, item_id, language, now }.reply(request.details)
 }

@@ -3,7 +3,7 @@
 import time { Date }
 import ./calendar
 import ./details { Detail, Value }
-import ./protocol { Collection }
+import ./protocol { Answer, Collection, Reply }
 import ./rules_file { Ids, OptionsByDetail, RulesFile, Step }
 import ./sorting { Case }
 
@@ -61,6 +61,7 @@ pub spec fn is_next_collection(
   now: Moment,
   offered: Collection?,
 ) -> Bool {
+  opaque
   collection = offered
     else return every date: Date { not can_catch(file, area_id, category_id, date, now) }
 
@@ -110,6 +111,7 @@ pub spec fn needs_step(
   case: Case,
   step: Step,
 ) -> Bool {
+  opaque
   concerns(step, area_id, item_id)
     and is_for(step.categories, category_of(file, area_id, item_id, case))
     and holds(file, step.when, case)
@@ -139,6 +141,7 @@ pub spec fn is_presumed(file: RulesFile, item_id: Str, detail_id: Str, option_id
 
 // Whether the item could still be this case, given the details that the display sent.
 pub spec fn could_be(file: RulesFile, item_id: Str, known: Map<Text, Value>, case: Case) -> Bool {
+  opaque
   case.size == file.details.size and every id, detail in file.details {
     option_in(file, case, id) is some(option)
       and if known.get(id) is some(value) {
@@ -154,5 +157,56 @@ pub spec fn are_understood(file: RulesFile, known: Map<Text, Value>) -> Bool {
   every id, value in known {
     file.details.get(id) is some(detail)
       and any option in detail.options.keys() { means(detail, value, option) }
+  }
+}
+
+// Whether one of the steps that the case needs has this text.
+pub spec fn is_told(
+  file: RulesFile,
+  area_id: Str,
+  item_id: Str,
+  language: Str,
+  case: Case,
+  text: Str,
+) -> Bool {
+  any step in file.steps {
+    needs_step(file, area_id, item_id, case, step) and step.text.get(language) == text
+  }
+}
+
+// Rule 5: whatever the item could still be, the file gives it this category and just these steps.
+pub spec fn is_no_guess(
+  file: RulesFile,
+  area_id: Str,
+  language: Str,
+  known: Map<Text, Value>,
+  answer: Answer,
+) -> Bool {
+  every case: Case {
+    if could_be(file, answer.item.id, known, case) {
+      answer.category.id == category_of(file, area_id, answer.item.id, case) and every text: Text {
+        answer.steps.has(text) == is_told(file, area_id, answer.item.id, language, case, text)
+      }
+    }
+  }
+}
+
+// Whether the reply is right for a resident of this area who has this item, and has sent `known`.
+pub spec fn keeps_rules(
+  file: RulesFile,
+  area_id: Str,
+  item_id: Str,
+  language: Str,
+  known: Map<Text, Value>,
+  now: Moment,
+  reply: Reply,
+) -> Bool {
+  if not are_understood(file, known) { return reply is :error(_) }
+  match reply {
+    :answer(answer) => answer.item.id == item_id
+      and is_no_guess(file, area_id, language, known, answer)
+      and is_next_collection(file, area_id, answer.category.id, now, answer.collection)
+    :question(question) => question.item.id == item_id
+    :unknown_item(_) | :pad(_) | :error(_) => false
   }
 }

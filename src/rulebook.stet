@@ -237,6 +237,22 @@ pub spec fn Rulebook.is_first_alike(self, at: Int, language: Str) -> Bool {
     and every earlier in 0..at { @step_text(earlier, language) != @step_text(at, language) }
 }
 
+pub spec fn Rulebook.has_first_alike(self, text: Str, language: Str) -> Bool {
+  any at: Size {
+    @is_first_alike(at, language) and @step_text(at, language) == text
+  }
+}
+
+pub proof fn some_step_is_first(book: Rulebook, text: Str, language: Str) {
+  require any step in book.file.steps { step.text.get(language) == text }
+
+  claim book.has_first_alike(text, language)
+
+  if book.file.steps.find_where(step => step.text.get(language) == text) is some(at) {
+    prove book.is_first_alike(at, language) and book.step_text(at, language) == text
+  }
+}
+
 // Whether the instruction stands for one of the steps that this case needs.
 pub spec fn Rulebook.needs(
   self,

@@ -1,4 +1,6 @@
 // Works out the reply to a request.
+part proofs/advice
+
 import time { Timestamp }
 import ./calendar
 import ./details { Value }
@@ -6,7 +8,7 @@ import ./promises
 import ./protocol { Answer, Collection, Named, Question, Refusal, Reply, Request, Suggestions }
 import ./questions { Options }
 import ./rulebook { Rulebook }
-import ./sorting { Case, Outcome }
+import ./sorting { Case, Outcome, Sorter }
 
 // A request whose block and item have been recognized.
 type Inquiry { book: read Rulebook, area_id: Text, item_id: Text, language: Text, now: Moment }
@@ -48,6 +50,7 @@ fn Inquiry.collection(self, category_id: Str) -> Collection? {
 
 spec fn Inquiry.is_outcome_of(self, case: Case, outcome: Outcome) -> Bool {
   outcome.category == promises.category_of(@book.file, @area_id, @item_id, case)
+    and outcome.instructions.strictly_sorted((a, b) => a < b)
     and every at: Size {
       outcome.instructions.has(at) == @book.needs(@area_id, @item_id, @language, case, at)
     }
@@ -82,6 +85,9 @@ fn Inquiry.answer(self, outcome: Outcome) -> Answer {
 }
 
 fn Inquiry.question(self, position: Size) -> Question {
+  claim result.item.id == @item_id and @book.file.details.keys().get(position) == result.detail
+  claim promises.is_put_fairly(@book.file, @language, result)
+
   detail_id = @book.file.details.keys()[position]
   detail = @book.file.details[detail_id]
   Question {
@@ -139,7 +145,11 @@ fn Inquiry.reply(self, known: Map<Text, Value>) -> Reply {
 
       :answer(@answer(outcome))
     }
-    :ask(detail) => :question(@question(detail))
+    :ask(detail) => {
+      question = @question(detail)
+      proof matters_to_the_resident(self, known, sorter, possible, detail, question.detail)
+      :question(question)
+    }
   }
 }
 

@@ -3,7 +3,7 @@
 import time { Date }
 import ./calendar
 import ./details { Detail, Value }
-import ./protocol { Answer, Collection, Reply }
+import ./protocol { Answer, Collection, Question, Reply }
 import ./rules_file { Ids, OptionsByDetail, RulesFile, Step }
 import ./sorting { Case }
 
@@ -191,6 +191,60 @@ pub spec fn is_no_guess(
   }
 }
 
+// Whether the file gives two cases different categories, or steps that read differently.
+pub spec fn are_told_apart(
+  file: RulesFile,
+  area_id: Str,
+  item_id: Str,
+  language: Str,
+  one: Case,
+  other: Case,
+) -> Bool {
+  opaque
+  category_of(file, area_id, item_id, one) != category_of(file, area_id, item_id, other)
+    or any text: Text {
+      is_told(file, area_id, item_id, language, one, text)
+        != is_told(file, area_id, item_id, language, other, text)
+    }
+}
+
+pub spec fn differ_only_in(file: RulesFile, detail_id: Str, one: Case, other: Case) -> Bool {
+  opaque
+  every id, _ in file.details {
+    id == detail_id or option_in(file, one, id) == option_in(file, other, id)
+  }
+}
+
+// Rule 4: the item could be either of two things that differ in this detail alone, and have
+// different results.
+pub spec fn is_worth_asking(
+  file: RulesFile,
+  area_id: Str,
+  item_id: Str,
+  language: Str,
+  known: Map<Text, Value>,
+  detail_id: Str,
+) -> Bool {
+  opaque
+  any one: Case, other: Case {
+    could_be(file, item_id, known, one)
+      and could_be(file, item_id, known, other)
+      and differ_only_in(file, detail_id, one, other)
+      and are_told_apart(file, area_id, item_id, language, one, other)
+  }
+}
+
+// Whether a question has its own detail's words, and all of its options.
+pub spec fn is_put_fairly(file: RulesFile, language: Str, question: Question) -> Bool {
+  detail = file.details.get(question.detail) else return false
+  detail.question.get(language) == question.text
+    and question.options.size == detail.options.size
+    and every at, entry in detail.options.entry_list() {
+      question.options[at].id == entry.key
+        and entry.value.name.get(language) == question.options[at].name
+    }
+}
+
 // Whether the reply is right for a resident of this area who has this item, and has sent `known`.
 pub spec fn keeps_rules(
   file: RulesFile,
@@ -207,6 +261,9 @@ pub spec fn keeps_rules(
       and is_no_guess(file, area_id, language, known, answer)
       and is_next_collection(file, area_id, answer.category.id, now, answer.collection)
     :question(question) => question.item.id == item_id
+      and is_worth_asking(file, area_id, item_id, language, known, question.detail)
+      and is_put_fairly(file, language, question)
+      and not known.has(question.detail)  // So the questions come to an end.
     :unknown_item(_) | :pad(_) | :error(_) => false
   }
 }

@@ -15,7 +15,7 @@ pub spec fn is_possible(case: [Size], possible: [Options]) -> Bool {
 }
 
 // Whether two items that differ in nothing but this detail could be treated differently.
-spec fn matters(sorter: Sorter, possible: [Options], detail: Int) -> Bool {
+pub spec fn matters(sorter: Sorter, possible: [Options], detail: Int) -> Bool {
   any one: Case, other: Case {
     is_possible(one, possible)
       and is_possible(other, possible)

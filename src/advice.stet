@@ -57,7 +57,12 @@ spec fn Inquiry.is_outcome_of(self, case: Case, outcome: Outcome) -> Bool {
 }
 
 fn Inquiry.answer(self, outcome: Outcome) -> Answer {
-  claim result.item.id == @item_id and result.category.id == outcome.category
+  claim promises.is_item(@book.file, @item_id, @language, result.item)
+  claim result.category.id == outcome.category
+  claim if any case: Case { @is_outcome_of(case, outcome) } {
+    promises.is_answer_as_written(@book.file, @language, result)
+  }
+
   claim promises.is_next_collection(@book.file, @area_id, outcome.category, @now, result.collection)
   claim every case: Case, text: Text {
     if @is_outcome_of(case, outcome) {
@@ -85,8 +90,9 @@ fn Inquiry.answer(self, outcome: Outcome) -> Answer {
 }
 
 fn Inquiry.question(self, position: Size) -> Question {
-  claim result.item.id == @item_id and @book.file.details.keys().get(position) == result.detail
-  claim promises.is_put_fairly(@book.file, @language, result)
+  claim promises.is_item(@book.file, @item_id, @language, result.item)
+  claim @book.file.details.keys().get(position) == result.detail
+  claim promises.is_question_as_written(@book.file, @language, result)
 
   detail_id = @book.file.details.keys()[position]
   detail = @book.file.details[detail_id]

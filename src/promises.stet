@@ -3,7 +3,7 @@
 import time { Date }
 import ./calendar
 import ./details { Detail, Value }
-import ./protocol { Answer, Collection, Question, Reply }
+import ./protocol { Answer, Collection, Named, Question, Reply }
 import ./rules_file { Ids, OptionsByDetail, RulesFile, Step }
 import ./sorting { Case }
 
@@ -234,8 +234,22 @@ pub spec fn is_worth_asking(
   }
 }
 
+// Whether an answer has its own category's name and method, and says no step twice.
+pub spec fn is_answer_as_written(file: RulesFile, language: Str, answer: Answer) -> Bool {
+  category = file.categories.get(answer.category.id) else return false
+  category.name.get(language) == answer.category.name
+    and category.method == answer.method
+    and answer.steps.all_distinct(step => step)
+}
+
+pub spec fn is_item(file: RulesFile, item_id: Str, language: Str, named: Named) -> Bool {
+  named.id == item_id
+    and file.items.get(item_id) is some(item)
+    and item.name.get(language) == named.name
+}
+
 // Whether a question has its own detail's words, and all of its options.
-pub spec fn is_put_fairly(file: RulesFile, language: Str, question: Question) -> Bool {
+pub spec fn is_question_as_written(file: RulesFile, language: Str, question: Question) -> Bool {
   detail = file.details.get(question.detail) else return false
   detail.question.get(language) == question.text
     and question.options.size == detail.options.size
@@ -257,12 +271,14 @@ pub spec fn keeps_rules(
 ) -> Bool {
   if not are_understood(file, known) { return reply is :error(_) }
   match reply {
-    :answer(answer) => answer.item.id == item_id
+    :answer(answer) => is_item(file, item_id, language, answer.item)
+      and is_answer_as_written(file, language, answer)
+      and (any case: Case { could_be(file, item_id, known, case) })
       and is_no_guess(file, area_id, language, known, answer)
       and is_next_collection(file, area_id, answer.category.id, now, answer.collection)
-    :question(question) => question.item.id == item_id
+    :question(question) => is_item(file, item_id, language, question.item)
       and is_worth_asking(file, area_id, item_id, language, known, question.detail)
-      and is_put_fairly(file, language, question)
+      and is_question_as_written(file, language, question)
       and not known.has(question.detail)  // So the questions come to an end.
     :unknown_item(_) | :pad(_) | :error(_) => false
   }

@@ -153,6 +153,7 @@ pub fn decide(sorter: Sorter, possible: [Options]) -> Decision {
     }
   }
 
+  claim any case: Case { is_possible(case, possible) }
   claim if result is :ask(detail) { matters(sorter, possible, detail) }
 
   if Goal.category.best_question(sorter, possible) is some(detail) { return :ask(detail) }

@@ -1,5 +1,6 @@
 import json
 import ./helpers { book_from, sample_book, sample_with, tokyo }
+import ./rules_file { Ids, OptionsByDetail, RulesFile }
 
 fn request_for(block: Str, item: Str, known: Str) -> Request {
   details = json.try_decode<Map<Text, Value>>(known) else panic("not details")
@@ -190,6 +191,121 @@ test "any name at any time gets a reply, and never a cutoff that has passed" (
     if advise(book, request_for("1-1", item, `{}`), now) is :answer(answer)
         and answer.collection is some(collection) {
       expect time.parse(collection.put_out_by) is some(cutoff) and now < cutoff
+    }
+  }
+}
+
+// These choose among the sample's entries by number, and wrap around.
+data DrawnEntry { is_for_one_item: Bool, area: u8?, when: List<(u8, u8)>, choice: u8 }
+
+fn nth<T>(entries: Map<Text, T>, number: Int) -> Text { entries.keys()[number % entries.size] }
+
+fn only<T>(entries: Map<Text, T>, number: u8?) -> Ids? { [nth(entries, try number)] }
+
+fn DrawnEntry.items(self) -> Ids? {
+  if @is_for_one_item { ["toy"] } else { none }
+}
+
+fn DrawnEntry.options(self, file: RulesFile) -> OptionsByDetail {
+  var when: OptionsByDetail = Map()
+  for (detail, option) in @when {
+    id = nth(file.details, detail)
+    option_id = nth(file.details[id].options, option)
+    when[id] = if when.get(id) is some(ids) { ids + [option_id] } else { [option_id] }
+  }
+
+  when
+}
+
+// The sample, with more rules and steps before its own. Some steps are alike in one language only.
+fn sample_plus(rules: [DrawnEntry], steps: [DrawnEntry]) -> Rulebook {
+  var file = copy sample_book().file
+  for rule in rules {
+    file.rules.insert(0, rules_file.Rule {
+      items: rule.items(),
+      areas: only(file.areas, rule.area),
+      when: rule.options(file),
+      category: nth(file.categories, rule.choice),
+    })
+  }
+
+  for step in steps {
+    file.steps.insert(0, rules_file.Step {
+      items: step.items(),
+      areas: only(file.areas, step.area),
+      categories: none,
+      when: step.options(file),
+      text: Map.of_pairs([("ja", "手順{step.choice % 2}"), ("en", "Step {step.choice % 3}")]),
+    })
+  }
+
+  book_from(json.encode(file))
+}
+
+// Reads the category and the steps off the file, for an item whose every detail is known.
+fn by_hand(
+  file: RulesFile,
+  area: Str,
+  item: Str,
+  truth: Map<Text, Text>,
+  language: Str,
+) -> (Text, List<Text>) {
+  var category = copy file.otherwise, steps = Set<Text>()
+  for rule in reverse file.rules {
+    if allows(rule.areas, area)
+        and allows(rule.items, item)
+        and rule.when.all((id, ids) => ids.has(truth[id])) {
+      category = rule.category
+    }
+  }
+
+  for step in file.steps {
+    if allows(step.areas, area)
+        and allows(step.items, item)
+        and allows(step.categories, category)
+        and step.when.all((id, ids) => ids.has(truth[id])) {
+      steps.add(step.text[language])
+    }
+  }
+
+  in_order = Set.of(file.steps.map(step => step.text[language])).keys()
+  (category, in_order.filter(text => steps.has(text)))
+}
+
+fn allows(limit: Ids?, id: Str) -> Bool { limit?.has(id) else true }
+
+// The claims say nothing about a call that panics, so this also shows that a reply comes.
+test "a resident who answers truly is told what the file says of their item" (
+  rules: List<DrawnEntry>,
+  steps: List<DrawnEntry>,
+  options: [u8; 5],
+) {
+  book = sample_plus(rules, steps)
+  truth = Map.of([0, 1, 2, 3, 4], at => {
+    id = nth(book.file.details, at)
+    (id, nth(book.file.details[id].options, options[at]))
+  })
+
+  for (area, language) in [("east", "ja"), ("west", "en")] {
+    for item in ["toy", "knife"] {
+      var request = Request { id: none, block: book.file.areas[area].blocks[0], item, language }
+
+      // They speak up only where what's taken on trust isn't true.
+      for id, option in truth {
+        is_trusted = book.file.items[item].details.get(id)?.has(option)
+          else ((book.file.details[id].usually else option) == option)
+        if not is_trusted { request.details[id] = :option(option) }
+      }
+
+      now = tokyo("2027-01-08T12:00:00")
+      while advise(book, request, now) is :question(question) {
+        expect not request.details.has(question.detail)
+        request.details[question.detail] = :option(truth[question.detail])
+      }
+
+      :answer(answer) = advise(book, request, now) else panic("no answer")
+      expect (answer.category.id, answer.steps) == by_hand(book.file, area, item, truth, language)
+      expect (answer.collection is not none) == (answer.method is :curbside)
     }
   }
 }

@@ -67,12 +67,8 @@ test "of two questions that can't settle it, the one that leaves fewer categorie
 
 type Few = Int where 0 <= it <= 2
 
-test "a resident who answers truly gets their item's outcome, and is asked nothing twice" (
-  rules: List<(List<(Few, Few)>, Few)>,
-  steps: List<(Few, Few)>,
-  item: [Few; 3],
-) {
-  sorter = Sorter {
+fn drawn_sorter(rules: [(List<(Few, Few)>, Few)], steps: [(Few, Few)]) -> Sorter {
+  Sorter {
     rules: rules.map(((tests, category)) => Rule {
       conditions: tests.map(((detail, option)) => when(detail, option)),
       category: "{category}",
@@ -84,7 +80,14 @@ test "a resident who answers truly gets their item's outcome, and is asked nothi
       instruction: detail,
     }),
   }
+}
 
+test "a resident who answers truly gets their item's outcome, and is asked nothing twice" (
+  rules: List<(List<(Few, Few)>, Few)>,
+  steps: List<(Few, Few)>,
+  item: [Few; 3],
+) {
+  sorter = drawn_sorter(rules, steps)
   var possible: List<Options> = [[0, 1, 2], [0, 1, 2], [0, 1, 2]]
   while decide(sorter, possible) is :ask(detail) {
     expect possible[detail].size > 1
@@ -92,4 +95,41 @@ test "a resident who answers truly gets their item's outcome, and is asked nothi
   }
 
   expect decide(sorter, possible) == :settled(sorter.outcome([item[0], item[1], item[2]]))
+}
+
+test "the question settles the most cases, then leaves the fewest categories, then comes first" (
+  rules: List<(List<(Few, Few)>, Few)>,
+  steps: List<(Few, Few)>,
+) {
+  sorter = drawn_sorter(rules, steps)
+  var cases = List<Case>()
+  for a in 0..3 {
+    for b in 0..2 {
+      for c in 0..3 { cases.push([a, b, c]) }
+    }
+  }
+
+  var scores = List<(Int, Int, Size)>()
+  for detail in 0..3 {
+    var settled = 0, left_open = 0, can_matter = false
+    for case in cases {
+      var categories = Set<Text>()
+      for other in cases {
+        if other[detail] == case[detail] { categories.add(sorter.category(other)) }
+        if [0, 1, 2].all(at => at == detail or other[at] == case[at])
+            and sorter.category(other) != sorter.category(case) {
+          can_matter = true
+        }
+      }
+
+      if categories.size == 1 { settled += 1 }
+      left_open += categories.size
+    }
+
+    if can_matter { scores.push((-settled, left_open, detail)) }
+  }
+
+  if scores.min() is some((_, _, best)) {
+    expect decide(sorter, [[0, 1, 2], [0, 1], [0, 1, 2]]) == :ask(best)
+  }
 }

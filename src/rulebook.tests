@@ -115,3 +115,41 @@ test "every name and block in the sample finds its own entry, as written and res
 test "an item's name can't be another's id" {
   expect complaint("残飯", "Other") == "item other: other is also a name of food-scraps"
 }
+
+// Whether the sample is refused whichever one `right` in it is changed to `wrong`.
+fn is_refused_everywhere(right: Str, wrong: Str) -> Bool {
+  pieces = helpers.sample_rules.utf8_lossy().split_text(right).map(piece => "{piece}")
+  expect pieces.size > 1
+  for at in 1..pieces.size {
+    file =
+      json.decode_strict<RulesFile>(pieces[..at].join(right) + wrong + pieces[at..].join(right))
+    _ = Rulebook(file) catch _ { continue }
+    return false
+  }
+
+  true
+}
+
+// Either would make a request panic, or a rule silently match nothing.
+test "a missing translation or a misspelled id is refused wherever it is" {
+  expect is_refused_everywhere(`"en":`, `"fr":`)
+  for field in ["items", "areas", "categories", "size", "material", "battery", "condition"] {
+    start = `"` + field + `": [`
+    expect is_refused_everywhere(start, start + `"x", `)
+  }
+
+  for field in ["category", "usually", "unlisted_item"] {
+    start = `"` + field + `": "`
+    expect is_refused_everywhere(start, start + "x")
+  }
+
+  expect is_refused_everywhere(`"when": {`, `"when": {"x": ["y"], `)
+  expect is_refused_everywhere(`"when": {`, `"areas": ["x"], "when": {`)
+}
+
+test "a blank block, an empty reading or a detail with no options is refused" {
+  expect complaint(`"2-3"`, `"丁目"`) == "area west: a block is blank"
+  expect complaint(`"壜"`, `""`) == "readings: a kanji is empty"
+  no_options = `"age": {"question": {"ja": "?", "en": "?"}, "options": {}}, `
+  expect complaint(`"size": {`, no_options + `"size": {`) == "detail age: has no options"
+}

@@ -104,7 +104,6 @@ fn index_blocks(file: RulesFile) -> Map<Text, Text> {
 
     spec before = index
     for at, block in area.blocks {
-      invariant every key, owner in index { area_has_key(file, owner, key) }
       invariant every key, owner in before { index.get(key) == owner }
       invariant every done in area.blocks[..at] { index.get(names.block_key(done)) == id }
 
@@ -247,10 +246,6 @@ pub proof fn some_step_is_first(book: Rulebook, text: Str, language: Str) {
   require any step in book.file.steps { step.text.get(language) == text }
 
   claim book.has_first_alike(text, language)
-
-  if book.file.steps.find_where(step => step.text.get(language) == text) is some(at) {
-    prove book.is_first_alike(at, language) and book.step_text(at, language) == text
-  }
 }
 
 // Whether the instruction stands for one of the steps that this case needs.

@@ -29,8 +29,8 @@ proof fn different_outcomes_read_differently(
     else b.instructions.first_where(at => not a.instructions.has(at))
   if odd is some(at) {
     if inquiry.book.step_text(at, inquiry.language) is some(text) {
-      instruction_is_told(inquiry, one, a, at, text)
-      instruction_is_told(inquiry, other, b, at, text)
+      instruction_is_told(inquiry, one, a, at, text)    // Just one case is told this text,
+      instruction_is_told(inquiry, other, b, at, text)  // since just one has its instruction.
     }
   } else {
     same_members_sorted(a.instructions, b.instructions, (x, y) => x < y)

@@ -4,6 +4,7 @@
 - SPEC.md gives neither a wire format nor the association's rules. A request and its reply are each one JSON datagram, and the rules come from a file that the association writes. sample-rules.json is made up, and has to be replaced before residents rely on it.
 - Should bulky waste have a date? Its pickup is booked, so an answer gives the step for booking and no date. The same goes for items that are dropped off.
 - Do national holidays stop a collection? Tokyo's wards mostly collect on them, so only the changes in the rules file count.
+- Should punctuation between digits count in a name? It's ignored like any other, so 1.8L and 18L are one name, and a file that gives them to two items is refused.
 
 ## Rules that always hold
 1. I'm never offered a collection whose morning cutoff has passed.

@@ -31,6 +31,12 @@ test "a blank name or a missing translation is refused" {
 expect sample_book().find_area("一丁目十二番") == "east"
 expect sample_book().find_area(each("11-2", "1", "1-2-3", "")) is none
 
+test "block 2, house 1 isn't taken for block 2-1" {
+  expect sample_book().find_area(each("2番1", "2番地1", "2-ban 1")) is none
+}
+
+expect sample_book().find_area("2-ban, chome 1") is none
+
 test "a block can't be in two areas" {
   expect complaint(`"2-3"`, `"1 chome 3"`) == `area west: block "1 chome 3" is listed twice`
 }

@@ -22,6 +22,6 @@
 - A detail that the display sends replaces what the item's entry says, so a question lists all of its options. An unknown detail or field is an error.
 - Names match whatever their width, case, kind of kana, small kana, spaces, punctuation, or way of writing a long vowel. A dash after a kana is a long vowel, and a long vowel counts unless it ends the name. Voicing marks and accents count.
 - A near miss is never taken as a match. Up to three are suggested, followed by the item for anything unlisted.
-- 1-2, 一丁目二番 and 1-chome 2 are the same block. An address with a house number, such as 1-2-3, isn't a block. Nor is one whose chome comes last, such as 2-ban 1-chome or 2-1-chome, since its order would be a guess.
+- 1-2, 一丁目二番 and 1-chome 2 are the same block. An address with a house number, such as 1-2-3 or 2番1, isn't a block. Nor is one whose chome comes last, such as 2-ban 1-chome or 2-1-chome, since its order would be a guess.
 - A closure beats a moved or an extra collection. A move takes only that day's regular collections, and can't be listed twice.
 - A datagram gets no reply if it's too large, isn't JSON, or has neither a block nor an item as text.

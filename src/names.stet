@@ -146,20 +146,24 @@ fn address_parts(address: Str) -> List<Text> {
   parts
 }
 
-fn count_numbers(parts: [Text]) -> Size { parts.count(each => each[0].is_digit()) }
+fn is_number(text: Str) -> Bool { text[0].is_digit() }
 
 // 一丁目2番 and 1-chome 2 both become 1-2. Numbers are kept apart, so that 1-12 isn't 11-2. A word
-// is kept if it shows that the chome may not be the first number, so that 2-ban 1-chome isn't 2-1.
+// is kept if it shows that the numbers may not be a chome and then a ban, so that neither 2-ban
+// 1-chome nor 2番1 (block 2, house 1) is 2-1.
 pub fn block_key(block: Str) -> Text {
   parts = address_parts(block)
-  var kept = List<Text>()
+  last_number = parts.find_last_where(is_number) else 0
+  var kept = List<Text>(), has_chome = false
   for at, each in parts {
+    is_after_numbers = at > last_number
     if chome_words.has(each) {
-      if count_numbers(kept.last_items(2)) == 2 and count_numbers(parts[at..]) == 0 {
-        kept.push("chome")
-      }
+      comes_last = is_after_numbers and kept.last_items(2).count(is_number) == 2
+      if has_chome or comes_last { kept.push("chome") }
+      has_chome = true
     } else if ban_words.has(each) {
-      if count_numbers(kept.last_items(1)) == 0 { kept.push("ban") }
+      comes_first = not kept.last_items(1).any(is_number) or not (has_chome or is_after_numbers)
+      if comes_first { kept.push("ban") }
     } else if each is not "の" | "ノ" {
       kept.push(each)
     }

@@ -23,6 +23,12 @@ test "two items can't share a name, however it's spelled" {
     == `item pet-bottle: "ペットボトル" is also a name of food-scraps`
 }
 
+test "a 1.8-liter can isn't taken for the listed 18-liter one" {
+  book = helpers.book_from(sample_with("スチール缶", "18L缶"))
+  expect book.find_item("18L缶") is not none
+  expect book.find_item("1.8L缶") is none
+}
+
 test "a blank name or a missing translation is refused" {
   expect complaint("残飯", "・") == "item food-scraps: a name is blank"
   expect complaint(`, "en": "Burnable"`, "") == "category burnable: needs a translation for en"

@@ -36,6 +36,21 @@ test "a reading applies whatever the spaces, punctuation and kind of kana in it"
   expect item_key("取っ手", dictionary) == item_key("とって", dictionary)
 }
 
+test "two numbers in a name aren't run together, however the mark between them is typed" (
+  first: u16,
+  second: u16,
+) {
+  var usual_names = List<Text>()
+  for marks in ["\u{200b}", ".．,。、", "/\u{ff0f}\u{2044}", "-ー〜~−", "×", ":："] {
+    names = marks.char_list().map(mark => "({first}{mark}{second}L)缶")
+    for name in names { expect key(name) == key(names[0]) }
+    usual_names.push(names[0])
+  }
+
+  expect clash(usual_names) is none
+  expect key("No.{first}-A/{second}.") == key("no{first}a{second}")
+}
+
 test "spaces around a name never matter" (name: Text) { expect key(" {name}　") == key(name) }
 
 expect block_key(each("1-2", "１－２", "1ー2", "一丁目二番", "1丁目2番地", "1の2", "1-Chome 02"))

@@ -4,7 +4,6 @@
 - SPEC.md gives neither a wire format nor the association's rules. A request and its reply are each one JSON datagram, and the rules come from a file that the association writes. sample-rules.json is made up, and has to be replaced before residents rely on it.
 - Should bulky waste have a date? Its pickup is booked, so an answer gives the step for booking and no date. The same goes for items that are dropped off.
 - Do national holidays stop a collection? Tokyo's wards mostly collect on them, so only the changes in the rules file count.
-- Should punctuation between digits count in a name? It's ignored like any other, so 1.8L and 18L are one name, and a file that gives them to two items is refused.
 
 ## Rules that always hold
 1. I'm never offered a collection whose morning cutoff has passed.
@@ -20,7 +19,7 @@
 - A detail that changes only the steps is asked about too, once the category is settled.
 - Steps that read the same in the resident's language are one step, which comes where the file first has those words.
 - A detail that the display sends replaces what the item's entry says, so a question lists all of its options. An unknown detail or field is an error.
-- Names match whatever their width, case, kind of kana, small kana, spaces, punctuation, or way of writing a long vowel. A dash after a kana is a long vowel, and a long vowel counts unless it ends the name. Voicing marks and accents count.
+- Names match whatever their width, case, kind of kana, small kana, spaces, punctuation, or way of writing a long vowel. A dash after a kana is a long vowel, and a long vowel counts unless it ends the name. Voicing marks and accents count. So does punctuation between digits, where a comma is the same as a point: 1.8L isn't 18L, and 1,000ml isn't 1000ml.
 - A near miss is never taken as a match. Up to three are suggested, followed by the item for anything unlisted.
 - 1-2, 一丁目二番 and 1-chome 2 are the same block. An address with a house number, such as 1-2-3 or 2番1, isn't a block. Nor is one whose chome comes last, such as 2-ban 1-chome or 2-1-chome, since its order would be a guess.
 - A closure beats a moved or an extra collection. A move takes only that day's regular collections, and can't be listed twice.

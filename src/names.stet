@@ -42,9 +42,9 @@ fn to_hiragana(c: Char) -> Char {
 // These are often typed in place of one another.
 fn is_dash(c: Char) -> Bool { c is 'ー' | '-' | '\u{2010}'..='\u{2015}' | '−' | '~' | '〜' }
 
-fn is_ignored(c: Char) -> Bool {
-  c.is_space() or unicode.is_punctuation_or_symbol(c) or unicode.is_default_ignorable(c)
-}
+fn is_mark(c: Char) -> Bool { is_dash(c) or unicode.is_punctuation_or_symbol(c) }
+
+fn is_invisible(c: Char) -> Bool { c.is_space() or unicode.is_default_ignorable(c) }
 
 // Evens out width and case. A voicing mark that was typed by itself joins the kana before it.
 fn fold(text: Str) -> Text {
@@ -55,20 +55,34 @@ fn lengthens(before: Str, c: Char) -> Bool {
   previous = before.last_bytes("あ".size)
   previous.size == "あ".size
     and Vowel.all.any(
-      vowel => vowel.kana.contains(previous) and (is_dash(c) or vowel.lengthened_by.contains("{c}"))
+      vowel => vowel.kana.contains(previous) and (c == 'ー' or vowel.lengthened_by.contains("{c}"))
     )
 }
 
-// Evens out the ways of writing a text, but for its kanji and its long vowels.
+// Evens out the ways of typing a decimal point, a fraction's slash or a range's dash.
+fn plain_mark(mark: Char) -> Char {
+  match mark {
+    ',' | '、' | '。' => '.'
+    '\u{2044}' => '/'
+    else => if is_dash(mark) { '-' } else { mark }
+  }
+}
+
+// Evens out the ways of writing a text, but for its kanji and its long vowels. Punctuation is kept
+// only between digits, so that 1.8L isn't 18L.
 fn plain_spelling(text: Str) -> Text {
-  var plain = "", is_after_kana = false
+  var plain = "", previous: Char = ' ', marks = ""
   for typed in fold(text).chars {
     c = to_hiragana(typed)
-    if is_dash(c) {
-      if is_after_kana { plain.add("ー") }
-    } else if not is_ignored(c) {
+    if is_dash(c) and previous is 'ぁ'..='ゖ' {
+      plain.add("ー")
+    } else if is_mark(c) {
+      marks.push_char(plain_mark(c))
+    } else if not is_invisible(c) {
+      if previous.is_digit() and c.is_digit() { plain.add(marks) }
       plain.push_char(c)
-      is_after_kana = c is 'ぁ'..='ゖ'
+      previous = c
+      marks.clear()
     }
   }
 
@@ -94,7 +108,7 @@ pub fn item_key(name: Str, dictionary: Dictionary) -> Text {
 
   var key = ""
   for c in sounds.chars {
-    if lengthens(key, c) { key.add("ー") } else if not is_dash(c) { key.push_char(c) }
+    if lengthens(key, c) { key.add("ー") } else if c != 'ー' { key.push_char(c) }
   }
 
   key.trim_suffix("ー")
@@ -109,7 +123,7 @@ type AddressPart = number | word | gap
 
 fn address_part(c: Char) -> AddressPart {
   if c.is_digit() or c == '十' or kanji_digits.has(c) { return :number }
-  if is_dash(c) or is_ignored(c) { :gap } else { :word }
+  if is_mark(c) or c.is_space() { :gap } else { :word }
 }
 
 // Writes a number such as 二十三 or 03 in plain digits.

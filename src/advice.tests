@@ -113,10 +113,9 @@ test "bulky waste has a step for booking it, and no date" {
 }
 
 // Returns the date of the item's next collection, followed by the holidays that changed it.
-fn next_date(block: Str, item: Str, today: Str) -> Text {
+fn next_date(block: Str, item: Str, today: Str, book: Rulebook = sample_book()) -> Text {
   request = request_for(block, item, `{"condition":"clean"}`)
-  :answer(answer) =
-    advise(sample_book(), request, tokyo("{today}T12:00:00")) else panic("no answer")
+  :answer(answer) = advise(book, request, tokyo("{today}T12:00:00")) else panic("no answer")
   collection = answer.collection else return "none"
   "{collection.date} {collection.holidays.join(", ")}".trim()
 }
@@ -127,6 +126,12 @@ test "a holiday changes only the areas and categories that it names" {
   expect next_date("2-1", "food scraps", "2027-12-29") == "2027-12-30 Extra year-end collection"
   expect next_date("2-1", "PET bottle", "2027-12-29") == "2027-12-30"
   expect next_date("1-1", "food scraps", "2027-12-29") == "2027-12-30"
+}
+
+test "a holiday isn't named for a day that has a collection anyway" {
+  // The extra day is a Thursday, when the west's PET bottles are always collected.
+  book = book_from(sample_with(`"categories": ["burnable"],`, ""))
+  expect next_date("2-1", "PET bottle", "2027-12-29", book) == "2027-12-30"
 }
 
 test "nothing is collected over the New Year" {

@@ -160,3 +160,28 @@ test "a change explains the date if the date would be another without it" (
     }
   }
 }
+
+// Whether the mark adds or rubs out a ring from `first` through `last`. It may need one of the
+// other marks to do so, as a closure needs an extra day to cancel.
+fn Mark.alters(self, days: [RegularDay], others: [Mark], first: Square, last: Square) -> Bool {
+  companies: List<List<Mark>> = [[]] + others.map(other => [other])
+  companies.any(company => {
+    ringed_squares(days, company)[first..last + 1]
+      != ringed_squares(days, company + [self])[first..last + 1]
+  })
+}
+
+test "a change explains the date only if it adds or takes away a collection by then" (
+  days: List<RegularDay>,
+  marks: List<Mark>,
+  today: Square,
+) {
+  schedule = marked_schedule(days, marks)
+  wait = ringed_squares(days, marks)[today..].find(true) else return
+  next = today + wait
+  for at, mark in marks {
+    if schedule.is_explained_by(mark.change(), date_of(next), tokyo("{date_of(today)}T07:00:00")) {
+      expect mark.alters(days, marks[..at] + marks[at + 1..], today, next)
+    }
+  }
+}

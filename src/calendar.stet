@@ -72,7 +72,9 @@ fn Change.closes(self, date: Date) -> Bool {
   self is :closed(closure) and closure.from <= date <= closure.through
 }
 
-fn Change.moves_away(self, date: Date) -> Bool { self is :moved(move) and move.from == date }
+fn Change.moves_away(self, date: Date) -> Bool {
+  self is :moved(move) and move.from == date and move.to != date
+}
 
 fn Schedule.adds(self, change: Change, date: Date) -> Bool {
   match change {
@@ -82,10 +84,13 @@ fn Schedule.adds(self, change: Change, date: Date) -> Bool {
   }
 }
 
+fn Schedule.stays_regular(self, date: Date) -> Bool {
+  @is_regular(date) and not @changes.any(change => change.moves_away(date))
+}
+
 // Whether the date would have a collection if nothing were closed.
 fn Schedule.is_planned(self, date: Date) -> Bool {
-  @changes.any(change => @adds(change, date))
-    or (@is_regular(date) and not @changes.any(change => change.moves_away(date)))
+  @changes.any(change => @adds(change, date)) or @stays_regular(date)
 }
 
 fn Schedule.collects_on(self, date: Date) -> Bool {
@@ -149,7 +154,8 @@ pub fn Schedule.next_collection(self, now: Moment) -> Date? {
 // Whether `change` is a reason why the next collection is on `next`: it put one there, or took away
 // an earlier one that could still have been caught.
 pub fn Schedule.is_explained_by(self, change: Change, next: Date, now: Moment) -> Bool {
-  @adds(change, next) or time.date(now).through(next).any(date => {
+  if @adds(change, next) and not @stays_regular(next) { return true }
+  time.date(now).through(next).any(date => {
     is_lost =
       (change.closes(date) and @is_planned(date)) or (change.moves_away(date) and @is_regular(date))
     is_lost and date < next and now < @cutoff_on(date)

@@ -134,6 +134,13 @@ test "a holiday isn't named for a day that has a collection anyway" {
   expect next_date("2-1", "PET bottle", "2027-12-29", book) == "2027-12-30"
 }
 
+test "a holiday that makes two changes is named once" {
+  catch_up =
+    `{"name": {"ja": "年末年始", "en": "New Year holidays"}, "change": {"extra": "2028-01-04"}},`
+  book = book_from(sample_with(`"holidays": [`, `"holidays": [` + catch_up))
+  expect next_date("1-1", "food scraps", "2027-12-30", book) == "2028-01-04 New Year holidays"
+}
+
 test "nothing is collected over the New Year" {
   expect next_date("1-1", "food scraps", "2027-12-30") == "2028-01-06 New Year holidays"
   expect next_date("2-1", "food scraps", "2027-12-30") == "2028-01-04 New Year holidays"

@@ -44,7 +44,7 @@ fn Inquiry.collection(self, category_id: Str) -> Collection? {
     date,
     weekday: calendar.weekday_of(date),
     put_out_by: tokyo_timestamp(schedule.cutoff_on(date)),
-    holidays: holidays.map(holiday => holiday.name[@language]),
+    holidays: Set.of(holidays.map(holiday => holiday.name[@language])),
   }
 }
 

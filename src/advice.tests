@@ -117,7 +117,7 @@ fn next_date(block: Str, item: Str, today: Str, book: Rulebook = sample_book()) 
   request = request_for(block, item, `{"condition":"clean"}`)
   :answer(answer) = advise(book, request, tokyo("{today}T12:00:00")) else panic("no answer")
   collection = answer.collection else return "none"
-  "{collection.date} {collection.holidays.join(", ")}".trim()
+  "{collection.date} {collection.holidays.keys().join(", ")}".trim()
 }
 
 test "a holiday changes only the areas and categories that it names" {

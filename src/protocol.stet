@@ -43,8 +43,8 @@ pub data Answer {
 pub data Collection {
   date: Date,
   weekday: Weekday,
-  put_out_by: Text,      // the cutoff as a timestamp, after which a display mustn't show this date
-  holidays: List<Text>,  // the names of those that changed the date
+  put_out_by: Text,     // the cutoff as a timestamp, after which a display mustn't show this date
+  holidays: Set<Text>,  // the names of those that changed the date
 }
 
 // To answer, the display sends its request again with `detail` added to the details.

@@ -13,6 +13,7 @@ test "an item is found by its id, a translation or a variant spelling" {
   expect sample_book().find_item(name) == "food-scraps"
 }
 
+expect sample_book().find_item("ヵサ") == "umbrella"
 expect sample_book().find_item(each("", "・", "ペット", "ペットボトルロケット")) is none
 expect sample_book().language_for(each("en", "EN", "en-US")) == "en"
 expect sample_book().language_for("fr") == "ja"

@@ -160,6 +160,15 @@ fn clash(names: [Text]) -> (Text, Text)? {
   none
 }
 
+test "every kana is spelled as one with a sound of its own" {
+  sounds = kana_by_vowel.join("") + "ゐゑをん"
+  (first, last) = each(('ぁ', 'ゖ'), ('ァ', 'ヶ'), ('ｦ', 'ｯ'), ('ｱ', 'ﾝ'))
+  for code in Int(first)..=Int(last) {
+    spelled = key("{Char.of(u32(code)) else panic("no char")}")
+    expect spelled.char_count() == 1 and sounds.contains(spelled)
+  }
+}
+
 test "all words of one or two kana stay apart, with or without a long vowel inside" {
   var words = List<Text>()
   for vowel, kana in kana_by_vowel {

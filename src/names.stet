@@ -11,6 +11,8 @@ const same_sounds: List<(Text, Text)> = [
   ("ぅ", "う"),
   ("ぇ", "え"),
   ("ぉ", "お"),
+  ("ゕ", "か"),
+  ("ゖ", "け"),
   ("ゃ", "や"),
   ("ゅ", "ゆ"),
   ("ょ", "よ"),

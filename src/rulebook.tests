@@ -166,3 +166,7 @@ test "a blank block, an empty reading or a detail with no options is refused" {
   no_options = `"age": {"question": {"ja": "?", "en": "?"}, "options": {}}, `
   expect complaint(`"size": {`, no_options + `"size": {`) == "detail age: has no options"
 }
+
+test "a reading whose kana were left out is refused" {
+  expect complaint(`"壜": "びん"`, `"紙": ""`) == `readings: "紙" has no kana`
+}

@@ -170,3 +170,14 @@ test "a blank block, an empty reading or a detail with no options is refused" {
 test "a reading whose kana were left out is refused" {
   expect complaint(`"壜": "びん"`, `"紙": ""`) == `readings: "紙" has no kana`
 }
+
+test "a reading is accepted just if both of its sides count for something in a name" (c: Char) {
+  var file = copy sample_book().file
+  side = "{c}".repeat(each(0..3))
+  file.readings = Map.of_pairs([each((side, "かみ"), ("紙", side))])
+  if names.item_key(side, Dictionary(Map())).is_empty() {
+    expect file.check() fails Mistake { .. }
+  } else {
+    file.check()
+  }
+}

@@ -92,6 +92,9 @@ fn plain_spelling(text: Str) -> Text {
   plain
 }
 
+// Whether the text has nothing that counts in a name.
+pub fn is_blank(text: Str) -> Bool { plain_spelling(text).is_empty() }
+
 // Readings in their plain spelling, in the order that they're applied.
 pub type Dictionary { entries: List<(Text, Text)> }
 

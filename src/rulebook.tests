@@ -162,7 +162,7 @@ test "a missing translation or a misspelled id is refused wherever it is" {
 
 test "a blank block, an empty reading or a detail with no options is refused" {
   expect complaint(`"2-3"`, `"丁目"`) == "area west: a block is blank"
-  expect complaint(`"壜"`, `""`) == "readings: a kanji is empty"
+  expect complaint(`"壜"`, `""`) == `readings: "びん" has no kanji`
   no_options = `"age": {"question": {"ja": "?", "en": "?"}, "options": {}}, `
   expect complaint(`"size": {`, no_options + `"size": {`) == "detail age: has no options"
 }

@@ -81,6 +81,11 @@ fn check_ids<T>(place: LogLine, limit: Ids?, kind: LogLine, entries: Map<Text, T
   for id in ids { check_id(place, id, kind, entries) }
 }
 
+fn check_reading(kanji: Str, kana: Str) {
+  if names.is_blank(kanji) { fail Mistake { message: "readings: {kana} has no kanji" } }
+  if names.is_blank(kana) { fail Mistake { message: "readings: {kanji} has no kana" } }
+}
+
 fn RulesFile.check_wording(self, place: LogLine, wording: Wording) {
   if @languages.first_where(language => not wording.has(language)) is some(missing) {
     fail Mistake { message: "{place}: needs a translation for {missing}" }
@@ -164,7 +169,7 @@ pub spec fn RulesFile.defines_its_categories(self) -> Bool {
 pub fn RulesFile.check(self) {
   claim if succeeds { @defines_its_categories() }
 
-  if @readings.has("") { fail Mistake { message: "readings: a kanji is empty" } }
+  for kanji, kana in @readings { check_reading(kanji, kana) }
   for id, category in @categories { @check_wording("category {id}", category.name) }
   for id, detail in @details { @check_detail("detail {id}", detail) }
   for id, item in @items { @check_item("item {id}", item) }

@@ -36,6 +36,13 @@ test "a reading applies whatever the spaces, punctuation and kind of kana in it"
   expect item_key("取っ手", dictionary) == item_key("とって", dictionary)
 }
 
+test "a reading applies however its long vowel is written" {
+  dictionary =
+    Dictionary(Map.of_pairs([("食品トレー", "しょくひんトレー"), ("段ボール", "だんボール")]))
+  expect item_key(each("食品トレイ", "食品トレ"), dictionary) == item_key("食品トレー", dictionary)
+  expect item_key(each("段ボウル", "段ボーール"), dictionary) == item_key("段ボール", dictionary)
+}
+
 test "two numbers in a name aren't run together, however the mark between them is typed" (
   first: u16,
   second: u16,

@@ -246,3 +246,14 @@ test "two words have the same key just if they sound the same, however they're t
     }
   }
 }
+
+test "a word with a reading has one key, however it's typed there and in the request" (
+  word: [Syllable; 3],
+  marks: [u8; 3],
+) {
+  written = word.map(each => each.typed()).join("") + each("トレー", "トレイ")
+  typed = List.filled_by(3, at => Syllable { ..word[at], long_mark: marks[at] }.typed()).join("")
+    + each("トレー", "トレイ", "トレエ", "トレ")
+  dictionary = Dictionary(Map.of_pairs([("紙{written}", "かみ{written}")]))
+  expect item_key("紙{typed}", dictionary) == key("かみ{written}")
+}

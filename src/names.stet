@@ -77,7 +77,7 @@ fn plain_spelling(text: Str) -> Text {
   for typed in fold(text).chars {
     c = to_hiragana(typed)
     if is_dash(c) and previous is 'ぁ'..='ゖ' {
-      plain.add("ー")
+      if not plain.ends_with("ー") { plain.add("ー") }
     } else if is_mark(c) {
       marks.push_char(plain_mark(c))
     } else if not is_invisible(c) {
@@ -95,11 +95,33 @@ fn plain_spelling(text: Str) -> Text {
 // Whether the text has nothing that counts in a name.
 pub fn is_blank(text: Str) -> Bool { plain_spelling(text).is_empty() }
 
+// Returns a plain spelling with each way of writing each of its long vowels.
+fn long_vowel_variants(plain: Str) -> List<Text> {
+  var variants: List<Text> = [""], marked = ""
+  for c in plain.chars {
+    is_long = lengthens(marked, c)
+    ways: List<Char> = if is_long {
+      "ーあいうえお".char_list().filter(way => lengthens(marked, way))
+    } else {
+      [c]
+    }
+
+    variants = variants.flat_map(start => ways.map(way => "{start}{way}"))
+    marked.push_char(ways[0])
+  }
+
+  variants
+}
+
 // Readings in their plain spelling, in the order that they're applied.
 pub type Dictionary { entries: List<(Text, Text)> }
 
 pub fn Dictionary.new(readings: Readings) -> Dictionary {
-  entries = readings.map((kanji, kana) => (plain_spelling(kanji), plain_spelling(kana)))
+  var entries = List<(Text, Text)>()
+  for kanji, kana in readings {
+    sounds = plain_spelling(kana)
+    for variant in long_vowel_variants(plain_spelling(kanji)) { entries.push((variant, sounds)) }
+  }
 
   // Longer spellings go first, so that the reading of 空 doesn't spoil that of 空き.
   Dictionary { entries: entries.sorted_by(((kanji, _)) => -kanji.size) }
@@ -108,7 +130,8 @@ pub fn Dictionary.new(readings: Readings) -> Dictionary {
 // A long vowel counts inside a word, so that ビール (beer) isn't ビル (building), but not at its
 // end, where コンピューター and コンピュータ are both usual.
 pub fn item_key(name: Str, dictionary: Dictionary) -> Text {
-  var sounds = plain_spelling(name)
+  // A reading may end in the long vowel that was left off.
+  var sounds = plain_spelling(name) + "ー"
   for (kanji, kana) in dictionary.entries { sounds = sounds.replace(kanji, kana) }
 
   var key = ""

@@ -27,8 +27,21 @@ pub data Schedule {
   last_date: Date,  // Later holidays aren't known, so no later date is offered.
 }
 
+// The number that Date.weekday gives this day. It goes by the name, and not by the order above.
+pub spec fn Weekday.number(self) -> Int {
+  match self {
+    :monday => 1
+    :tuesday => 2
+    :wednesday => 3
+    :thursday => 4
+    :friday => 5
+    :saturday => 6
+    :sunday => 7
+  }
+}
+
 pub fn weekday_of(date: Date) -> Weekday {
-  claim Int(result) + 1 == date.weekday()
+  claim result.number() == date.weekday()
 
   Weekday.all[date.weekday() - 1]
 }
@@ -57,7 +70,7 @@ fn week_of(date: Date) -> Week {
 // Whether the date is one of these days, counting weeks within its month.
 pub spec fn falls_on(days: [RegularDay], date: Date) -> Bool {
   any day in days {
-    Int(day.weekday) + 1 == date.weekday()
+    day.weekday.number() == date.weekday()
       and any week in day.weeks { week == same_weekdays(date, date.day) }
   }
 }

@@ -69,7 +69,7 @@ pub spec fn is_next_collection(
     and (every date: Date {
       if can_catch(file, area_id, category_id, date, now) { collection.date <= date }
     })
-    and Int(collection.weekday) + 1 == collection.date.weekday()
+    and collection.weekday.number() == collection.date.weekday()
     // Tokyo's year 0 begins before the earliest timestamp.
     and (collection.date.year == 0
       or time.parse(collection.put_out_by) == cutoff(file, area_id, category_id, collection.date))

@@ -1,9 +1,6 @@
 # Notes
 
 ## Open questions
-- SPEC.md gives neither a wire format nor the association's rules. A request and its reply are each one JSON datagram, and the rules come from a file that the association writes. sample-rules.json is made up, and has to be replaced before residents rely on it.
-- Should bulky waste have a date? Its pickup is booked, so an answer gives the step for booking and no date. The same goes for items that are dropped off.
-- Do national holidays stop a collection? Tokyo's wards mostly collect on them, so only the changes in the rules file count.
 - Should an answer say what it took on trust (rule 5)? It doesn't, so 缶 is called recyclable however large the can is. With the sample's `usually`, a loose rechargeable cell that's sorted as "something else" goes to the curb, where it could start a fire. Without a `usually`, a detail is asked about wherever a rule uses it.
 - Should words that sound alike be told apart by their spelling? ボウル (bowl) and ボール (ball) are one name, so if just one is listed the other gets its answer, and a file with both is refused. Listed as ボウル(調理) and ボール(球技), both are suggested.
 - Should a holiday that changes nothing be refused? It's accepted, so a move whose `from` is mistyped as a day with no collection is silently ignored.
@@ -26,6 +23,8 @@
 - Names match whatever their width, case, kind of kana, small kana, spaces, punctuation, or way of writing a long vowel. A dash after a kana is a long vowel, and a long vowel counts unless it ends the name. Voicing marks and accents count. So does punctuation between digits, where a comma is the same as a point: 1.8L isn't 18L, and 1,000ml isn't 1000ml.
 - A near miss is never taken as a match. Up to three are suggested, followed by the item for anything unlisted.
 - 1-2, 一丁目二番 and 1-chome 2 are the same block. An address with a house number, such as 1-2-3 or 2番1, isn't a block. Nor is one whose chome comes last, such as 2-ban 1-chome or 2-1-chome, since its order would be a guess.
+- Only the file's holidays count, so a national holiday doesn't stop a collection by itself.
 - A closure beats a moved or an extra collection. A move takes only that day's regular collections, and can't be listed twice.
 - A file is refused if an item's details could be over 4,096 combinations, counting those that no rule uses. A `usually` or the item's own `details` narrows them.
 - A datagram gets no reply if it's too large, isn't JSON, repeats a field, or has neither a block nor an item as text.
+- Senders have no rate limit.

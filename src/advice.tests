@@ -194,6 +194,20 @@ test "no rechargeable or built-in battery is sent to the curb, where it could se
   expect sort("battery") == "rechargeable?"
 }
 
+test "a loose lithium cell that's sorted as something else is taped and taken to the box" {
+  cell = `{"battery":"none","size":6,"material":"metal"`
+  expect sort("other", cell + `}`) == "rechargeable?"
+
+  lithium = answer_for("other", cell + `,"rechargeable":"yes"}`)
+  expect lithium.category.id == "drop-box" and lithium.collection is none
+  expect lithium.steps
+    == ["Tape over the terminals.", "Take it to the box at the association's hall."]
+
+  alkaline = answer_for("other", cell + `,"rechargeable":"no"}`)
+  expect alkaline.category.id == "unburnable"
+  expect alkaline.steps == ["Put it out in a see-through bag."]
+}
+
 test "any name at any time gets a reply, and never a cutoff that has passed" (
   name: Text,
   now: Moment,

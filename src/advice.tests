@@ -208,6 +208,33 @@ test "a loose lithium cell that's sorted as something else is taped and taken to
   expect alkaline.steps == ["Put it out in a see-through bag."]
 }
 
+// Returns all that a display could send: each detail as each of its options, or left out.
+fn all_that_can_be_said(file: RulesFile) -> List<Map<Text, Value>> {
+  var all: List<Map<Text, Value>> = [Map()]
+  for id, detail in file.details {
+    all += all.flat_map(known => detail.options.map((option, _) => {
+      var more = copy known
+      more[id] = :option(option)
+      more
+    }))
+  }
+
+  all
+}
+
+test "whatever is said of something else, it only goes to the curb if it isn't rechargeable" {
+  book = sample_book()
+  block = each("1-1", "2-1")
+  for details in all_that_can_be_said(book.file) {
+    request = Request { id: none, block, item: "other", language: "en", details }
+    :answer(answer) = advise(book, request, tokyo("2027-01-08T12:00:00")) else continue
+    if answer.method is :curbside { expect details.get("rechargeable") == Value.option("no") }
+    if details.get("rechargeable") == Value.option("yes") {
+      expect answer.category.id == "drop-box" and answer.steps.has("Tape over the terminals.")
+    }
+  }
+}
+
 test "any name at any time gets a reply, and never a cutoff that has passed" (
   name: Text,
   now: Moment,

@@ -1,7 +1,7 @@
 # Notes
 
 ## Open questions
-- Should an answer say what it took on trust (rule 5)? It doesn't, so 缶 is called recyclable however large the can is. With the sample's `usually`, a loose rechargeable cell that's sorted as "something else" goes to the curb, where it could start a fire. Without a `usually`, a detail is asked about wherever a rule uses it.
+- Should an answer say what it took on trust (rule 5)? It doesn't, so 缶 is called recyclable however large the can is. Without a `usually`, a detail is asked about wherever a rule uses it.
 - Should words that sound alike be told apart by their spelling? ボウル (bowl) and ボール (ball) are one name, so if just one is listed the other gets its answer, and a file with both is refused. Listed as ボウル(調理) and ボール(球技), both are suggested.
 - Should a holiday that changes nothing be refused? It's accepted, so a move whose `from` is mistyped as a day with no collection is silently ignored.
 - Should language tags match more loosely? A tag is tried whole, and then up to its first hyphen, and otherwise gets the default. So en-US finds en, but en doesn't find en-US, nor zh-Hant-TW zh-Hant.
@@ -15,6 +15,7 @@
 6. However I spell a name, I'm never told about one listed item or block when I typed another.
 
 ## Other rules
+- The sample never sends "something else" to the curb until the resident has said that it isn't rechargeable. If it is, its terminals are taped and it goes to the collection box.
 - At the cutoff's very moment, it has passed.
 - The best question is the one that settles the category in the most cases, and then the one that leaves the fewest categories open. Each combination of details counts equally, and ties go to the file's first detail.
 - A detail that changes only the steps is asked about too, once the category is settled.

@@ -132,7 +132,7 @@
     },
     "other": {
       "name": {"ja": "その他の品物", "en": "something else"},
-      "details": {"battery": ["none", "removable", "built-in"]}
+      "details": {"battery": ["none", "removable", "built-in"], "rechargeable": ["yes", "no"]}
     }
   },
   "unlisted_item": "other",
@@ -140,7 +140,7 @@
     {"items": ["television"], "category": "appliance"},
     {"items": ["power-bank"], "category": "drop-box"},
     {"when": {"battery": ["built-in"]}, "category": "drop-box"},
-    {"items": ["battery"], "when": {"rechargeable": ["yes"]}, "category": "drop-box"},
+    {"items": ["battery", "other"], "when": {"rechargeable": ["yes"]}, "category": "drop-box"},
     {"items": ["battery", "spray-can", "umbrella", "knife"], "category": "unburnable"},
     {"items": ["pet-bottle"], "when": {"condition": ["clean"]}, "category": "pet"},
     {"items": ["glass-bottle", "can", "cardboard"], "when": {"condition": ["clean"]}, "category": "recyclable"},
@@ -158,6 +158,11 @@
     },
     {
       "items": ["battery", "power-bank"],
+      "text": {"ja": "端子にテープを貼ってください。", "en": "Tape over the terminals."}
+    },
+    {
+      "items": ["other"],
+      "when": {"rechargeable": ["yes"]},
       "text": {"ja": "端子にテープを貼ってください。", "en": "Tape over the terminals."}
     },
     {

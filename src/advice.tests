@@ -58,7 +58,8 @@ test "a near miss is offered as a choice, and never sorted as if it were a match
 }
 
 test "an item that isn't listed is sorted by its details alone" {
-  expect sort("other", `{"battery":"none","size":20,"material":"ceramic"}`) == "unburnable"
+  known = `{"battery":"none","rechargeable":"no","size":20,"material":"ceramic"}`
+  expect sort("other", known) == "unburnable"
 }
 
 test "a rule can be for one area" {
@@ -187,8 +188,14 @@ test "all year, each cutoff hands over to the next second or fourth Wednesday" {
 test "no rechargeable or built-in battery is sent to the curb, where it could set a truck on fire" {
   book = sample_book()
   for id, _ in book.file.items {
+    if id == "other" { continue }
     expect sort(id, `{"battery":"built-in"}`, "1-1", book) is "drop-box" | "appliance"
   }
+
+  // This question only decides whether its terminals are taped.
+  expect sort("other", `{"battery":"built-in"}`) == "rechargeable?"
+  expect sort("other", `{"battery":"built-in","rechargeable":"yes"}`) == "drop-box"
+  expect sort("other", `{"battery":"built-in","rechargeable":"no"}`) == "drop-box"
 
   expect sort("power bank", `{"battery":"none","material":"plastic","size":9}`) == "drop-box"
   expect sort("battery") == "rechargeable?"

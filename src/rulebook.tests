@@ -90,7 +90,7 @@ test "an item can't leave too many details open" {
   }
 }
 
-expect complaint(`["bulky"]`, `["big"]`) == "step 12: there's no category big"
+expect complaint(`["bulky"]`, `["big"]`) == "step 13: there's no category big"
 
 // Writes ASCII in full width and in capitals, swaps the two kinds of kana, and adds spaces around.
 fn respelled(name: Str) -> Text {

@@ -51,6 +51,20 @@ test "a question comes with its options, in the resident's language" {
   })
 }
 
+test "an answer says what it took on trust, until the resident has said it" {
+  with_server(() => {
+    chair = `{"block":"1-2","item":"chair","language":"en"`
+    expect send(chair + `}`).cut_text(`"assumed":`).1
+      == `[{"detail":"size","text":"How long is its longest side, in cm?",`
+        + `"options":[{"id":"small","name":"30 cm or less"},{"id":"large","name":"Over 30 cm"}],`
+        + `"taken":["large"]},`
+        + `{"detail":"battery","text":"Does it have a battery?",`
+        + `"options":[{"id":"none","name":"No"},{"id":"removable","name":"Yes, and it comes out"},`
+        + `{"id":"built-in","name":"Yes, built in"}],"taken":["none"]}]}`
+    expect send(chair + `,"details":{"size":80,"battery":"none"}}`).ends_with(`"assumed":[]}`)
+  })
+}
+
 test "a size that nothing could have is refused" {
   with_server(() => {
     for size in ["0", "-5", "1e999", "null"] {

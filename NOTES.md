@@ -13,6 +13,7 @@
 4. I'm only asked a question if my answer could change the result.
 5. I'm never given a guess: an answer is right for everything that my item could still be. What its entry says about a detail, or else that detail's `usually`, is taken on trust unless I say otherwise. So a chair is bulky waste, with no question, until I mention its built-in battery.
 6. However I spell a name, I'm never told about one listed item or block when I typed another.
+7. I'm told every assumption that could by itself change my answer, and no other.
 
 ## Other rules
 - The sample never sends "something else" to the curb until the resident has said that it isn't rechargeable. If it is, its terminals are taped and it goes to the collection box.

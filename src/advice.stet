@@ -86,13 +86,16 @@ fn Inquiry.answer(self, outcome: Outcome) -> Answer {
     method: category.method,
     steps: outcome.instructions.map(at => @book.file.steps[at].text[@language]),
     collection: @collection(outcome.category),
+    assumed: [],
   }
 }
 
 fn Inquiry.question(self, position: Size) -> Question {
   claim promises.is_item(@book.file, @item_id, @language, result.item)
   claim @book.file.details.keys().get(position) == result.detail
-  claim promises.is_question_as_written(@book.file, @language, result)
+  claim promises.is_detail_as_written(
+    @book.file, @language, result.detail, result.text, result.options,
+  )
 
   detail_id = @book.file.details.keys()[position]
   detail = @book.file.details[detail_id]
@@ -160,7 +163,7 @@ fn Inquiry.reply(self, known: Map<Text, Value>) -> Reply {
 }
 
 pub fn advise(book: Rulebook, request: Request, now: Moment) -> Reply {
-  // A request for a listed block and item gets a reply that keeps rules 1 to 5 for them.
+  // A request for a listed block and item gets a reply that keeps rules 1 to 5 and 7 for them.
   claim every area_id: Text, item_id: Text {
     if book.is_block_of(request.block, area_id) and book.is_name_of(request.item, item_id) {
       promises.keeps_rules(

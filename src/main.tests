@@ -29,13 +29,14 @@ test "a display is told an item's category and its next collection, with its req
   with_server(() => {
     set_clock("2027-01-08T12:00:00")
     expect send(
-      `{"id":7,"block":"1丁目2番","item":"ﾍﾟｯﾄﾎﾞﾄﾙ","language":"en","details":{"condition":"clean"}}`
+      `{"id":7,"block":"1丁目2番","item":"ﾍﾟｯﾄﾎﾞﾄﾙ","language":"en",`
+        + `"details":{"condition":"clean","battery":"none"}}`
     )
       == `{"type":"answer","id":7,"item":{"id":"pet-bottle","name":"PET bottle"},`
         + `"category":{"id":"pet","name":"PET bottles"},"method":"curbside",`
         + `"steps":["Remove the cap and the label.","Rinse it."],`
         + `"collection":{"date":"2027-01-09","weekday":"saturday",`
-        + `"put_out_by":"2027-01-09T08:00:00+09:00","holidays":[]}}`
+        + `"put_out_by":"2027-01-09T08:00:00+09:00","holidays":[]},"assumed":[]}`
     expect send(`{"block":"1-2","item":"moon rock"}`)
       == `{"type":"unknown_item","suggestions":[{"id":"other","name":"その他の品物"}]}`
     expect send(`{"block":"9-9","item":"生ごみ"}`).contains(`"code":"unknown_block"`)

@@ -3,7 +3,7 @@
 import time { Date }
 import ./calendar
 import ./details { Detail, Value }
-import ./protocol { Answer, Collection, Named, Question, Reply }
+import ./protocol { Answer, Assumption, Collection, Named, Reply }
 import ./rules_file { Ids, OptionsByDetail, RulesFile, Step }
 import ./sorting { Case }
 
@@ -248,14 +248,73 @@ pub spec fn is_item(file: RulesFile, item_id: Str, language: Str, named: Named) 
     and item.name.get(language) == named.name
 }
 
-// Whether a question has its own detail's words, and all of its options.
-pub spec fn is_question_as_written(file: RulesFile, language: Str, question: Question) -> Bool {
-  detail = file.details.get(question.detail) else return false
-  detail.question.get(language) == question.text
-    and question.options.size == detail.options.size
+// Whether these are the detail's own words, and all of its options.
+pub spec fn is_detail_as_written(
+  file: RulesFile,
+  language: Str,
+  detail_id: Str,
+  text: Str,
+  options: [Named],
+) -> Bool {
+  detail = file.details.get(detail_id) else return false
+  detail.question.get(language) == text
+    and options.size == detail.options.size
     and every at, entry in detail.options.entry_list() {
-      question.options[at].id == entry.key
-        and entry.value.name.get(language) == question.options[at].name
+      options[at].id == entry.key and entry.value.name.get(language) == options[at].name
+    }
+}
+
+// Whether the detail wasn't sent, and an option that was ruled out on trust would, by itself,
+// change the result for something that the item could be.
+pub spec fn is_worth_telling(
+  file: RulesFile,
+  area_id: Str,
+  item_id: Str,
+  language: Str,
+  known: Map<Text, Value>,
+  detail_id: Str,
+) -> Bool {
+  opaque
+  not known.has(detail_id) and any one: Case, other: Case {
+    could_be(file, item_id, known, one)
+      and differ_only_in(file, detail_id, one, other)
+      and option_in(file, other, detail_id) is some(option)
+      and not is_presumed(file, item_id, detail_id, option)
+      and are_told_apart(file, area_id, item_id, language, one, other)
+  }
+}
+
+// Whether an assumption has its own detail's words and options, and takes just those trusted.
+pub spec fn is_assumption_as_written(
+  file: RulesFile,
+  item_id: Str,
+  language: Str,
+  assumption: Assumption,
+) -> Bool {
+  opaque
+  is_detail_as_written(file, language, assumption.detail, assumption.text, assumption.options)
+    and every id: Text {
+      assumption.taken.has(id)
+        == (file.details.get(assumption.detail) is some(detail)
+          and detail.options.has(id)
+          and is_presumed(file, item_id, assumption.detail, id))
+    }
+}
+
+// Rule 7: these are all the assumptions that could by themselves change the answer, and no other.
+pub spec fn are_the_assumptions(
+  file: RulesFile,
+  area_id: Str,
+  item_id: Str,
+  language: Str,
+  known: Map<Text, Value>,
+  assumed: [Assumption],
+) -> Bool {
+  opaque
+  (every each in assumed { is_assumption_as_written(file, item_id, language, each) })
+    and every id, _ in file.details {
+      (any each in assumed { each.detail == id })
+        == is_worth_telling(file, area_id, item_id, language, known, id)
     }
 }
 
@@ -275,10 +334,11 @@ pub spec fn keeps_rules(
       and is_answer_as_written(file, language, answer)
       and (any case: Case { could_be(file, item_id, known, case) })
       and is_no_guess(file, area_id, language, known, answer)
+      and are_the_assumptions(file, area_id, item_id, language, known, answer.assumed)
       and is_next_collection(file, area_id, answer.category.id, now, answer.collection)
     :question(question) => is_item(file, item_id, language, question.item)
       and is_worth_asking(file, area_id, item_id, language, known, question.detail)
-      and is_question_as_written(file, language, question)
+      and is_detail_as_written(file, language, question.detail, question.text, question.options)
       and not known.has(question.detail)  // So the questions come to an end.
     :unknown_item(_) | :pad(_) | :error(_) => false
   }

@@ -38,7 +38,12 @@ pub data Answer {
   method: Method,
   steps: List<Text>,
   collection: Collection? = none,  // none if it isn't curbside, or the calendar has run out
+  assumed: List<Assumption>,
 }
+
+// A detail that was taken on trust to be one of the options in `taken`. To correct it, the display
+// sends its request again with `detail` added to the details.
+pub data Assumption { detail: Text, text: Text, options: List<Named>, taken: List<Text> }
 
 pub data Collection {
   date: Date,

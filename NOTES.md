@@ -1,7 +1,6 @@
 # Notes
 
 ## Open questions
-- Should an answer say what it took on trust (rule 5)? It doesn't, so 缶 is called recyclable however large the can is. Without a `usually`, a detail is asked about wherever a rule uses it.
 - Should words that sound alike be told apart by their spelling? ボウル (bowl) and ボール (ball) are one name, so if just one is listed the other gets its answer, and a file with both is refused. Listed as ボウル(調理) and ボール(球技), both are suggested.
 - Should a holiday that changes nothing be refused? It's accepted, so a move whose `from` is mistyped as a day with no collection is silently ignored.
 - Should language tags match more loosely? A tag is tried whole, and then up to its first hyphen, and otherwise gets the default. So en-US finds en, but en doesn't find en-US, nor zh-Hant-TW zh-Hant.

@@ -5,7 +5,9 @@ import time { Timestamp }
 import ./calendar
 import ./details { Value }
 import ./promises
-import ./protocol { Answer, Collection, Named, Question, Refusal, Reply, Request, Suggestions }
+import ./protocol {
+  Answer, Assumption, Collection, Named, Question, Refusal, Reply, Request, Suggestions,
+}
 import ./questions { Options }
 import ./rulebook { Rulebook }
 import ./sorting { Case, Outcome, Sorter }
@@ -56,9 +58,9 @@ spec fn Inquiry.is_outcome_of(self, case: Case, outcome: Outcome) -> Bool {
     }
 }
 
-fn Inquiry.answer(self, outcome: Outcome) -> Answer {
+fn Inquiry.answer(self, outcome: Outcome, take assumed: List<Assumption>) -> Answer {
   claim promises.is_item(@book.file, @item_id, @language, result.item)
-  claim result.category.id == outcome.category
+  claim result.category.id == outcome.category and result.assumed == assumed
   claim if any case: Case { @is_outcome_of(case, outcome) } {
     promises.is_answer_as_written(@book.file, @language, result)
   }
@@ -86,7 +88,7 @@ fn Inquiry.answer(self, outcome: Outcome) -> Answer {
     method: category.method,
     steps: outcome.instructions.map(at => @book.file.steps[at].text[@language]),
     collection: @collection(outcome.category),
-    assumed: [],
+    assumed,
   }
 }
 
@@ -105,6 +107,27 @@ fn Inquiry.question(self, position: Size) -> Question {
     text: detail.question[@language],
     options: detail.options.map((id, option) => Named { id, name: option.name[@language] }),
   }
+}
+
+fn Inquiry.assumption(self, position: Size, trusted: Options) -> Assumption {
+  Question { detail, text, options, .. } = @question(position)
+  taken = trusted.sorted().map(at => options[at].id)
+  Assumption { detail, text, options, taken }
+}
+
+// Returns the details that weren't sent, and whose ruled-out options could change the outcome.
+fn Inquiry.assumptions(
+  self,
+  known: Map<Text, Value>,
+  sorter: Sorter,
+  possible: [Options],
+  outcome: Outcome,
+) -> List<Assumption> {
+  ids = @book.file.details.keys()
+  option_counts: List<Size> = @book.file.details.map((_, detail) => detail.options.size)
+  questions.relied_on(sorter, possible, outcome, option_counts)
+    .filter(position => not known.has(ids[position]))
+    .map(position => @assumption(position, possible[position]))
 }
 
 // The resident can see the item, so what they say replaces what its entry says.
@@ -152,7 +175,7 @@ fn Inquiry.reply(self, known: Map<Text, Value>) -> Reply {
         if promises.could_be(@book.file, @item_id, known, case) { @is_outcome_of(case, outcome) }
       }
 
-      :answer(@answer(outcome))
+      :answer(@answer(outcome, @assumptions(known, sorter, possible, outcome)))
     }
     :ask(detail) => {
       question = @question(detail)

@@ -75,8 +75,8 @@ test "a detail that the rules don't know is refused, and not ignored" {
     == "material has no such option"
 }
 
-fn answer_for(item: Str, known: Str) -> Answer {
-  reply = advise(sample_book(), request_for("1-1", item, known), tokyo("2027-01-08T12:00:00"))
+fn answer_for(item: Str, known: Str, book: Rulebook = sample_book()) -> Answer {
+  reply = advise(book, request_for("1-1", item, known), tokyo("2027-01-08T12:00:00"))
   :answer(answer) = reply else panic("no answer")
   answer
 }
@@ -111,6 +111,31 @@ test "bulky waste has a step for booking it, and no date" {
   answer = answer_for("chair", `{}`)
   expect answer.method is :booking and answer.collection is none
   expect answer.steps == ["Book a pickup with the bulky waste center, and attach a fee sticker."]
+}
+
+// Returns each assumed detail, with the options that were trusted.
+fn Answer.trusted(self) -> List<Text> {
+  @assumed.map(each => "{each.detail}: {each.taken.join(", ")}")
+}
+
+test "what's trusted is only named if it could by itself change the answer" {
+  expect answer_for("缶", `{"condition":"clean"}`).category.id == "recyclable"
+  expect answer_for("缶", `{"condition":"clean"}`).trusted() == ["battery: none"]
+  expect answer_for("缶", `{"condition":"dirty"}`).trusted()
+    == ["size: small", "material: metal", "battery: none"]
+}
+
+test "an assumption that could only change the steps is named too" {
+  expect answer_for("television", `{}`).trusted() == ["battery: none"]
+}
+
+test "the trusted options come once each, in their detail's order" {
+  book = book_from(
+    sample_with(`["metal", "ceramic"]`, `["ceramic", "metal", "ceramic"]`)
+      .replace(`"umbrella", "knife"]`, `"umbrella"]`)
+  )
+  expect answer_for("knife", `{"size":20,"battery":"none"}`, book).trusted()
+    == ["material: metal, ceramic"]
 }
 
 // Returns the date of the item's next collection, followed by the holidays that changed it.
@@ -367,5 +392,25 @@ test "a resident who answers truly is told what the file says of their item" (
       expect (answer.category.id, answer.steps) == by_hand(book.file, area, item, truth, language)
       expect (answer.collection is not none) == (answer.method is :curbside)
     }
+  }
+}
+
+test "for each item, an assumption is named just if correcting it alone could change the answer" {
+  book = sample_book()
+  now = tokyo("2027-01-08T12:00:00")
+  item = each(book.file.items.keys())
+  for details in all_that_can_be_said(book.file) {
+    request = Request { id: none, block: "1-1", item, language: "en", details }
+    :answer(answer) = advise(book, request, now) else continue
+    correctable = book.file.details.filter((id, detail) => {
+      not details.has(id) and detail.options.any((option, _) => {
+        var corrected = copy request
+        corrected.details[id] = :option(option)
+        :answer(other) = advise(book, corrected, now) else return true
+        (other.category, other.steps) != (answer.category, answer.steps)
+      })
+    })
+
+    expect answer.assumed.map(assumption => assumption.detail) == correctable.keys()
   }
 }

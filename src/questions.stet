@@ -168,3 +168,48 @@ pub fn decide(sorter: Sorter, possible: [Options]) -> Decision {
 
   :settled(sorter.outcome(first))
 }
+
+// Whether the item could be something that would be treated differently, if this detail alone were
+// that option.
+pub spec fn overturns(sorter: Sorter, possible: [Options], detail: Size, option: Size) -> Bool {
+  any case: Case {
+    is_possible(case, possible)
+      and detail < case.size
+      and sorter.outcome(with_option(case, detail, option)) != sorter.outcome(case)
+  }
+}
+
+// Returns the details that have a ruled-out option which could, by itself, change a settled
+// outcome. `option_counts` says how many options each detail has in all.
+pub fn relied_on(
+  sorter: Sorter,
+  possible: [Options],
+  settled: Outcome,
+  option_counts: [Size],
+) -> List<Size> {
+  require option_counts.size == possible.size
+  proved require every case: Case {
+    if is_possible(case, possible) { sorter.outcome(case) == settled }
+  }
+
+  claim every detail: Size {
+    result.has(detail)
+      == (detail < possible.size
+        and any option in 0..option_counts[detail] { overturns(sorter, possible, detail, option) })
+  }
+
+  cases = all_cases(possible)
+  var details = List<Size>()
+  for detail, options in possible {
+    for option in 0..option_counts[detail] {
+      // This saves sorting every case again, for an option that's treated like a possible one.
+      if not options.all(other => sorter.tells_apart(detail, option, other)) { continue }
+      if cases.any(case => sorter.outcome(with_option(case, detail, option)) != settled) {
+        details.push(detail)
+        break
+      }
+    }
+  }
+
+  details
+}

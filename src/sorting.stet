@@ -57,3 +57,13 @@ pub fn Sorter.outcome(self, case: Case) -> Outcome {
   category = @category(case)
   Outcome { category, instructions: @instructions(case, category) }
 }
+
+fn separates(conditions: [Condition], detail: Size, one: Size, other: Size) -> Bool {
+  conditions.any(each => each.detail == detail and each.options.has(one) != each.options.has(other))
+}
+
+// Whether any rule or step names just one of these two options of the detail.
+pub fn Sorter.tells_apart(self, detail: Size, one: Size, other: Size) -> Bool {
+  @rules.any(rule => separates(rule.conditions, detail, one, other))
+    or @steps.any(step => separates(step.conditions, detail, one, other))
+}

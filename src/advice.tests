@@ -1,5 +1,5 @@
 import json
-import ./helpers { book_from, sample_book, sample_with, tokyo }
+import ./helpers { book_from, sample_book, sample_with, sample_with_items, tokyo }
 import ./rules_file { Ids, OptionsByDetail, RulesFile }
 
 fn request_for(block: Str, item: Str, known: Str) -> Request {
@@ -55,6 +55,31 @@ test "a near miss is offered as a choice, and never sorted as if it were a match
   expect sort("フライバン") == "maybe frying-pan, other"
   expect sort("plastic bottle") == "maybe glass-bottle, pet-bottle, other"
   expect sort("折りたたみ傘") == "maybe umbrella, other"
+}
+
+// Returns the id of the item that a name is taken for, or else what's suggested.
+fn found(name: Str, book: Rulebook) -> Text { book.find_item(name) else sort(name, book: book) }
+
+test "a bowl isn't taken for a ball, if both are listed" {
+  book = Rulebook(sample_with_items([("ball", ["ボール"]), ("bowl", ["ボウル"])]))
+  for name in ["ボウル", "ぼうる", "ﾎﾞｳﾙ"] { expect found(name, book) == "bowl" }
+  for name in ["ボール", "ぼ-る"] { expect found(name, book) == "ball" }
+  expect found("ボオル", book) == "maybe ball, bowl, other"
+}
+
+test "where just one item has the sound, every spelling finds it" {
+  book = Rulebook(sample_with_items([("ball", ["ボール"])]))
+  expect found(each("ボウル", "ぼうる", "ﾎﾞｳﾙ", "ボール", "ぼ-る", "ボオル"), book) == "ball"
+}
+
+test "paper and hair are told apart by their kanji" {
+  book = Rulebook(sample_with_items([("paper", ["紙"]), ("hair", ["髪"])]))
+  expect found("紙", book) == "paper" and found("髪", book) == "hair"
+  expect found("カミ", book) == "maybe paper, hair, other"
+  expect Rulebook(sample_with_items([
+    ("paper", ["紙", "かみ"]),
+    ("hair", ["髪", "カミ"]),
+  ])) fails rules_file.Mistake { .. }
 }
 
 test "an item that isn't listed is sorted by its details alone" {

@@ -1,7 +1,7 @@
 import json
 import time { Date }
 import ./rulebook { Rulebook }
-import ./rules_file { RulesFile }
+import ./rules_file { Item, RulesFile }
 
 pub const sample_rules: [u8] = embed "../sample-rules.json"
 
@@ -22,3 +22,14 @@ pub fn date(text: Str) -> Date { Date.parse(text) else panic("not a date") }
 
 // Reads a time in Tokyo, such as "2027-03-10T07:59:59".
 pub fn tokyo(text: Str) -> Moment { time.parse("{text}+09:00") else panic("not a time") }
+
+// Returns the sample rules with more items, each an id and its names. 紙 and 髪 are both read かみ.
+pub fn sample_with_items(items: [(Text, List<Text>)]) -> RulesFile {
+  var file = copy sample_book().file
+  for kanji in ["紙", "髪"] { file.readings[kanji] = "かみ" }
+  for (id, names) in items {
+    file.items[id] = Item { name: Map.of_pairs([("ja", names[0]), ("en", id)]), also: names[1..] }
+  }
+
+  file
+}

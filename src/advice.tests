@@ -1,6 +1,6 @@
 import json
 import ./helpers { book_from, sample_book, sample_with, sample_with_items, tokyo }
-import ./rules_file { Ids, OptionsByDetail, RulesFile }
+import ./rules_file { Ids, Mistake, OptionsByDetail, RulesFile }
 
 fn request_for(block: Str, item: Str, known: Str) -> Request {
   details = json.try_decode<Map<Text, Value>>(known) else panic("not details")
@@ -76,10 +76,80 @@ test "paper and hair are told apart by their kanji" {
   book = Rulebook(sample_with_items([("paper", ["紙"]), ("hair", ["髪"])]))
   expect found("紙", book) == "paper" and found("髪", book) == "hair"
   expect found("カミ", book) == "maybe paper, hair, other"
-  expect Rulebook(sample_with_items([
-    ("paper", ["紙", "かみ"]),
-    ("hair", ["髪", "カミ"]),
-  ])) fails rules_file.Mistake { .. }
+
+  clashing = sample_with_items([("paper", ["紙", "かみ"]), ("hair", ["髪", "カミ"])])
+  expect Rulebook(clashing) fails Mistake { message: `item hair: "カミ" is also a name of paper` }
+}
+
+table Stem | written: Str | retyped: Str | sound: Str {
+  paper    | "紙"         | "(紙)"       | "kami"
+  hair     | "髪"         | "髪-"        | "kami"
+  kana     | "かみ"       | "ヵ・ﾐ"      | "kami"
+  bread    | "パン"       | "ぱん-"      | "pan"
+}
+
+table Ending | written: Str | retyped: Str | sound: Str {
+  dash       | "ボール"     | "ぼ-る"      | "booru"
+  u          | "ボウル"     | "ﾎﾞｩﾙ"       | "booru"
+  o          | "ボオル"     | "ぼ ぉ る!"  | "booru"
+  drawn_out  | "ボールー"   | "ぼ〜る〜"   | "booru"
+  short      | "ボル"       | "ヴォル"     | "boru"
+}
+
+data Word { stem: Stem, ending: Ending }
+
+// Retyping a word changes neither its kanji nor its long vowels.
+fn Word.text(self, is_retyped: Bool) -> Text {
+  if is_retyped { @stem.retyped + @ending.retyped } else { @stem.written + @ending.written }
+}
+
+fn Word.sound(self) -> Text { @stem.sound + @ending.sound }
+
+// They're in the file's order, which isn't the alphabet's.
+type Owner = item_e | item_b | item_d | item_a | item_c
+
+data Listing { owner: Owner, word: Word, is_retyped: Bool }
+
+fn sample_listing(listings: [Listing]) -> RulesFile {
+  sample_with_items(Owner.all.map(owner => {
+    id = "{owner.name}"
+    (
+      id,
+      [id]
+        + listings.filter(each => each.owner == owner).map(each => each.word.text(each.is_retyped)),
+    )
+  }))
+}
+
+test "a name finds the item that's spelled so, or else the only one that sounds so" (
+  drawn: List<Listing>,
+  is_retyped: Bool,
+) {
+  var listings = List<Listing>()
+  for listing in drawn {
+    if listings.any(each => each.word == listing.word and each.owner != listing.owner) {
+      expect Rulebook(sample_listing(listings + [listing])) fails Mistake { .. }
+    } else {
+      listings.push(listing)
+    }
+  }
+
+  book = Rulebook(sample_listing(listings))
+  for word in Stem.all.flat_map(stem => Ending.all.map(ending => Word { stem, ending })) {
+    alike = Owner.all
+      .filter(
+        owner => listings.any(each => each.owner == owner and each.word.sound() == word.sound())
+      )
+      .map(owner => "{owner.name}")
+    typed = word.text(is_retyped)
+    if listings.first_where(each => each.word == word) is some(listing) {
+      expect book.find_item(typed) == listing.owner.name
+    } else if alike.size > 1 {
+      expect found(typed, book) == "maybe {alike.join(", ")}, other"
+    } else {
+      expect book.find_item(typed) == alike.first()
+    }
+  }
 }
 
 test "an item that isn't listed is sorted by its details alone" {

@@ -1,7 +1,6 @@
 # Notes
 
 ## Open questions
-- Should words that sound alike be told apart by their spelling? ボウル (bowl) and ボール (ball) are one name, so if just one is listed the other gets its answer, and a file with both is refused. Listed as ボウル(調理) and ボール(球技), both are suggested.
 - Should a holiday that changes nothing be refused? It's accepted, so a move whose `from` is mistyped as a day with no collection is silently ignored.
 - Should language tags match more loosely? A tag is tried whole, and then up to its first hyphen, and otherwise gets the default. So en-US finds en, but en doesn't find en-US, nor zh-Hant-TW zh-Hant.
 
@@ -11,7 +10,7 @@
 3. "Second and fourth Wednesday" is counted within the month, so a fifth Wednesday never shifts it.
 4. I'm only asked a question if my answer could change the result.
 5. I'm never given a guess: an answer is right for everything that my item could still be. What its entry says about a detail, or else that detail's `usually`, is taken on trust unless I say otherwise. So a chair is bulky waste, with no question, until I mention its built-in battery.
-6. However I spell a name, I'm never told about one listed item or block when I typed another.
+6. However I spell a name, I'm never told about one listed item or block when I typed another. A name typed as the file has it finds its own item, and a spelling that could be either of two items is never answered as one.
 7. I'm told every assumption that could by itself change my answer, and no other.
 
 ## Other rules
@@ -22,6 +21,8 @@
 - Steps that read the same in the resident's language are one step, which comes where the file first has those words.
 - A detail that the display sends replaces what the item's entry says, so a question lists all of its options. An unknown detail or field is an error.
 - Names match whatever their width, case, kind of kana, small kana, spaces, punctuation, or way of writing a long vowel. A dash after a kana is a long vowel, and a long vowel counts unless it ends the name. Voicing marks and accents count. So does punctuation between digits, where a comma is the same as a point: 1.8L isn't 18L, and 1,000ml isn't 1000ml.
+- Where several items sound alike, a spelling that none of them has gets all of them as suggestions, in the file's order, followed by the item for anything unlisted.
+- Among such items, leaving off a name's last long vowel is a way of writing it, so トレー and トレ can be two items. So can 空缶 and 空き缶, if both 空 and 空き have a reading. A dash after ん is only punctuation.
 - A near miss is never taken as a match. Up to three are suggested, followed by the item for anything unlisted.
 - 1-2, 一丁目二番 and 1-chome 2 are the same block. An address with a house number, such as 1-2-3 or 2番1, isn't a block. Nor is one whose chome comes last, such as 2-ban 1-chome or 2-1-chome, since its order would be a guess.
 - Only the file's holidays count, so a national holiday doesn't stop a collection by itself.

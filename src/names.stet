@@ -1,4 +1,4 @@
-// Reduces the ways of typing a name to one key, which is only used for comparing.
+// Reduces the ways of typing a name to a plain spelling and a key, which are only for comparing.
 import unicode
 
 // How kanji are read, such as かん for 缶, so that either may be typed.
@@ -41,6 +41,9 @@ fn to_hiragana(c: Char) -> Char {
   Char.of(u32(Int(c) - 0x60)) else panic("each katakana has a hiragana")
 }
 
+// A dash after any other kana, such as ん, is only punctuation.
+fn can_be_long(hiragana: Char) -> Bool { hiragana is 'ぁ'..='わ' | 'ゔ'..='ゖ' }
+
 // These are often typed in place of one another.
 fn is_dash(c: Char) -> Bool { c is 'ー' | '-' | '\u{2010}'..='\u{2015}' | '−' | '~' | '〜' }
 
@@ -72,11 +75,11 @@ fn plain_mark(mark: Char) -> Char {
 
 // Evens out the ways of writing a text, but for its kanji and its long vowels. Punctuation is kept
 // only between digits, so that 1.8L isn't 18L.
-fn plain_spelling(text: Str) -> Text {
+pub fn plain_spelling(text: Str) -> Text {
   var plain = "", previous: Char = ' ', marks = ""
   for typed in fold(text).chars {
     c = to_hiragana(typed)
-    if is_dash(c) and previous is 'ぁ'..='ゖ' {
+    if is_dash(c) and can_be_long(previous) {
       if not plain.ends_with("ー") { plain.add("ー") }
     } else if is_mark(c) {
       marks.push_char(plain_mark(c))
@@ -128,8 +131,9 @@ pub fn Dictionary.new(readings: Readings) -> Dictionary {
   Dictionary { entries: entries.sorted_by(((kanji, _)) => -kanji.size) }
 }
 
-// A long vowel counts inside a word, so that ビール (beer) isn't ビル (building), but not at its
-// end, where コンピューター and コンピュータ are both usual.
+// Names that sound alike have the same key. A long vowel counts inside a word, so that ビール
+// (beer) isn't ビル (building), but not at its end, where コンピューター and コンピュータ are both
+// usual.
 pub fn item_key(name: Str, dictionary: Dictionary) -> Text {
   // A reading may end in the long vowel that was left off.
   var sounds = plain_spelling(name) + "ー"

@@ -4,7 +4,7 @@ import ./calendar { Schedule }
 import ./names { Dictionary }
 import ./promises
 import ./questions { Options }
-import ./rules_file { Mistake, OptionsByDetail, RulesFile, covers }
+import ./rules_file { Item, Mistake, OptionsByDetail, RulesFile, covers }
 import ./sorting { Case, Condition, Sorter }
 import ./suggestions
 
@@ -15,19 +15,34 @@ const max_cases = 4096
 pub type Rulebook {
   pub readonly file: RulesFile,
   dictionary: Dictionary,
-  items_by_key: Map<Text, Text>,
+  items_by_spelling: Map<Text, Text>,
+  items_by_key: Map<Text, Set<Text>>,  // those that sound alike, in the file's order
   areas_by_key: Map<Text, Text>,
 }
   claim @file.defines_its_categories()
 
-  // A key leads to an entry just if it's the key of one of that entry's names or blocks.
+  // A key or a spelling leads to an entry just if it's that of one of that entry's names or blocks.
   claim @dictionary == Dictionary(@file.readings)
   claim every key: Text, id: Text {
-    (@items_by_key.get(key) == id) == item_has_key(@file, @dictionary, id, key)
+    leads_to(@items_by_key, key, id) == item_has_key(@file, @dictionary, id, key)
+  }
+  claim every spelling: Text, id: Text {
+    (@items_by_spelling.get(spelling) == id) == item_has_spelling(@file, id, spelling)
   }
   claim every key: Text, id: Text {
     (@areas_by_key.get(key) == id) == area_has_key(@file, id, key)
   }
+
+spec fn leads_to(index: Map<Text, Set<Text>>, key: Str, id: Str) -> Bool {
+  index.get(key) is some(ids) and ids.has(id)
+}
+
+spec fn item_has_spelling(file: RulesFile, id: Str, spelling: Str) -> Bool {
+  item = file.items.get(id) else return false
+  names.plain_spelling(id) == spelling
+    or (any _, name in item.name { names.plain_spelling(name) == spelling })
+    or any name in item.also { names.plain_spelling(name) == spelling }
+}
 
 spec fn item_has_key(file: RulesFile, dictionary: Dictionary, id: Str, key: Str) -> Bool {
   item = file.items.get(id) else return false
@@ -40,9 +55,14 @@ spec fn area_has_key(file: RulesFile, id: Str, key: Str) -> Bool {
   file.areas.get(id) is some(area) and any block in area.blocks { names.block_key(block) == key }
 }
 
-// Whether `typed` is a spelling of the item's id, or of one of its names.
+// Whether `typed` sounds like the item's id or one of its names, and is either spelled like one too
+// or sounds like no other item's.
 pub spec fn Rulebook.is_name_of(self, typed: Str, item_id: Str) -> Bool {
-  item_has_key(@file, @dictionary, item_id, names.item_key(typed, @dictionary))
+  key = names.item_key(typed, @dictionary)
+  item_has_key(@file, @dictionary, item_id, key)
+    and (item_has_spelling(@file, item_id, names.plain_spelling(typed)) or every other: Text {
+      other == item_id or not item_has_key(@file, @dictionary, other, key)
+    })
 }
 
 // Whether `typed` is a spelling of one of the area's blocks.
@@ -50,40 +70,81 @@ pub spec fn Rulebook.is_block_of(self, typed: Str, area_id: Str) -> Bool {
   area_has_key(@file, area_id, names.block_key(typed))
 }
 
-fn index_items(file: RulesFile, dictionary: Dictionary) -> Map<Text, Text> {
+fn all_names(id: Str, item: Item) -> List<Text> {
+  claim result.has(id)
+  claim every name in item.also { result.has(name) }
+  claim every _, name in item.name { result.has(name) }
+
+  item.name.values() + item.also + [id]
+}
+
+fn index_spellings(file: RulesFile) -> Map<Text, Text> {
   claim if succeeds {
-    every key: Text, id: Text {
-      (result.get(key) == id) == item_has_key(file, dictionary, id, key)
+    every spelling: Text, id: Text {
+      (result.get(spelling) == id) == item_has_spelling(file, id, spelling)
     }
   }
 
   var index = Map<Text, Text>()
   for id, item in file.items {
-    invariant every key, owner in index { item_has_key(file, dictionary, owner, key) }
-    invariant every key: Text, done: Text {
-      if item_has_key(file, dictionary, done, key) { _rest.has(done) or index.get(key) == done }
+    invariant every spelling, owner in index { item_has_spelling(file, owner, spelling) }
+    invariant every spelling: Text, done: Text {
+      if item_has_spelling(file, done, spelling) { _rest.has(done) or index.get(spelling) == done }
     }
 
     spec before = index
-    all_names = item.name.values() + item.also + [id]
-    prove every name in all_names {
-      item_has_key(file, dictionary, id, names.item_key(name, dictionary))
-    }
+    listed = all_names(id, item)
+    prove every name in listed { item_has_spelling(file, id, names.plain_spelling(name)) }
+    for at, name in listed {
+      invariant every spelling, owner in index { item_has_spelling(file, owner, spelling) }
+      invariant every spelling, owner in before { index.get(spelling) == owner }
+      invariant every done in listed[..at] { index.get(names.plain_spelling(done)) == id }
 
-    prove all_names.has(id)
-    prove every name in item.also { all_names.has(name) }
-    prove every _, name in item.name { all_names.has(name) }
-    for at, name in all_names {
-      invariant every key, owner in index { item_has_key(file, dictionary, owner, key) }
-      invariant every key, owner in before { index.get(key) == owner }
-      invariant every done in all_names[..at] { index.get(names.item_key(done, dictionary)) == id }
-
-      key = names.item_key(name, dictionary)
-      if key.is_empty() { fail Mistake { message: "item {id}: a name is blank" } }
-      owner = index.get_or_insert(key, id)
+      spelling = names.plain_spelling(name)
+      if spelling.is_empty() { fail Mistake { message: "item {id}: a name is blank" } }
+      owner = index.get_or_insert(spelling, id)
       if owner != id {
         fail Mistake { message: "item {id}: {name} is also a name of {owner}" }
       }
+    }
+  }
+
+  index
+}
+
+fn index_keys(file: RulesFile, dictionary: Dictionary) -> Map<Text, Set<Text>> {
+  claim every key: Text, id: Text {
+    leads_to(result, key, id) == item_has_key(file, dictionary, id, key)
+  }
+
+  var index = Map<Text, Set<Text>>()
+  for id, item in file.items {
+    invariant every key: Text, owner: Text {
+      if leads_to(index, key, owner) { item_has_key(file, dictionary, owner, key) }
+    }
+
+    invariant every key: Text, done: Text {
+      if item_has_key(file, dictionary, done, key) { _rest.has(done) or leads_to(index, key, done) }
+    }
+
+    spec before = index
+    listed = all_names(id, item)
+    prove every name in listed {
+      item_has_key(file, dictionary, id, names.item_key(name, dictionary))
+    }
+
+    for at, name in listed {
+      invariant every key: Text, owner: Text {
+        if leads_to(index, key, owner) { item_has_key(file, dictionary, owner, key) }
+      }
+
+      invariant every key: Text, owner: Text {
+        if leads_to(before, key, owner) { leads_to(index, key, owner) }
+      }
+
+      invariant every done in listed[..at] { leads_to(index, names.item_key(done, dictionary), id) }
+
+      index.get_or_insert(names.item_key(name, dictionary), Set()).add(id)
     }
   }
 
@@ -133,22 +194,32 @@ fn Rulebook.check_cases(self, item_id: Str) {
 pub fn Rulebook.new(take file: RulesFile) -> Rulebook {
   file.check()
   dictionary = Dictionary(file.readings)
-  items_by_key = index_items(file, dictionary)
-  book = Rulebook { areas_by_key: index_blocks(file), items_by_key, dictionary, file }
+  book = Rulebook {
+    items_by_spelling: index_spellings(file),
+    items_by_key: index_keys(file, dictionary),
+    areas_by_key: index_blocks(file),
+    dictionary,
+    file,
+  }
+
   for id, _ in book.file.items { book.check_cases(id) }
   book
 }
 
-// Returns the id of the item that has this name.
+// Returns the id of the item that has this name. Its spelling decides among items that sound alike.
 pub fn Rulebook.find_item(self, name: Str) -> Text? {
   claim every id: Text { (result == id) == @is_name_of(name, id) }
 
-  @items_by_key.get(names.item_key(name, @dictionary))
+  alike = try @items_by_key.get(names.item_key(name, @dictionary))
+  if alike.keys() is [only] { return only }
+  @items_by_spelling.get(names.plain_spelling(name))
 }
 
-// Returns the ids of the items to offer for a name that none has. The last is for anything else.
+// Returns the ids of the items to offer for a name that finds none: all that sound like it, or else
+// the nearest misses. The last is for anything else.
 pub fn Rulebook.suggest_items(self, name: Str) -> List<Text> {
-  closest = suggestions.closest_items(names.item_key(name, @dictionary), @items_by_key)
+  key = names.item_key(name, @dictionary)
+  closest = @items_by_key.get(key)?.keys() else suggestions.closest_items(key, @items_by_key)
   unlisted = @file.unlisted_item else return closest
   closest.filter(id => id != unlisted) + [unlisted]
 }

@@ -33,11 +33,14 @@ fn distance(typed: Str, typed_chars: [Char], key: Str) -> Int? {
 }
 
 // Returns the ids of the items whose keys are closest to the typed one, best first.
-pub fn closest_items(typed: Str, items_by_key: Map<Text, Text>) -> List<Text> {
+pub fn closest_items(typed: Str, items_by_key: Map<Text, Set<Text>>) -> List<Text> {
   if typed.is_empty() { return [] }
   typed_chars = typed.char_list()
-  alike = items_by_key.filter_map(
-    (key, id) => distance(typed, typed_chars, key).map(edits => (edits, id))
-  )
+  var alike = List<(Int, Text)>()
+  for key, ids in items_by_key {
+    edits = distance(typed, typed_chars, key) else continue
+    for id in ids { alike.push((edits, id)) }
+  }
+
   Set.of(alike.sorted().map(((_, id)) => id)).keys().first_items(max_suggestions)
 }

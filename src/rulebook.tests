@@ -66,6 +66,20 @@ test "a holiday that can't be meant is refused" {
     == "area east: burnable is moved twice from 2027-09-18"
 }
 
+test "a move is refused unless it has a collection to move" {
+  expect complaint("2027-09-18", "2027-09-19")
+    == "holiday 1: there's no regular collection to move from 2027-09-19"
+  expect complaint(`["east"]`, `["east"], "categories": ["burnable"]`)
+    == "holiday 1: there's no regular collection to move from 2027-09-18"
+  expect complaint(`["east"]`, `["east"], "categories": ["burnable", "pet"]`) == ""
+}
+
+test "a closure or an extra day that changes nothing is accepted" {
+  expect complaint(`"2027-12-31", "through": "2028-01-03"`, `"2028-01-02", "through": "2028-01-02"`)
+    == ""
+  expect complaint("2027-12-30", "2027-12-28") == ""
+}
+
 test "a rule or an item can only name what the file defines" {
   expect complaint(`["television"]`, `["radio"]`) == "rule 1: there's no item radio"
   expect complaint(`["built-in"]`, `["solar"]`) == "rule 3: there's no option solar"

@@ -1,5 +1,5 @@
 import json
-import ./helpers { sample_book, sample_with }
+import ./helpers { date, sample_book, sample_with, tokyo }
 
 // Returns what's said about the sample rules once one piece of their text is replaced.
 fn complaint(right: Str, wrong: Str) -> Text {
@@ -72,6 +72,28 @@ test "a move is refused unless it has a collection to move" {
   expect complaint(`["east"]`, `["east"], "categories": ["burnable"]`)
     == "holiday 1: there's no regular collection to move from 2027-09-18"
   expect complaint(`["east"]`, `["east"], "categories": ["burnable", "pet"]`) == ""
+}
+
+test "a move is accepted just if someone that it covers would have been offered its day" {
+  book = sample_book()  // It has no holiday in March 2027.
+  area_limits: List<rules_file.Ids?> = [none, ["east"], ["west"]]
+  category_limits: List<rules_file.Ids?> = [none, ["unburnable"], ["bulky"], ["plastic", "pet"]]
+  areas = each(area_limits)
+  categories = each(category_limits)
+  schedules = (areas else book.file.areas.keys()).flat_map(
+    area => (categories else book.file.categories.keys()).filter_map(id => book.schedule(area, id))
+  )
+
+  for from in date("2027-03-01").through(date("2027-03-31")) {
+    var file = copy book.file
+    change: calendar.Change = :moved(calendar.Move { from, to: date("2027-04-01") })
+    file.holidays.push(rules_file.Holiday { ..file.holidays[0], areas, categories, change })
+    if schedules.any(schedule => schedule.next_collection(tokyo("{from}T00:00:00")) == from) {
+      file.check()
+    } else {
+      expect file.check() fails Mistake { .. }
+    }
+  }
 }
 
 test "a closure or an extra day that changes nothing is accepted" {

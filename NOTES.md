@@ -1,7 +1,6 @@
 # Notes
 
 ## Open questions
-- Should a holiday that changes nothing be refused? It's accepted, so a move whose `from` is mistyped as a day with no collection is silently ignored.
 - Should language tags match more loosely? A tag is tried whole, and then up to its first hyphen, and otherwise gets the default. So en-US finds en, but en doesn't find en-US, nor zh-Hant-TW zh-Hant.
 
 ## Rules that always hold

@@ -75,11 +75,13 @@ pub spec fn falls_on(days: [RegularDay], date: Date) -> Bool {
   }
 }
 
-fn Schedule.is_regular(self, date: Date) -> Bool {
-  claim result == falls_on(@regular_days, date)
+pub fn is_one_of(days: [RegularDay], date: Date) -> Bool {
+  claim result == falls_on(days, date)
 
-  @regular_days.any(day => day.weekday == weekday_of(date) and day.weeks.has(week_of(date)))
+  days.any(day => day.weekday == weekday_of(date) and day.weeks.has(week_of(date)))
 }
+
+fn Schedule.is_regular(self, date: Date) -> Bool { is_one_of(@regular_days, date) }
 
 fn Change.closes(self, date: Date) -> Bool {
   self is :closed(closure) and closure.from <= date <= closure.through

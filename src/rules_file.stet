@@ -48,6 +48,10 @@ pub fn covers(limit: Ids?, id: Str) -> Bool {
 
 pub data Holiday { name: Wording, areas: Ids?, categories: Ids?, change: Change }
 
+fn Holiday.is_for(self, area_id: Str, category_id: Str) -> Bool {
+  covers(@areas, area_id) and covers(@categories, category_id)
+}
+
 // Each Map's keys are ids, by which the rest of the file refers to its entries.
 pub data RulesFile is Json {
   languages: Languages,
@@ -65,9 +69,7 @@ pub data RulesFile is Json {
 }
 
 pub fn RulesFile.holidays_for(self, area_id: Str, category_id: Str) -> List<Holiday> {
-  @holidays.filter(
-    holiday => covers(holiday.areas, area_id) and covers(holiday.categories, category_id)
-  )
+  @holidays.filter(holiday => holiday.is_for(area_id, category_id))
 }
 
 pub data Mistake { message: LogLine }
@@ -161,6 +163,20 @@ fn RulesFile.check_moves(self, area_id: Str, category_id: Str) {
   }
 }
 
+// A move with nothing to move is mistyped, and leaves the collection that was meant where it was.
+fn RulesFile.check_moved_day(self, place: LogLine, holiday: Holiday) {
+  :moved(move) = holiday.change else return
+  for area_id, area in @areas {
+    for category_id, round in area.rounds {
+      if holiday.is_for(area_id, category_id) and calendar.is_one_of(round.days, move.from) {
+        return
+      }
+    }
+  }
+
+  fail Mistake { message: "{place}: there's no regular collection to move from {move.from}" }
+}
+
 pub spec fn RulesFile.defines_its_categories(self) -> Bool {
   @categories.has(@otherwise) and every rule in @rules { @categories.has(rule.category) }
 }
@@ -182,4 +198,6 @@ pub fn RulesFile.check(self) {
     @check_area("area {id}", area)
     for category_id, _ in area.rounds { @check_moves(id, category_id) }
   }
+
+  for at, holiday in @holidays { @check_moved_day("holiday {at + 1}", holiday) }
 }

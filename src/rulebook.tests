@@ -19,6 +19,31 @@ expect sample_book().language_for(each("en", "EN", "en-US")) == "en"
 expect sample_book().language_for("fr") == "ja"
 expect sample_book().language_for(none) == "ja"
 
+// Returns the language that a display gets, if the sample is written in these.
+fn language_among(languages: [Text], tag: Str) -> Text {
+  wordings = languages.filter(each => each is not "ja" | "en").map(each => `"` + each + `": "?", `)
+  var file = json.decode_strict<RulesFile>(sample_with(`"en": `, wordings.join("") + `"en": `))
+  file.languages = languages
+
+  // Items can't all have the same name.
+  for id in file.items.keys() { file.items[id].name = Map.of(languages, each => (each, id)) }
+  Rulebook(file).language_for(tag)
+}
+
+expect sample_book().language_for("en_US") == "en"
+
+test "a reader gets the nearest of the file's languages" {
+  (tag, nearest) = each(
+    ("en", "en-US"),
+    ("en-AU", "en-US"),
+    ("EN_gb", "en-GB"),
+    ("zh-Hant-TW", "zh-Hant"),
+    ("zh", "zh-Hans"),
+    ("fr", "ja"),
+  )
+  expect language_among(["ja", "en-US", "en-GB", "zh-Hans", "zh-Hant"], tag) == nearest
+}
+
 test "two items can't share a name, however it's spelled" {
   expect complaint("残飯", "ぺっとぼとる")
     == `item pet-bottle: "ペットボトル" is also a name of food-scraps`

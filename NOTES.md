@@ -1,7 +1,7 @@
 # Notes
 
 ## Open questions
-- Should language tags match more loosely? A tag is tried whole, and then up to its first hyphen, and otherwise gets the default. So en-US finds en, but en doesn't find en-US, nor zh-Hant-TW zh-Hant.
+There are none.
 
 ## Rules that always hold
 1. I'm never offered a collection whose morning cutoff has passed.

@@ -89,6 +89,11 @@ test "block 2, house 1 isn't taken for block 2-1" {
 
 expect sample_book().find_area("2-ban, chome 1") is none
 
+test "block 2 of chome 1 isn't taken for block 2-1" {
+  expect sample_book().find_area("2, chome 1") is none
+  expect sample_book().find_area(each("2 chome 1", "2-chome, 1")) == "west"
+}
+
 test "a block can't be in two areas" {
   expect complaint(`"2-3"`, `"1 chome 3"`) == `area west: block "1 chome 3" is listed twice`
 }

@@ -140,6 +140,30 @@ test "two numbers are a block just if the first can be its chome and the second 
   }
 }
 
+test "a chome belongs to the number before it just if no comma comes between them" {
+  town = each("", "Mita, ", "麻布十番、")
+  number = each("2", "二")
+  chome = each("chome", "Chōme", "丁目")
+  commas: List<Text> = [",", "，", "、", "､", "﹐"]
+  gaps = commas + ["", " ", "\u{3000}", "-", ".", "・", "\u{200b}", " の "]
+  for first in gaps {
+    for second in gaps {
+      gap = first + second
+      expect (block_key("{town}{number}{gap}{chome} 1") == block_key("{town}2-1"))
+        == not (commas.has(first) or commas.has(second))
+
+      // A comma anywhere else is like any other gap.
+      for block in [
+        "{number}{chome} {gap}1",
+        "{gap}{chome} {number} {gap}1",
+        "{number}-1{gap}ban",
+      ] {
+        expect block_key("{town}{block}") == block_key("{town}2-1")
+      }
+    }
+  }
+}
+
 test "any text has a block key, which spaces around it don't change" (block: Text) {
   expect block_key(" {block}　") == block_key(block)
 }

@@ -24,6 +24,9 @@ test "size is asked about only where it matters" {
   expect sort("chair") == "bulky"
 }
 
+expect sort("フライハ ゜ン", block: "1-2") == "size?" and found("フライハ ゜ン") == "frying-pan"
+expect sort("frying´pan", block: "1-2") == "size?" and found("frying´pan") == "frying-pan"
+
 test "a size may be measured or chosen, and a limit belongs to the smaller option" {
   expect sort("frying pan", each(`{"size":30}`, `{"size":"small"}`)) == "unburnable"
   expect sort("frying pan", each(`{"size":30.1}`, `{"size":"large"}`)) == "bulky"
@@ -58,7 +61,9 @@ test "a near miss is offered as a choice, and never sorted as if it were a match
 }
 
 // Returns the id of the item that a name is taken for, or else what's suggested.
-fn found(name: Str, book: Rulebook) -> Text { book.find_item(name) else sort(name, book: book) }
+fn found(name: Str, book: Rulebook = sample_book()) -> Text {
+  book.find_item(name) else sort(name, book: book)
+}
 
 test "a bowl isn't taken for a ball, if both are listed" {
   book = Rulebook(sample_with_items([("ball", ["ボール"]), ("bowl", ["ボウル"])]))

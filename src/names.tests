@@ -58,6 +58,43 @@ test "two numbers in a name aren't run together, however the mark between them i
   expect key("No.{first}-A/{second}.") == key("no{first}a{second}")
 }
 
+// Returns all the spaces, punctuation and symbols, but for the voicing marks and those that stand
+// for letters or numbers, such as ㎝.
+fn all_gaps() -> List<Char> {
+  List.filled_by(0x20000, code => Char.of(u32(code))).filter_map(c => c).filter(c => {
+    (c.is_space() or unicode.is_punctuation_or_symbol(c))
+      and c is not '゛' | '゜'
+      and unicode.nfkc("{c}")
+        .char_list()
+        .all(part => unicode.category(part).label[0] is not 'L' | 'N')
+  })
+}
+
+test "no space or punctuation counts between letters, and each keeps two numbers apart" {
+  no_readings = Dictionary(Map())
+  for gap in all_gaps() {
+    expect item_key("{gap}frying{gap}pan{gap}", no_readings) == "fryingpan"
+    expect block_key("1{gap}2") == "1-2"
+    if not gap.is_space() { expect item_key("1{gap}8L", no_readings) != "18l" }
+  }
+}
+
+test "a voicing mark joins its kana across any gap but a dash, which is a long vowel" {
+  for gap in all_gaps() + ['\u{200b}'] {
+    if plain_spelling("ハ{gap}") != "はー" { expect plain_spelling("ハ{gap}゜ン") == "ぱん" }
+  }
+}
+
+test "a space before a voicing mark or an accent changes nothing, however that's typed" {
+  mark = each("゛", "゜", "ﾞ", "ﾟ", "\u{3099}", "\u{309a}", "\u{301}")
+  for (first, last) in [('ぁ', 'ゖ'), ('ァ', 'ヶ'), ('ｱ', 'ﾝ'), ('A', 'Z')] {
+    for code in Int(first)..=Int(last) {
+      letter = Char.of(u32(code)) else panic("no char")
+      expect plain_spelling("{letter} {mark}ール") == plain_spelling("{letter}{mark}ール")
+    }
+  }
+}
+
 test "spaces around a name never matter" (name: Text) { expect key(" {name}　") == key(name) }
 
 expect block_key(each("1-2", "１－２", "1ー2", "一丁目二番", "1丁目2番地", "1の2", "1-Chome 02"))

@@ -41,8 +41,8 @@ fn to_hiragana(c: Char) -> Char {
   Char.of(u32(Int(c) - 0x60)) else panic("each katakana has a hiragana")
 }
 
-// A dash after any other kana, such as ん, is only punctuation.
-fn can_be_long(hiragana: Char) -> Bool { hiragana is 'ぁ'..='わ' | 'ゔ'..='ゖ' }
+// A dash after anything else, even ん, is only punctuation.
+fn can_be_long(c: Char) -> Bool { to_hiragana(c) is 'ぁ'..='わ' | 'ゔ'..='ゖ' }
 
 // These are often typed in place of one another.
 fn is_dash(c: Char) -> Bool { c is 'ー' | '-' | '\u{2010}'..='\u{2015}' | '−' | '~' | '〜' }
@@ -51,9 +51,27 @@ fn is_mark(c: Char) -> Bool { is_dash(c) or unicode.is_punctuation_or_symbol(c) 
 
 fn is_invisible(c: Char) -> Bool { c.is_space() or unicode.is_default_ignorable(c) }
 
-// Evens out width and case. A voicing mark that was typed by itself joins the kana before it.
+// Whether this is punctuation, such as ´, that NFKC would turn into a combining accent.
+fn is_lone_accent(c: Char) -> Bool {
+  is_mark(c)
+    and unicode.nfkc("{c}")
+      .char_list()
+      .any(part => unicode.category(part) is :nonspacing_mark | :spacing_mark)
+}
+
+// Evens out width and case. A voicing mark that was typed by itself joins the kana before it, but
+// an accent by itself is taken for an apostrophe.
 fn fold(text: Str) -> Text {
-  unicode.name_key(unicode.nfkc(text.replace("゛", "\u{3099}").replace("゜", "\u{309a}")))
+  var meant = ""
+  for c in text.chars {
+    meant.push_char(match c {
+      '゛' => '\u{3099}'
+      '゜' => '\u{309a}'
+      else => if is_lone_accent(c) { '\'' } else { c }
+    })
+  }
+
+  unicode.name_key(unicode.nfkc(meant))
 }
 
 fn lengthens(before: Str, c: Char) -> Bool {
@@ -77,15 +95,19 @@ fn plain_mark(mark: Char) -> Char {
 // only between digits, so that 1.8L isn't 18L.
 pub fn plain_spelling(text: Str) -> Text {
   var plain = "", previous: Char = ' ', marks = ""
-  for typed in fold(text).chars {
-    c = to_hiragana(typed)
+  for c in fold(text).chars {
     if is_dash(c) and can_be_long(previous) {
       if not plain.ends_with("ー") { plain.add("ー") }
     } else if is_mark(c) {
       marks.push_char(plain_mark(c))
+    } else if unicode.compose_chars(previous, c) is some(joined) and not plain.ends_with("ー") {
+      // A gap had kept this voicing mark or accent from its letter.
+      _ = plain.pop()
+      plain.push_char(to_hiragana(joined))
+      previous = joined
     } else if not is_invisible(c) {
       if previous.is_digit() and c.is_digit() { plain.add(marks) }
-      plain.push_char(c)
+      plain.push_char(to_hiragana(c))
       previous = c
       marks.clear()
     }

@@ -110,8 +110,15 @@ fn Inquiry.question(self, position: Size) -> Question {
 }
 
 fn Inquiry.assumption(self, position: Size, trusted: Options) -> Assumption {
+  claim @book.file.details.keys().get(position) == result.detail
+  claim if @are_trusted(result.detail, trusted) {
+    promises.is_assumption_as_written(@book.file, @item_id, @language, result)
+  }
+
   Question { detail, text, options, .. } = @question(position)
   taken = trusted.sorted().map(at => options[at].id)
+  prove every at in trusted { taken.has(options[at].id) } by { prove trusted.sorted().has(at) }
+  prove every at, id in @book.file.details[detail].options.keys() { options[at].id == id }
   Assumption { detail, text, options, taken }
 }
 
@@ -123,16 +130,47 @@ fn Inquiry.assumptions(
   possible: [Options],
   outcome: Outcome,
 ) -> List<Assumption> {
+  proved require @is_modeled_by(known, sorter, possible)
+  proved require every case: Case {
+    if questions.is_possible(case, possible) { sorter.outcome(case) == outcome }
+  }
+
+  claim promises.are_the_assumptions(@book.file, @area_id, @item_id, @language, known, result)
+
   ids = @book.file.details.keys()
   option_counts: List<Size> = @book.file.details.map((_, detail) => detail.options.size)
-  questions.relied_on(sorter, possible, outcome, option_counts)
+  prove every position, id in ids {
+    promises.is_worth_telling(@book.file, @area_id, @item_id, @language, known, id)
+      == (not known.has(id) and any option in 0..option_counts[position] {
+        questions.overturns(sorter, possible, position, option)
+      })
+  } by {
+    if not known.has(id) {
+      overturning_is_worth_telling(self, known, sorter, possible, position, id)
+    }
+  }
+
+  positions = questions.relied_on(sorter, possible, outcome, option_counts)
     .filter(position => not known.has(ids[position]))
-    .map(position => @assumption(position, possible[position]))
+  assumed = positions.map(position => @assumption(position, possible[position]))
+  prove every position, id in ids {
+    positions.has(position)
+      == promises.is_worth_telling(@book.file, @area_id, @item_id, @language, known, id)
+  }
+
+  prove every at, position in positions { assumed[at].detail == ids[position] }
+  assumed
 }
 
 // The resident can see the item, so what they say replaces what its entry says.
 fn Inquiry.possible_options(self, known: Map<Text, Value>) -> List<Options> {
   claim succeeds == promises.are_understood(@book.file, known)
+  claim if succeeds {
+    result.size == @book.file.details.size and every place, id in @book.file.details.keys() {
+      known.has(id) or @are_trusted(id, result[place])
+    }
+  }
+
   claim if succeeds {
     every case: Case {
       questions.is_possible(case, result) == promises.could_be(@book.file, @item_id, known, case)

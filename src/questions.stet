@@ -56,7 +56,7 @@ fn all_cases(possible: [Options]) -> List<Case> {
   cases
 }
 
-fn with_option(take case: Case, detail: Size, option: Size) -> Case {
+pub fn with_option(take case: Case, detail: Size, option: Size) -> Case {
   case[detail] = option
   case
 }
@@ -179,6 +179,38 @@ pub spec fn overturns(sorter: Sorter, possible: [Options], detail: Size, option:
   }
 }
 
+proof fn alike_option_overturns_nothing(
+  sorter: Sorter,
+  possible: [Options],
+  settled: Outcome,
+  detail: Size,
+  option: Size,
+  alike: Size,
+) {
+  require every case: Case {
+    if is_possible(case, possible) { sorter.outcome(case) == settled }
+  }
+
+  require detail < possible.size,
+    possible[detail].has(alike),
+    not sorter.tells_apart(detail, option, alike)
+
+  claim not overturns(sorter, possible, detail, option)
+
+  prove every case: Case {
+    if is_possible(case, possible) { sorter.outcome(with_option(case, detail, option)) == settled }
+  } by {
+    prove is_possible(with_option(case, detail, alike), possible)
+    prove sorting.swaps(
+      with_option(case, detail, option),
+      with_option(case, detail, alike),
+      detail,
+      option,
+      alike,
+    )
+  }
+}
+
 // Returns the details that have a ruled-out option which could, by itself, change a settled
 // outcome. `option_counts` says how many options each detail has in all.
 pub fn relied_on(
@@ -201,10 +233,31 @@ pub fn relied_on(
   cases = all_cases(possible)
   var details = List<Size>()
   for detail, options in possible {
+    invariant every done: Size {
+      details.has(done)
+        == (done < detail
+          and any option in 0..option_counts[done] { overturns(sorter, possible, done, option) })
+    }
+
+    spec before = details
     for option in 0..option_counts[detail] {
+      invariant details == before
+      invariant every tried in 0..option { not overturns(sorter, possible, detail, tried) }
+
       // This saves sorting every case again, for an option that's treated like a possible one.
-      if not options.all(other => sorter.tells_apart(detail, option, other)) { continue }
+      if not options.all(other => sorter.tells_apart(detail, option, other)) {
+        prove not overturns(sorter, possible, detail, option) by {
+          if options.first_where(other => not sorter.tells_apart(detail, option, other))
+              is some(alike) {
+            alike_option_overturns_nothing(sorter, possible, settled, detail, option, alike)
+          }
+        }
+
+        continue
+      }
+
       if cases.any(case => sorter.outcome(with_option(case, detail, option)) != settled) {
+        prove overturns(sorter, possible, detail, option)
         details.push(detail)
         break
       }

@@ -210,9 +210,19 @@ pub fn Rulebook.new(take file: RulesFile) -> Rulebook {
 pub fn Rulebook.find_item(self, name: Str) -> Text? {
   claim every id: Text { (result == id) == @is_name_of(name, id) }
 
+  // A name that's typed as the file has it finds its own item, whatever else sounds like it.
+  claim every id, item in @file.items {
+    if name == id or item.also.has(name) or any _, each in item.name { each == name } {
+      result == id
+    }
+  }
+
   alike = try @items_by_key.get(names.item_key(name, @dictionary))
-  if alike.keys() is [only] { return only }
-  @items_by_spelling.get(names.plain_spelling(name))
+  ids = alike.keys()
+  if ids is [only] { return only }
+  prove ids.is_empty() or (ids[0] != ids[1] and alike.has(ids[0]) and alike.has(ids[1]))
+  spelled = try @items_by_spelling.get(names.plain_spelling(name))
+  if alike.has(spelled) { spelled } else { none }
 }
 
 // Returns the ids of the items to offer for a name that finds none: all that sound like it, or else

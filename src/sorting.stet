@@ -58,12 +58,48 @@ pub fn Sorter.outcome(self, case: Case) -> Outcome {
   Outcome { category, instructions: @instructions(case, category) }
 }
 
+proof fn same_conditions_same_outcome(sorter: Sorter, a: Case, b: Case) {
+  require every rule in sorter.rules { meets(a, rule.conditions) == meets(b, rule.conditions) }
+  require every step in sorter.steps { meets(a, step.conditions) == meets(b, step.conditions) }
+
+  claim sorter.outcome(a) == sorter.outcome(b)
+
+  prove sorter.category(a) == sorter.category(b)
+
+  same_members_sorted(
+    sorter.outcome(a).instructions,
+    sorter.outcome(b).instructions,
+    (x, y) => x < y,
+  )
+}
+
+// Whether two cases are alike, except that this detail is `one` in the first and `other` in the
+// second.
+pub spec fn swaps(a: Case, b: Case, detail: Size, one: Size, other: Size) -> Bool {
+  a.size == b.size
+    and a.get(detail) == one
+    and b.get(detail) == other
+    and every at in 0..a.size { at == detail or a[at] == b[at] }
+}
+
 fn separates(conditions: [Condition], detail: Size, one: Size, other: Size) -> Bool {
+  claim every a: Case, b: Case {
+    if not result and swaps(a, b, detail, one, other) {
+      meets(a, conditions) == meets(b, conditions)
+    }
+  }
+
   conditions.any(each => each.detail == detail and each.options.has(one) != each.options.has(other))
 }
 
 // Whether any rule or step names just one of these two options of the detail.
 pub fn Sorter.tells_apart(self, detail: Size, one: Size, other: Size) -> Bool {
+  claim every a: Case, b: Case {
+    if not result and swaps(a, b, detail, one, other) { @outcome(a) == @outcome(b) }
+  } by {
+    same_conditions_same_outcome(self, a, b)
+  }
+
   @rules.any(rule => separates(rule.conditions, detail, one, other))
     or @steps.any(step => separates(step.conditions, detail, one, other))
 }

@@ -201,13 +201,6 @@ proof fn alike_option_overturns_nothing(
     if is_possible(case, possible) { sorter.outcome(with_option(case, detail, option)) == settled }
   } by {
     prove is_possible(with_option(case, detail, alike), possible)
-    prove sorting.swaps(
-      with_option(case, detail, option),
-      with_option(case, detail, alike),
-      detail,
-      option,
-      alike,
-    )
   }
 }
 
@@ -239,9 +232,7 @@ pub fn relied_on(
           and any option in 0..option_counts[done] { overturns(sorter, possible, done, option) })
     }
 
-    spec before = details
     for option in 0..option_counts[detail] {
-      invariant details == before
       invariant every tried in 0..option { not overturns(sorter, possible, detail, tried) }
 
       // This saves sorting every case again, for an option that's treated like a possible one.

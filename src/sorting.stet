@@ -64,8 +64,6 @@ proof fn same_conditions_same_outcome(sorter: Sorter, a: Case, b: Case) {
 
   claim sorter.outcome(a) == sorter.outcome(b)
 
-  prove sorter.category(a) == sorter.category(b)
-
   same_members_sorted(
     sorter.outcome(a).instructions,
     sorter.outcome(b).instructions,

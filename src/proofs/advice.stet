@@ -138,6 +138,7 @@ proof fn same_options_read_alike(inquiry: Inquiry, one: Case, other: Case) {
     inquiry.book.file, inquiry.area_id, inquiry.item_id, inquiry.language, one, other,
   )
 
+  // The same rules and steps match both.
   file = inquiry.book.file
   prove every rule in file.rules {
     promises.holds(file, rule.when, one) == promises.holds(file, rule.when, other)
@@ -265,7 +266,6 @@ proof fn overturning_is_worth_telling(
       is_worth_telling
     }
   } by {
-    prove not questions.is_possible(questions.with_option(one, detail, option), possible)
     what_overturns_is_worth_telling(inquiry, known, sorter, possible, detail, id, one, option)
   }
 

@@ -12,6 +12,7 @@ PORT = int(os.environ["PORT"])
 MAX_REQUEST_SIZE = 8192
 WEEKDAYS = ["monday", "tuesday", "wednesday", "thursday", "friday", "saturday", "sunday"]
 DETAILS = [f"detail-{n}" for n in range(12)]  # 4,096 combinations, the most that's allowed
+TRUSTED = [f"trusted-{n}" for n in range(20)]  # A step depends on each of the first half.
 
 
 def large_rules():
@@ -20,17 +21,24 @@ def large_rules():
     shuffler = random.Random(1)
     return {
         "languages": ["en"],
+        "readings": {chr(0x4E00 + n): "かみ" for n in range(100)},
         "categories": {name: {"name": {"en": name}} for name in ["burnable", "metal"]},
-        "details": {name: {"question": {"en": name}, "options": options} for name in DETAILS},
+        "details": {name: {"question": {"en": name}, "options": options} for name in DETAILS}
+        | {id: {"question": {"en": id}, "options": options, "usually": "no"} for id in TRUSTED},
         "items": {
-            f"item-{n}": {"name": {"en": f"household thing {n}"}, "also": [f"シナモノ{n}"]}
+            f"item-{n}": {
+                "name": {"en": f"household thing {n}"},
+                "also": [f"シナモノ{n}", chr(0x4E00 + n)],
+            }
             for n in range(5000)
         },
-        "rules": [
+        "rules": [{"items": ["item-4000"], "category": "metal"}]
+        + [
             {"when": {name: ["yes"] for name in shuffler.sample(DETAILS, 8)}, "category": "metal"}
             for _ in range(100)
         ],
         "otherwise": "burnable",
+        "steps": [{"when": {name: ["yes"]}, "text": {"en": name}} for name in TRUSTED[:10]],
         "areas": {
             "all": {
                 "blocks": [f"{chome}-{block}" for chome in range(1, 10) for block in range(1, 60)],
@@ -72,10 +80,16 @@ def check_real_clock():
 def check_largest_requests():
     assert ask("the most combinations", item="item-1")["type"] == "question"
     assert len(ask("a typo", item="houshold thing 77")["suggestions"]) == 3
+    assumed = ask("the most combinations, with assumptions", item="item-4000")["assumed"]
+    assert [assumption["detail"] for assumption in assumed] == TRUSTED[:10]
+    alike = ask("a sound that many share", item="カミ")["suggestions"]
+    assert [item["id"] for item in alike] == [f"item-{n}" for n in range(100)]
+    assert ask("the longest language", item="?", language="e-" * 4000)["type"] == "unknown_item"
     # U+FDFA grows the most when it's normalized.
     for text in ["x" * 8000, "ア" * 2700, "\ufdfa" * 2700, "a" + "\u0323\u0301" * 2000, "9" * 8000]:
         assert ask("the longest name", item=text)["type"] == "unknown_item"
         assert ask("the longest block", item="item-1", block=text)["code"] == "unknown_block"
+    assert ask("the most lone accents", item="´" * 4000)["type"] == "unknown_item"
 
 
 def check_what_gets_no_reply():

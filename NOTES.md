@@ -1,7 +1,7 @@
 # Notes
 
 ## Open questions
-There are none.
+- Should "something else" be taped if its rechargeable battery is built in? It is, like anything else that's rechargeable, so the sample asks about that even when it already goes to the box.
 
 ## Rules that always hold
 1. I'm never offered a collection whose morning cutoff has passed.
@@ -19,7 +19,7 @@ There are none.
 - A detail that changes only the steps is asked about too, once the category is settled.
 - Steps that read the same in the resident's language are one step, which comes where the file first has those words.
 - A detail that the display sends replaces what the item's entry says, so a question lists all of its options. An unknown detail or field is an error.
-- Names match whatever their width, case, kind of kana, small kana, spaces, punctuation, or way of writing a long vowel. A dash after a kana is a long vowel, and a long vowel counts unless it ends the name. Voicing marks and accents count, even after a space, but an accent that stands alone, such as ´, is punctuation, the same as an apostrophe. Punctuation counts between digits, where a comma is the same as a point: 1.8L isn't 18L, and 1,000ml isn't 1000ml.
+- Names match whatever their width, case, kind of kana, small kana, spaces or punctuation. Where just one item has the sound, the way of writing a long vowel doesn't matter either. A dash after a kana is a long vowel, and a long vowel counts unless it ends the name. Voicing marks and accents count, even after a space, but an accent that stands alone, such as ´, is punctuation, the same as an apostrophe. Punctuation counts between digits, where a comma is the same as a point: 1.8L isn't 18L, and 1,000ml isn't 1000ml.
 - Where several items sound alike, a spelling that none of them has gets all of them as suggestions, in the file's order, followed by the item for anything unlisted.
 - Among such items, leaving off a name's last long vowel is a way of writing it, so トレー and トレ can be two items. So can 空缶 and 空き缶, if both 空 and 空き have a reading. A dash after ん is only punctuation.
 - A near miss is never taken as a match. Up to three are suggested, followed by the item for anything unlisted.

@@ -20,10 +20,17 @@ pub data Move { from: Date, to: Date }
 
 pub type Change = closed(Closure) | moved(Move) | extra(Date)
 
+pub type Notice = Int where 1 <= it <= 30
+pub type Weekdays = List<Weekday> where not it.is_empty(), "can't be empty"
+
+// A pickup has to be booked by `until`, `notice` office days before its date.
+pub data Booking { notice: Notice, until: TimeOfDay, open: Weekdays }
+
 pub data Schedule {
   regular_days: List<RegularDay>,
   changes: List<Change> = [],
   cutoff: TimeOfDay,
+  booking: Booking? = none,
   last_date: Date,  // Later holidays aren't known, so no later date is offered.
 }
 
@@ -133,12 +140,59 @@ fn Schedule.collects_on(self, date: Date) -> Bool {
   @is_planned(date) and not @changes.any(change => change.closes(date))
 }
 
+fn in_tokyo(date: Date, time_of_day: TimeOfDay) -> Moment {
+  date.at(time_of_day) - 1h * utc_offset_hours
+}
+
 // From this moment on, it's too late to put trash out for the date's collection.
 pub fn Schedule.cutoff_on(self, date: Date) -> Moment {
   // Tokyo's clocks show what UTC's will nine hours later.
   claim result + 9h == date.at(@cutoff)
 
-  date.at(@cutoff) - 1h * utc_offset_hours
+  in_tokyo(date, @cutoff)
+}
+
+fn Booking.is_office_day(self, changes: [Change], date: Date) -> Bool {
+  @open.has(weekday_of(date)) and not changes.any(change => change.closes(date))
+}
+
+// From this moment on, it's too late to book the date's pickup. It's none if there's nothing to
+// book, or if too few office days come before the date.
+pub fn Schedule.deadline_for(self, date: Date) -> Moment? {
+  booking = try @booking
+  var day = date, left: Int = booking.notice
+  while left > 0 {
+    day = try day.plus_days(-1)
+    if booking.is_office_day(@changes, day) { left -= 1 }
+  }
+
+  in_tokyo(day, booking.until)
+}
+
+// This counts forward once, since counting back from each date would cross a closure many times.
+fn Booking.earliest_date(self, changes: [Change], now: Moment, last: Date) -> Date? {
+  var left: Int = @notice
+  for day in time.date(now).day_number()..last.day_number() + 1 {
+    date = Date.from_day_number(day)
+    if left == 0 { return date }
+    if @is_office_day(changes, date) and now < in_tokyo(date, @until) { left -= 1 }
+  }
+
+  none
+}
+
+// Returns the calendar's first date that it isn't too late for, whether or not it has a collection.
+pub fn Schedule.earliest_date(self, now: Moment) -> Date? {
+  // A deadline is on an earlier day than its pickup, so it passes before the cutoff does.
+  if @booking is some(booking) { return booking.earliest_date(@changes, now, @last_date) }
+
+  // The date in UTC is today or yesterday in Tokyo, so it's early enough to start from.
+  for day in time.date(now).day_number()..@last_date.day_number() + 1 {
+    date = Date.from_day_number(day)
+    if now < @cutoff_on(date) { return date }
+  }
+
+  none
 }
 
 pub spec fn Schedule.can_catch(self, date: Date, now: Moment) -> Bool {
@@ -153,26 +207,26 @@ pub fn Schedule.next_collection(self, now: Moment) -> Date? {
     if @can_catch(other, now) { result is some(date) and date <= other }
   }
 
-  // The date in UTC is today or yesterday in Tokyo, so it's early enough to start from.
-  for day in time.date(now).day_number()..@last_date.day_number() + 1 {
+  earliest = try @earliest_date(now)
+  for day in earliest.day_number()..@last_date.day_number() + 1 {
     invariant every other: Date {
       if @can_catch(other, now) { day <= other.day_number() }
     }
 
     date = Date.from_day_number(day)
-    if @collects_on(date) and now < @cutoff_on(date) { return date }
+    if @collects_on(date) { return date }
   }
 
   none
 }
 
 // Whether `change` is a reason why the next collection is on `next`: it put one there, or took away
-// an earlier one that could still have been caught.
-pub fn Schedule.is_explained_by(self, change: Change, next: Date, now: Moment) -> Bool {
+// an earlier one that it wasn't too late for, which is one from the `earliest` date on.
+pub fn Schedule.is_explained_by(self, change: Change, earliest: Date, next: Date) -> Bool {
   if @adds(change, next) and not @stays_regular(next) { return true }
-  time.date(now).through(next).any(date => {
+  earliest.through(next).any(date => {
     is_lost =
       (change.closes(date) and @is_planned(date)) or (change.moves_away(date) and @is_regular(date))
-    is_lost and date < next and now < @cutoff_on(date)
+    is_lost and date < next
   })
 }

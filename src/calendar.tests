@@ -79,11 +79,16 @@ test "a closure cancels a collection that was added or moved to it" {
     == date("2027-03-10")
 }
 
+// Whether the change is named as a reason for `next`, to someone who asks at this time.
+fn Schedule.names(self, change: Change, next: Date, now: Moment) -> Bool {
+  @is_explained_by(change, @earliest_date(now) else panic("no date is left"), next)
+}
+
 test "a change explains the date only while the collection that it took away could be caught" {
   change = each(closed("2027-03-09", "2027-03-20"), moved("2027-03-10", "2027-03-08"))
   schedule = Schedule { ..wednesdays(), changes: [change] }
-  expect schedule.is_explained_by(change, date("2027-03-24"), tokyo("2027-03-10T07:00:00"))
-  expect not schedule.is_explained_by(change, date("2027-03-24"), tokyo("2027-03-10T08:00:00"))
+  expect schedule.names(change, date("2027-03-24"), tokyo("2027-03-10T07:00:00"))
+  expect not schedule.names(change, date("2027-03-24"), tokyo("2027-03-10T08:00:00"))
 }
 
 // A position in three weeks that begin on Monday, February 21, 2028. They're few enough for changes
@@ -156,7 +161,7 @@ test "a change explains the date if the date would be another without it" (
     for at, change in schedule.changes {
       var without = copy schedule
       without.changes.remove(at)
-      if without.next_collection(now) != next { expect schedule.is_explained_by(change, next, now) }
+      if without.next_collection(now) != next { expect schedule.names(change, next, now) }
     }
   }
 }
@@ -180,8 +185,104 @@ test "a change explains the date only if it adds or takes away a collection by t
   wait = ringed_squares(days, marks)[today..].find(true) else return
   next = today + wait
   for at, mark in marks {
-    if schedule.is_explained_by(mark.change(), date_of(next), tokyo("{date_of(today)}T07:00:00")) {
+    if schedule.names(mark.change(), date_of(next), tokyo("{date_of(today)}T07:00:00")) {
       expect mark.alters(days, marks[..at] + marks[at + 1..], today, next)
+    }
+  }
+}
+
+fn o_clock(hour: Int) -> TimeOfDay { TimeOfDay.of(hour, 0, 0) else panic("not an hour") }
+
+fn booked_wednesdays(changes: List<Change> = []) -> Schedule {
+  open: Weekdays = [:monday, :tuesday, :wednesday, :thursday, :friday]
+  Schedule { ..wednesdays(), changes, booking: Booking { notice: 3, until: o_clock(19), open } }
+}
+
+test "a pickup is offered until its deadline, which is counted back in office days" {
+  schedule = booked_wednesdays()
+  expect schedule.deadline_for(date("2027-03-10")) == tokyo("2027-03-05T19:00:00")
+  expect schedule.next_collection(tokyo("2027-03-05T18:59:59.999999")) == date("2027-03-10")
+  expect schedule.next_collection(tokyo("2027-03-05T19:00:00")) == date("2027-03-24")
+  expect wednesdays().deadline_for(date("2027-03-10")) is none
+}
+
+test "a closure that only shifts a deadline isn't named, even if the pickup is missed for it" {
+  closure = closed("2027-03-08", "2027-03-08")
+  schedule = booked_wednesdays([closure])
+  now = tokyo("2027-03-05T12:00:00")
+  expect schedule.deadline_for(date("2027-03-10")) == tokyo("2027-03-04T19:00:00")
+  expect schedule.next_collection(now) == date("2027-03-24")
+  expect not schedule.names(closure, date("2027-03-24"), now)
+}
+
+test "moves and extra days don't open or shut the office" {
+  change = each(moved("2027-03-10", "2027-03-06"), Change.extra(date("2027-03-07")))
+  schedule = booked_wednesdays([change])
+  expect schedule.deadline_for(date("2027-03-08")) == tokyo("2027-03-03T19:00:00")
+  expect schedule.deadline_for(date("2027-03-11")) == tokyo("2027-03-08T19:00:00")
+}
+
+test "the longest notice, at an office that opens once a week, takes thirty weeks" {
+  booking = Booking { notice: 30, until: o_clock(0), open: [:wednesday, :wednesday] }
+  schedule = Schedule { ..wednesdays(), booking }
+  expect schedule.deadline_for(date("2027-10-13")) == tokyo("2027-03-17T00:00:00")
+  expect schedule.next_collection(tokyo("2027-03-16T23:59:59")) == date("2027-10-13")
+  expect schedule.next_collection(tokyo("2027-03-17T00:00:00")) == date("2027-10-27")
+}
+
+test "counting office days stops at the first and the last of all dates" {
+  schedule = Schedule { ..booked_wednesdays(), last_date: date("9999-12-31") }
+  expect schedule.deadline_for(date("0000-01-02")) is none
+  expect schedule.next_collection(tokyo("9999-12-30T12:00:00")) is none
+}
+
+// Lists the office's days before a square on the wall calendar, and counts from the end.
+fn deadline_on_wall(booking: Booking, marks: [Mark], pickup: Square) -> Moment? {
+  var office = List<Square>()
+  for square in 0..pickup {
+    is_shut = marks.any(mark => mark is :closed(a, b) and min(a, b) <= square <= max(a, b))
+    if booking.open.any(day => Int(day) == square % 7) and not is_shut { office.push(square) }
+  }
+
+  date_of(try office.get(office.size - booking.notice)).at(booking.until) - 9h
+}
+
+// A longer one would seldom fit on the wall calendar.
+type ShortNotice = Int where 1 <= it <= 4
+
+test "any booking gives the pickups, deadlines and holidays on a wall calendar" (
+  days: List<RegularDay>,
+  marks: List<Mark>,
+  notice: ShortNotice,
+  until: TimeOfDay,
+  open: Weekdays,
+) {
+  booking = Booking { notice, until, open }
+  schedule = Schedule { ..marked_schedule(days, marks), booking }
+  deadlines = List.filled_by(21, square => deadline_on_wall(booking, marks, square))
+  ringed = ringed_squares(days, marks)
+  regular = ringed_squares(days, [])
+  planned = ringed_squares(days, marks.filter(mark => mark is not :closed(_, _)))
+  closings = List.filled_by(21, today => date_of(today).at(until) - 9h)
+  for now in closings + closings.map(closing => closing - 1us) {
+    in_time = List
+      .filled_by(21, square => square)
+      .filter(square => deadlines[square] is some(deadline) and now < deadline)
+    first = in_time.first_where(square => ringed[square])
+    expect schedule.next_collection(now) == first.map(square => date_of(square))
+    next = first else continue
+    expect schedule.deadline_for(date_of(next)) == deadlines[next]
+
+    earlier = in_time.filter(square => square < next)
+    is_usual = regular[next]
+      and not marks.any(mark => mark is :moved(from, to) and from == next and to != next)
+    for mark in marks {
+      expect schedule.names(mark.change(), date_of(next), now) == match mark {
+        :closed(a, b) => earlier.any(square => planned[square] and min(a, b) <= square <= max(a, b))
+        :moved(from, to) =>
+          regular[from] and ((to == next and not is_usual) or (earlier.has(from) and to != from))
+        :extra(square) => square == next and not is_usual
+      }
     }
   }
 }

@@ -10,7 +10,15 @@
     "plastic": {"name": {"ja": "資源プラスチック", "en": "Recyclable plastic"}},
     "recyclable": {"name": {"ja": "びん・缶・古紙", "en": "Bottles, cans and paper"}},
     "pet": {"name": {"ja": "ペットボトル", "en": "PET bottles"}},
-    "bulky": {"name": {"ja": "粗大ごみ", "en": "Bulky waste"}, "method": "booking"},
+    "bulky": {
+      "name": {"ja": "粗大ごみ", "en": "Bulky waste"},
+      "method": "booking",
+      "booking": {
+        "notice": 3,
+        "until": "19:00",
+        "open": ["monday", "tuesday", "wednesday", "thursday", "friday", "saturday"]
+      }
+    },
     "drop-box": {"name": {"ja": "拠点回収", "en": "Collection box"}, "method": "drop_off"},
     "appliance": {"name": {"ja": "家電リサイクル", "en": "Appliance recycling"}, "method": "booking"}
   },
@@ -226,7 +234,8 @@
         "unburnable": {"days": [{"weekday": "wednesday", "weeks": [2, 4]}]},
         "plastic": {"days": [{"weekday": "friday"}]},
         "recyclable": {"days": [{"weekday": "tuesday"}]},
-        "pet": {"days": [{"weekday": "saturday"}]}
+        "pet": {"days": [{"weekday": "saturday"}]},
+        "bulky": {"days": [{"weekday": "tuesday", "weeks": [2, 4]}]}
       }
     },
     "west": {
@@ -237,7 +246,8 @@
         "unburnable": {"days": [{"weekday": "saturday", "weeks": [1, 3]}]},
         "plastic": {"days": [{"weekday": "wednesday"}]},
         "recyclable": {"days": [{"weekday": "monday"}]},
-        "pet": {"days": [{"weekday": "thursday"}]}
+        "pet": {"days": [{"weekday": "thursday"}]},
+        "bulky": {"days": [{"weekday": "wednesday", "weeks": [1, 3]}]}
       }
     }
   },

@@ -47,6 +47,7 @@ fn Inquiry.collection(self, category_id: Str) -> Collection? {
     date,
     weekday: calendar.weekday_of(date),
     put_out_by: tokyo_timestamp(schedule.cutoff_on(date)),
+    book_by: schedule.deadline_for(date).map(deadline => tokyo_timestamp(deadline)),
     holidays: Set.of(holidays.map(holiday => holiday.name[@language])),
   }
 }

@@ -207,10 +207,71 @@ test "nothing is asked to choose between steps that read the same in the residen
     and question.detail == "condition"
 }
 
-test "bulky waste has a step for booking it, and no date" {
+test "bulky waste has a step for booking it, and a date" {
   answer = answer_for("chair", `{}`)
-  expect answer.method is :booking and answer.collection is none
+  expect answer.method is :booking and answer.collection?.date == helpers.date("2027-01-12")
   expect answer.steps == ["Book a pickup with the bulky waste center, and attach a fee sticker."]
+}
+
+test "a category with no booking has no deadline, and only a curbside one has a date" {
+  television = answer_for("television", `{}`)
+  expect television.method is :booking and television.collection is none
+  expect answer_for("frying-pan", `{"size":26}`).collection is some(collection)
+    and collection.date == helpers.date("2027-01-13")
+    and collection.book_by is none
+  expect answer_for("frying-pan", `{"size":45}`).collection == answer_for("chair", `{}`).collection
+}
+
+// Returns the date of a chair's pickup and its deadline, followed by the holidays that are named.
+fn pickup(now: Str, block: Str = "1-2", book: Rulebook = sample_book()) -> Text {
+  reply = advise(book, request_for(block, "chair", `{}`), tokyo(now))
+  :answer(answer) = reply else panic("no answer")
+  Collection { date, book_by, holidays, .. } = answer.collection else return "none"
+  "{date} by {book_by else "no deadline"} {holidays.keys().join(", ")}".trim()
+}
+
+test "a pickup is offered until its deadline, and none is after the calendar's last" {
+  expect pickup("2027-01-08T18:59:59") == "2027-01-12 by 2027-01-08T19:00:00+09:00"
+  expect pickup("2027-01-08T19:00:00") == "2027-01-26 by 2027-01-22T19:00:00+09:00"
+  expect pickup("2028-03-24T18:59:59") == "2028-03-28 by 2028-03-24T19:00:00+09:00"
+  expect pickup("2028-03-24T19:00:00") == "none"
+}
+
+test "the office shuts for New Year, which brings a deadline forward and isn't named" {
+  expect pickup("2027-12-29T18:00:00", "2-1") == "2028-01-05 by 2027-12-29T19:00:00+09:00"
+  expect pickup("2027-12-30T09:00:00", "2-1") == "2028-01-19 by 2028-01-15T19:00:00+09:00"
+}
+
+fn sample_with_roadworks(fields: Str) -> Rulebook {
+  start = `"holidays": [`
+  book_from(
+    sample_with(start, start + `{"name": {"ja": "工事", "en": "Roadworks"}, ` + fields + `},`)
+  )
+}
+
+test "a moved pickup has its own deadline, and the move is named until the old one passes" {
+  book = sample_with_roadworks(
+    `"areas": ["east"], "categories": ["bulky"], `
+      + `"change": {"moved": {"from": "2027-01-26", "to": "2027-01-23"}}`
+  )
+  (now, expected) = each(
+    ("2027-01-19T12:00:00", "2027-01-23 by 2027-01-20T19:00:00+09:00 Roadworks"),
+    ("2027-01-21T12:00:00", "2027-02-09 by 2027-02-05T19:00:00+09:00 Roadworks"),
+    ("2027-01-23T07:00:00", "2027-02-09 by 2027-02-05T19:00:00+09:00"),
+  )
+  expect pickup(now, book: book) == expected
+}
+
+test "a closure shuts the office only for the areas and categories that it names" {
+  (limit, deadline) = each(
+    (`"areas": ["east"], "categories": ["bulky"]`, "2027-01-21"),
+    (`"areas": ["west"]`, "2027-01-22"),
+    (`"categories": ["burnable"]`, "2027-01-22"),
+  )
+  book = sample_with_roadworks(
+    limit + `, "change": {"closed": {"from": "2027-01-25", "through": "2027-01-25"}}`
+  )
+  expect pickup("2027-01-19T12:00:00", book: book) == "2027-01-26 by {deadline}T19:00:00+09:00"
 }
 
 // Returns each assumed detail, with the options that were trusted.
@@ -490,7 +551,9 @@ test "a resident who answers truly is told what the file says of their item" (
 
       :answer(answer) = advise(book, request, now) else panic("no answer")
       expect (answer.category.id, answer.steps) == by_hand(book.file, area, item, truth, language)
-      expect (answer.collection is not none) == (answer.method is :curbside)
+      is_bulky = answer.category.id == "bulky"
+      expect (answer.collection is not none) == (answer.method is :curbside or is_bulky)
+      expect (answer.collection?.book_by is not none) == is_bulky
     }
   }
 }

@@ -37,7 +37,7 @@ pub data Answer {
   category: Named,
   method: Method,
   steps: List<Text>,
-  collection: Collection? = none,  // none if it isn't curbside, or the calendar has run out
+  collection: Collection? = none,  // none if it has no rounds, or the calendar has run out
   assumed: List<Assumption>,
 }
 
@@ -49,6 +49,7 @@ pub data Collection {
   date: Date,
   weekday: Weekday,
   put_out_by: Text,     // the cutoff as a timestamp, after which a display mustn't show this date
+  book_by: Text?,       // the same for a booking's deadline, which comes first
   holidays: Set<Text>,  // the names of those that changed the date
 }
 

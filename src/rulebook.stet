@@ -413,7 +413,7 @@ pub fn Rulebook.sorter(self, area_id: Str, item_id: Str, language: Str) -> Sorte
   Sorter { rules, otherwise: @file.otherwise, steps: @sorting_steps(area_id, item_id, language) }
 }
 
-// Returns none for a category that isn't collected at the curb.
+// Returns none for a category that has no rounds.
 pub fn Rulebook.schedule(self, area_id: Str, category_id: Str) -> Schedule? {
   claim every date: Date, now: Moment {
     (result is some(schedule) and schedule.can_catch(date, now))
@@ -432,6 +432,7 @@ pub fn Rulebook.schedule(self, area_id: Str, category_id: Str) -> Schedule? {
     regular_days: round.days,
     changes: @file.holidays_for(area_id, category_id).map(holiday => holiday.change),
     cutoff: round.cutoff else area.cutoff,
+    booking: @file.categories[category_id].booking,
     last_date: @file.calendar_ends,
   }
 }

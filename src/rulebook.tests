@@ -98,13 +98,35 @@ test "a block can't be in two areas" {
   expect complaint(`"2-3"`, `"1 chome 3"`) == `area west: block "1 chome 3" is listed twice`
 }
 
-test "an area has days for each curbside category, and for no other" {
+test "an area has days for each curbside category, and for no other without a booking" {
   expect complaint(`[{"weekday": "saturday"}]`, "[]") == "area east: pet has no days"
   expect complaint(`"pet": {"days"`, `"pets": {"days"`) == "area east: there's no category pets"
   expect complaint(`"pet": {"name"`, `"pet": {"method": "booking", "name"`)
     == "area east: pet isn't collected at the curb"
   expect complaint(`"pet": {"name"`, `"oil": {"name": {"ja": "油", "en": "Oil"}}, "pet": {"name"`)
     == "area east: needs a round for oil"
+}
+
+test "a category with a booking needs that method, and a round in every area" {
+  booking = `"booking": {"notice": 1, "until": "17:00", "open": ["monday"]}, `
+  id = each("drop-box", "burnable")
+  start = `"` + id + `": {`
+  expect complaint(start + `"name"`, start + booking + `"name"`)
+    == "category {id}: has a booking, but its method isn't booking"
+
+  var file = copy sample_book().file
+  file.areas["west"].rounds.retain((category, _) => category != "bulky")
+  expect file.check() fails Mistake { message: "area west: needs a round for bulky" }
+}
+
+test "a booking needs 1 to 30 days' notice, and a day when the office is open" {
+  expect complaint(`"notice": 3`, each(`"notice": 1`, `"notice": 30`)) == ""
+  expect complaint(`"notice": 3`, each(`"notice": 0`, `"notice": 31`))
+    == `"categories.*.booking.notice, line 17": must be 1 to 30`
+
+  // The reader finds a list's fault once it has passed the list, and the line break after it.
+  expect complaint(`["monday", "tuesday", "wednesday", "thursday", "friday", "saturday"]`, "[]")
+    == `"categories.*.booking.open, line 20": can't be empty`
 }
 
 test "a holiday that can't be meant is refused" {
@@ -138,7 +160,10 @@ test "a move is accepted just if someone that it covers would have been offered 
     var file = copy book.file
     change: calendar.Change = :moved(calendar.Move { from, to: date("2027-04-01") })
     file.holidays.push(rules_file.Holiday { ..file.holidays[0], areas, categories, change })
-    if schedules.any(schedule => schedule.next_collection(tokyo("{from}T00:00:00")) == from) {
+
+    // A pickup is only offered some days ahead.
+    times = [tokyo("{from}T00:00:00"), tokyo("{from}T00:00:00") - 24h * 7]
+    if schedules.any(schedule => times.any(now => schedule.next_collection(now) == from)) {
       file.check()
     } else {
       expect file.check() fails Mistake { .. }

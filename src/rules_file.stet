@@ -1,7 +1,7 @@
 // The file in which the association writes its rules, and the mistakes that it's checked for.
 import json { Json }
 import time { Date, TimeOfDay }
-import ./calendar { Change, RegularDay }
+import ./calendar { Booking, Change, RegularDay }
 import ./details { Detail }
 import ./names { Readings }
 
@@ -10,10 +10,12 @@ pub type Wording = Map<Text, Text>
 
 pub type Languages = List<Text> where not it.is_empty(), "can't be empty"
 
-// Only trash that's collected at the curb has a date.
 pub type Method = curbside | booking | drop_off
 
-pub data Category { name: Wording, method: Method = :curbside }
+pub data Category { name: Wording, method: Method = :curbside, booking: Booking? }
+
+// Only a category that has rounds has a date.
+fn Category.has_rounds(self) -> Bool { @method is :curbside or @booking is not none }
 
 pub type OptionsByDetail = Map<Text, Ids>
 
@@ -36,7 +38,7 @@ pub data Step {
 // When one category is collected in one area. Its cutoff is the area's unless it has its own.
 pub data Round { days: List<RegularDay>, cutoff: TimeOfDay? }
 
-// Blocks that share a calendar. `rounds` has an entry for each curbside category.
+// Blocks that share a calendar. `rounds` has an entry for each category that has a date.
 pub data Area { blocks: List<Text>, cutoff: TimeOfDay, rounds: Map<Text, Round> }
 
 // An optional list of ids limits an entry to those. If it's left out, the entry is for them all.
@@ -94,6 +96,13 @@ fn RulesFile.check_wording(self, place: LogLine, wording: Wording) {
   }
 }
 
+fn RulesFile.check_category(self, place: LogLine, category: Category) {
+  @check_wording(place, category.name)
+  if category.booking is not none and category.method is not :booking {
+    fail Mistake { message: "{place}: has a booking, but its method isn't booking" }
+  }
+}
+
 fn RulesFile.check_detail(self, place: LogLine, detail: Detail) {
   @check_wording(place, detail.question)
   for id, option in detail.options { @check_wording("{place}, option {id}", option.name) }
@@ -135,13 +144,13 @@ fn RulesFile.check_area(self, place: LogLine, area: Area) {
   for id, round in area.rounds {
     check_id(place, id, "category", @categories)
     if round.days.is_empty() { fail Mistake { message: "{place}: {id} has no days" } }
-    if @categories[id].method is not :curbside {
+    if not @categories[id].has_rounds() {
       fail Mistake { message: "{place}: {id} isn't collected at the curb" }
     }
   }
 
   for id, category in @categories {
-    if category.method is :curbside and not area.rounds.has(id) {
+    if category.has_rounds() and not area.rounds.has(id) {
       fail Mistake { message: "{place}: needs a round for {id}" }
     }
   }
@@ -186,7 +195,7 @@ pub fn RulesFile.check(self) {
   claim if succeeds { @defines_its_categories() }
 
   for kanji, kana in @readings { check_reading(kanji, kana) }
-  for id, category in @categories { @check_wording("category {id}", category.name) }
+  for id, category in @categories { @check_category("category {id}", category) }
   for id, detail in @details { @check_detail("detail {id}", detail) }
   for id, item in @items { @check_item("item {id}", item) }
   if @unlisted_item is some(id) { check_id("unlisted_item", id, "item", @items) }

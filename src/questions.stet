@@ -8,7 +8,7 @@ pub type Options = List<Size> where not it.is_empty()
 pub type Decision = settled(Outcome) | ask(detail: Size)
 
 // The part of an outcome that a question is meant to settle.
-type Goal = category | everything
+type Goal = category | all_but_fee | everything
 
 pub spec fn is_possible(case: [Size], possible: [Options]) -> Bool {
   case.size == possible.size and every detail in 0..case.size { possible[detail].has(case[detail]) }
@@ -64,6 +64,7 @@ pub fn with_option(take case: Case, detail: Size, option: Size) -> Case {
 fn Goal.outcome(self, sorter: Sorter, case: Case) -> Outcome {
   match self {
     :category => Outcome { category: sorter.category(case), instructions: [] }
+    :all_but_fee => Outcome { ..sorter.outcome(case), fee: none }
     :everything => sorter.outcome(case)
   }
 }
@@ -144,7 +145,7 @@ proof fn sorts_like_first(
 }
 
 // `possible` has an entry for each detail. Questions about the category come before those that only
-// change the steps.
+// change the steps, and those that only change the fee come last.
 pub fn decide(sorter: Sorter, possible: [Options]) -> Decision {
   // An answer is never a guess.
   claim if result is :settled(outcome) {
@@ -157,6 +158,13 @@ pub fn decide(sorter: Sorter, possible: [Options]) -> Decision {
   claim if result is :ask(detail) { matters(sorter, possible, detail) }
 
   if Goal.category.best_question(sorter, possible) is some(detail) { return :ask(detail) }
+
+  // With no fees, the next goal is the same as this one.
+  if not sorter.fees.is_empty()
+      and Goal.all_but_fee.best_question(sorter, possible) is some(detail) {
+    return :ask(detail)
+  }
+
   if Goal.everything.best_question(sorter, possible) is some(detail) { return :ask(detail) }
 
   first = possible.map(options => options[0])

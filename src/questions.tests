@@ -1,4 +1,4 @@
-import ./sorting { Condition, Rule, Step }
+import ./sorting { Condition, Fee, Rule, Step }
 
 const material = 0
 const size = 1
@@ -28,6 +28,20 @@ test "nothing is asked once the other details can't matter" {
 
 test "a detail that changes only the steps is still asked about" {
   expect decide(furniture, [[0], [0], [0, 1]]) == :ask(is_wet)
+}
+
+test "a detail that changes only the fee is asked about after the category and the steps" {
+  sorter = Sorter {
+    ..furniture,
+    rules: [Rule { conditions: [when(size, 1)], category: "bulky" }],
+    fees: [Fee { conditions: [when(material, 1)], categories: ["burnable"], yen: 200 }],
+  }
+
+  expect decide(sorter, [[0, 1], [0, 1], [0, 1]]) == :ask(size)
+  expect decide(sorter, [[0, 1], [0], [0, 1]]) == :ask(is_wet)
+  expect decide(sorter, [[0, 1], [0], [0]]) == :ask(material)
+  expect decide(sorter, [[1], [0], [0]])
+    == :settled(Outcome { category: "burnable", instructions: [], fee: 200 })
 }
 
 test "nothing is asked when different rules lead to the same outcome" {
@@ -131,5 +145,23 @@ test "the question settles the most cases, then leaves the fewest categories, th
 
   if scores.min() is some((_, _, best)) {
     expect decide(sorter, [[0, 1, 2], [0, 1], [0, 1, 2]]) == :ask(best)
+  }
+}
+
+test "the best question about fees is the one that would be best if they were categories" (
+  rules: List<(List<(Few, Few)>, Few)>,
+) {
+  by_category = drawn_sorter(rules + [([], 0)], [])
+  fees = by_category.rules.map(rule => Fee {
+    conditions: rule.conditions,
+    categories: ["bulky"],
+    yen: 100 + (rule.category.to_int() else panic("not a number")),
+  })
+
+  by_fee = Sorter { rules: [], otherwise: "bulky", fees }
+  possible: List<Options> = [[0, 1, 2], [0, 1], [0, 1, 2]]
+  match decide(by_category, possible) {
+    :ask(detail) => expect decide(by_fee, possible) == :ask(detail)
+    :settled(_) => expect decide(by_fee, possible) is :settled(_)
   }
 }

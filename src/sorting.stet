@@ -1,4 +1,5 @@
 // Sorts an item about which everything is known.
+import ./stickers { Yen }
 
 // For each detail, such as material or size, the position of the option that's true of the item.
 pub type Case = List<Size>
@@ -11,11 +12,13 @@ pub data Rule { conditions: List<Condition>, category: Text }
 // Steps that say the same thing have the same `instruction`.
 pub data Step { conditions: List<Condition>, categories: List<Text>, instruction: Size }
 
+pub data Fee { conditions: List<Condition>, categories: List<Text>, yen: Yen }
+
 // The rules for one item in one area.
-pub data Sorter { rules: List<Rule>, otherwise: Text, steps: List<Step> = [] }
+pub data Sorter { rules: List<Rule>, otherwise: Text, steps: List<Step> = [], fees: List<Fee> = [] }
 
 // All that the details decide. The date follows from the category.
-pub data Outcome { category: Text, instructions: List<Size> }
+pub data Outcome { category: Text, instructions: List<Size>, fee: Yen? = none }
 
 pub fn meets(case: Case, conditions: [Condition]) -> Bool {
   conditions.all(
@@ -53,14 +56,20 @@ fn Sorter.instructions(self, case: Case, category: Str) -> List<Size> {
   instructions.sorted()
 }
 
+// The first fee that matches wins.
+fn Sorter.fee(self, case: Case, category: Str) -> Yen? {
+  @fees.first_where(fee => fee.categories.has(category) and meets(case, fee.conditions))?.yen
+}
+
 pub fn Sorter.outcome(self, case: Case) -> Outcome {
   category = @category(case)
-  Outcome { category, instructions: @instructions(case, category) }
+  Outcome { category, instructions: @instructions(case, category), fee: @fee(case, category) }
 }
 
 proof fn same_conditions_same_outcome(sorter: Sorter, a: Case, b: Case) {
   require every rule in sorter.rules { meets(a, rule.conditions) == meets(b, rule.conditions) }
   require every step in sorter.steps { meets(a, step.conditions) == meets(b, step.conditions) }
+  require every fee in sorter.fees { meets(a, fee.conditions) == meets(b, fee.conditions) }
 
   claim sorter.outcome(a) == sorter.outcome(b)
 
@@ -90,7 +99,7 @@ fn separates(conditions: [Condition], detail: Size, one: Size, other: Size) -> B
   conditions.any(each => each.detail == detail and each.options.has(one) != each.options.has(other))
 }
 
-// Whether any rule or step names just one of these two options of the detail.
+// Whether any rule, step or fee names just one of these two options of the detail.
 pub fn Sorter.tells_apart(self, detail: Size, one: Size, other: Size) -> Bool {
   claim every a: Case, b: Case {
     if not result and swaps(a, b, detail, one, other) { @outcome(a) == @outcome(b) }
@@ -100,4 +109,5 @@ pub fn Sorter.tells_apart(self, detail: Size, one: Size, other: Size) -> Bool {
 
   @rules.any(rule => separates(rule.conditions, detail, one, other))
     or @steps.any(step => separates(step.conditions, detail, one, other))
+    or @fees.any(fee => separates(fee.conditions, detail, one, other))
 }

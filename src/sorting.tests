@@ -15,6 +15,10 @@ const sorter = Sorter {
     Step { conditions: [glass, large], categories: ["bulky"], instruction: 0 },
     Step { conditions: [large], categories: ["bulky"], instruction: 1 },
   ],
+  fees: [
+    Fee { conditions: [glass], categories: ["bulky"], yen: 900 },
+    Fee { conditions: [], categories: ["bulky", "burnable"], yen: 400 },
+  ],
 }
 
 test "the first rule that matches gives the category" {
@@ -28,4 +32,11 @@ test "each instruction that applies is given once, and always in the same order"
   expect sorter.outcome([2, 0]).instructions == [0]
   expect sorter.outcome([1, 1]).instructions == [1]
   expect sorter.outcome([2, 1]).instructions == [0, 1]
+}
+
+test "the first fee that matches the details and the category is charged" {
+  expect sorter.outcome([2, 1]).fee == 900
+  expect sorter.outcome([1, 1]).fee == 400
+  expect sorter.outcome([0, 0]).fee == 400
+  expect sorter.outcome([2, 0]).fee is none
 }

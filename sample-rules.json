@@ -65,6 +65,14 @@
         "yes": {"name": {"ja": "はい", "en": "Yes"}},
         "no": {"name": {"ja": "いいえ", "en": "No"}}
       }
+    },
+    "span": {
+      "question": {"ja": "幅と高さの合計は何cmですか？", "en": "What is its width plus its height, in cm?"},
+      "options": {
+        "short": {"name": {"ja": "135cm以下", "en": "135 cm or less"}, "up_to": 135},
+        "medium": {"name": {"ja": "135cmを超え270cm以下", "en": "Over 135 cm, up to 270 cm"}, "up_to": 270},
+        "long": {"name": {"ja": "270cmを超える", "en": "Over 270 cm"}}
+      }
     }
   },
   "items": {
@@ -225,6 +233,16 @@
       "text": {"ja": "販売店に引き取りを依頼してください。", "en": "Ask the retailer to take it back."}
     }
   ],
+  "fees": [
+    {"items": ["chair", "frying-pan", "plate"], "categories": ["bulky"], "yen": 400},
+    {"categories": ["bulky"], "when": {"span": ["short"]}, "yen": 400},
+    {"categories": ["bulky"], "when": {"span": ["medium"]}, "yen": 1300},
+    {"categories": ["bulky"], "when": {"span": ["long"]}, "yen": 2300}
+  ],
+  "stickers": {
+    "a": {"name": {"ja": "A券", "en": "A sticker"}, "yen": 200},
+    "b": {"name": {"ja": "B券", "en": "B sticker"}, "yen": 300}
+  },
   "areas": {
     "east": {
       "blocks": ["1-1", "1-2", "1-3", "1-12"],

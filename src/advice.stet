@@ -6,11 +6,13 @@ import ./calendar
 import ./details { Value }
 import ./promises
 import ./protocol {
-  Answer, Assumption, Collection, Named, Question, Refusal, Reply, Request, Suggestions,
+  Answer, Assumption, Collection, Fee, Named, Question, Refusal, Reply, Request, StickerCount,
+  Suggestions,
 }
 import ./questions { Options }
 import ./rulebook { Rulebook }
 import ./sorting { Case, Outcome, Sorter }
+import ./stickers { Yen }
 
 // A request whose block and item have been recognized.
 type Inquiry { book: read Rulebook, area_id: Text, item_id: Text, language: Text, now: Moment }
@@ -52,6 +54,17 @@ fn Inquiry.collection(self, category_id: Str) -> Collection? {
   }
 }
 
+fn Inquiry.fee(self, yen: Yen) -> Fee {
+  kinds = @book.file.stickers.entry_list()
+  counts = @book.shop.purchases(yen).map(purchase => StickerCount {
+    id: kinds[purchase.kind].key,
+    name: kinds[purchase.kind].value.name[@language],
+    count: purchase.count,
+  })
+
+  Fee { yen, stickers: counts }
+}
+
 spec fn Inquiry.is_outcome_of(self, case: Case, outcome: Outcome) -> Bool {
   outcome.category == promises.category_of(@book.file, @area_id, @item_id, case)
     and outcome.instructions.strictly_sorted((a, b) => a < b)
@@ -90,6 +103,7 @@ fn Inquiry.answer(self, outcome: Outcome, take assumed: List<Assumption>) -> Ans
     method: category.method,
     steps: outcome.instructions.map(at => @book.file.steps[at].text[@language]),
     collection: @collection(outcome.category),
+    fee: outcome.fee.map(yen => @fee(yen)),
     assumed,
   }
 }

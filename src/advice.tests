@@ -299,6 +299,65 @@ test "the trusted options come once each, in their detail's order" {
     == ["material: metal, ceramic"]
 }
 
+// Returns the fee, followed by its stickers.
+fn Answer.cost(self) -> Text {
+  fee = @fee else return "no fee"
+  "{fee.yen} = {fee.stickers.map(each => "{each.count} x {each.id}").join(" + ")}"
+}
+
+// Returns what's said of a shelf, which is sorted as something else.
+fn shelf(more: Str = "") -> Text {
+  `{"size":90,"battery":"none","rechargeable":"no"` + more + `}`
+}
+
+test "an item only has a fee in a category that a fee is for" {
+  expect answer_for(each("chair", "frying-pan", "plate"), `{"size":45}`).cost() == "400 = 2 x a"
+  expect answer_for("frying-pan", `{"size":26}`).cost() == "no fee"
+  expect answer_for("television", `{}`).cost() == "no fee"
+}
+
+test "there's still a fee once the calendar has run out" {
+  reply = advise(sample_book(), request_for("1-2", "chair", `{}`), tokyo("2028-03-24T19:00:00"))
+  expect reply is :answer(answer) and answer.collection is none and answer.cost() == "400 = 2 x a"
+}
+
+test "a shelf's fee goes by its span, which is asked about last" {
+  expect sort("toy", `{"size":90}`) == "battery?"
+  expect sort("other", shelf()) == "span?"
+  expect answer_for("other", shelf(`,"span":135`)).cost() == "400 = 2 x a"
+  expect answer_for("other", shelf(each(`,"span":135.001`, `,"span":270`))).cost()
+    == "1300 = 2 x a + 3 x b"
+  expect answer_for("other", shelf(`,"span":271`)).cost() == "2300 = 1 x a + 7 x b"
+}
+
+test "an assumption that could only change the fee is named too" {
+  book = book_from(sample_with(`"span": {`, `"span": {"usually": "short",`))
+  expect answer_for("other", shelf(), book).cost() == "400 = 2 x a"
+  expect answer_for("other", shelf(), book).trusted() == ["span: short"]
+  expect answer_for("chair", `{}`, book).trusted() == ["size: large", "battery: none"]
+}
+
+fn sample_with_every_fee(yen: Yen) -> RulesFile {
+  var file = copy sample_book().file
+  for edit fee in file.fees { fee.yen = yen }
+  file
+}
+
+test "equal amounts are one fee, so nothing is asked or assumed to choose between them" {
+  var file = sample_with_every_fee(400)
+  if each(false, true) { file.details["span"].usually = "short" }
+  answer = answer_for("other", shelf(), Rulebook(file))
+  expect answer.cost() == "400 = 2 x a" and answer.assumed.is_empty()
+}
+
+test "a tie between stickers goes to the file's first kind" {
+  var file = sample_with_every_fee(600)
+  file.stickers = helpers.stickers_of([200, 300, 400])
+  expect answer_for("chair", `{}`, Rulebook(file)).cost() == "600 = 1 x 200 + 1 x 400"
+  file.stickers = helpers.stickers_of([300, 200, 400])
+  expect answer_for("chair", `{}`, Rulebook(file)).cost() == "600 = 2 x 300"
+}
+
 // Returns the date of the item's next collection, followed by the holidays that changed it.
 fn next_date(block: Str, item: Str, today: Str, book: Rulebook = sample_book()) -> Text {
   request = request_for(block, item, `{"condition":"clean"}`)
@@ -463,8 +522,8 @@ fn DrawnEntry.options(self, file: RulesFile) -> OptionsByDetail {
   when
 }
 
-// The sample, with more rules and steps before its own. Some steps are alike in one language only.
-fn sample_plus(rules: [DrawnEntry], steps: [DrawnEntry]) -> Rulebook {
+// The sample, with more entries before its own. Some steps are alike in one language only.
+fn sample_plus(rules: [DrawnEntry], steps: [DrawnEntry], fees: [(DrawnEntry, u8?)]) -> Rulebook {
   var file = copy sample_book().file
   for rule in rules {
     file.rules.insert(0, rules_file.Rule {
@@ -485,17 +544,27 @@ fn sample_plus(rules: [DrawnEntry], steps: [DrawnEntry]) -> Rulebook {
     })
   }
 
+  for (fee, category) in fees {
+    file.fees.insert(0, rules_file.Fee {
+      items: fee.items(),
+      areas: only(file.areas, fee.area),
+      categories: only(file.categories, category),
+      when: fee.options(file),
+      yen: 400 + 100 * Int(fee.choice % 3),
+    })
+  }
+
   book_from(json.encode(file))
 }
 
-// Reads the category and the steps off the file, for an item whose every detail is known.
+// Reads the category, the steps and the fee off the file, for an item whose every detail is known.
 fn by_hand(
   file: RulesFile,
   area: Str,
   item: Str,
   truth: Map<Text, Text>,
   language: Str,
-) -> (Text, List<Text>) {
+) -> (Text, List<Text>, Yen?) {
   var category = copy file.otherwise, steps = Set<Text>()
   for rule in reverse file.rules {
     if allows(rule.areas, area)
@@ -514,8 +583,18 @@ fn by_hand(
     }
   }
 
+  var yen: Yen? = none
+  for fee in reverse file.fees {
+    if allows(fee.areas, area)
+        and allows(fee.items, item)
+        and allows(fee.categories, category)
+        and fee.when.all((id, ids) => ids.has(truth[id])) {
+      yen = fee.yen
+    }
+  }
+
   in_order = Set.of(file.steps.map(step => step.text[language])).keys()
-  (category, in_order.filter(text => steps.has(text)))
+  (category, in_order.filter(text => steps.has(text)), yen)
 }
 
 fn allows(limit: Ids?, id: Str) -> Bool { limit?.has(id) else true }
@@ -524,10 +603,11 @@ fn allows(limit: Ids?, id: Str) -> Bool { limit?.has(id) else true }
 test "a resident who answers truly is told what the file says of their item" (
   rules: List<DrawnEntry>,
   steps: List<DrawnEntry>,
-  options: [u8; 5],
+  fees: List<(DrawnEntry, u8?)>,
+  options: [u8; 6],
 ) {
-  book = sample_plus(rules, steps)
-  truth = Map.of([0, 1, 2, 3, 4], at => {
+  book = sample_plus(rules, steps, fees)
+  truth = Map.of([0, 1, 2, 3, 4, 5], at => {
     id = nth(book.file.details, at)
     (id, nth(book.file.details[id].options, options[at]))
   })
@@ -550,7 +630,8 @@ test "a resident who answers truly is told what the file says of their item" (
       }
 
       :answer(answer) = advise(book, request, now) else panic("no answer")
-      expect (answer.category.id, answer.steps) == by_hand(book.file, area, item, truth, language)
+      expect (answer.category.id, answer.steps, answer.fee?.yen)
+        == by_hand(book.file, area, item, truth, language)
       is_bulky = answer.category.id == "bulky"
       expect (answer.collection is not none) == (answer.method is :curbside or is_bulky)
       expect (answer.collection?.book_by is not none) == is_bulky
@@ -570,7 +651,7 @@ test "for each item, an assumption is named just if correcting it alone could ch
         var corrected = copy request
         corrected.details[id] = :option(option)
         :answer(other) = advise(book, corrected, now) else return true
-        (other.category, other.steps) != (answer.category, answer.steps)
+        (other.category, other.steps, other.fee) != (answer.category, answer.steps, answer.fee)
       })
     })
 

@@ -1,7 +1,8 @@
 import json
 import time { Date }
 import ./rulebook { Rulebook }
-import ./rules_file { Item, RulesFile }
+import ./rules_file { Item, RulesFile, Sticker }
+import ./stickers { Yen }
 
 pub const sample_rules: [u8] = embed "../sample-rules.json"
 
@@ -32,4 +33,12 @@ pub fn sample_with_items(items: [(Text, List<Text>)]) -> RulesFile {
   }
 
   file
+}
+
+// Returns stickers of these prices, each with its price as its id and name.
+pub fn stickers_of(prices: [Yen]) -> Map<Text, Sticker> {
+  Map.of(prices, yen => {
+    id = "{yen}"
+    (id, Sticker { name: Map.of_pairs([("ja", id), ("en", id)]), yen })
+  })
 }

@@ -66,6 +66,20 @@ test "an answer says what it took on trust, until the resident has said it" {
   })
 }
 
+test "a chair's answer has its pickup, its deadline and its fee, and the deadline ends the offer" {
+  with_server(() => {
+    request = `{"block":"1-2","item":"chair","language":"en"}`
+    set_clock("2027-01-08T18:59:59")
+    expect send(request).contains(
+      `"collection":{"date":"2027-01-12","weekday":"tuesday",`
+        + `"put_out_by":"2027-01-12T08:00:00+09:00","book_by":"2027-01-08T19:00:00+09:00",`
+        + `"holidays":[]},"fee":{"yen":400,"stickers":[{"id":"a","name":"A sticker","count":2}]},`
+    )
+    scenarios.wait(1s)
+    expect send(request).contains(`"date":"2027-01-26"`)
+  })
+}
+
 test "a size that nothing could have is refused" {
   with_server(() => {
     for size in ["0", "-5", "1e999", "null"] {
@@ -133,9 +147,14 @@ test "SIGTERM stops the server cleanly" {
 }
 
 test "the server doesn't start on rules that have a mistake" {
-  scenarios.run(main, autostart: false, files: [("rules.json", sample_with("残飯", ""))], () => {
+  (right, wrong, message) = each(
+    ("残飯", "", "item food-scraps: a name is blank"),
+    (`["bulky"], "yen": 400`, `["bulky"], "yen": 100`, "fee 1: the stickers can't add up to 100"),
+    (`"notice": 3`, `"notice": 0`, ":17: notice must be 1 to 30"),
+  )
+  scenarios.run(main, autostart: false, files: [("rules.json", sample_with(right, wrong))], () => {
     run = scenarios.run_command("--listen 127.0.0.1:8090 --rules rules.json")
     expect run.exit_code == 2
-    expect run.stderr.contains("item food-scraps: a name is blank")
+    expect run.stderr.contains(message)
   })
 }

@@ -7,6 +7,7 @@ import time { Date }
 import ./calendar { Weekday }
 import ./details { Value }
 import ./rules_file { Method }
+import ./stickers { Yen }
 
 pub const max_request_size = 8192
 const max_amplification = 3
@@ -38,8 +39,12 @@ pub data Answer {
   method: Method,
   steps: List<Text>,
   collection: Collection? = none,  // none if it has no rounds, or the calendar has run out
+  fee: Fee? = none,
   assumed: List<Assumption>,
 }
+
+pub data Fee { yen: Yen, stickers: List<StickerCount> }
+pub data StickerCount { id: Text, name: Text, count: Size }
 
 // A detail that was taken on trust to be one of the options in `taken`. To correct it, the display
 // sends its request again with `detail` added to the details.

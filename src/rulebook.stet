@@ -6,6 +6,7 @@ import ./promises
 import ./questions { Options }
 import ./rules_file { Item, Mistake, OptionsByDetail, RulesFile, covers }
 import ./sorting { Case, Condition, Sorter }
+import ./stickers { Shop }
 import ./suggestions
 
 // A request sorts every case that its item could be, so this bounds the work that it takes.
@@ -14,6 +15,7 @@ const max_cases = 4096
 // Each id in `file` refers to something, and each wording has every language.
 pub type Rulebook {
   pub readonly file: RulesFile,
+  pub readonly shop: Shop,
   dictionary: Dictionary,
   items_by_spelling: Map<Text, Text>,
   items_by_key: Map<Text, Set<Text>>,  // those that sound alike, in the file's order
@@ -181,6 +183,18 @@ fn index_blocks(file: RulesFile) -> Map<Text, Text> {
   index
 }
 
+fn shop_for(file: RulesFile) -> Shop {
+  prices = file.stickers.map((_, sticker) => sticker.yen)
+  shop = Shop(prices, file.fees.map(fee => Size(fee.yen)).max() else 0)
+  for at, fee in file.fees {
+    if not shop.can_make(fee.yen) {
+      fail Mistake { message: "fee {at + 1}: the stickers can't add up to {fee.yen} yen" }
+    }
+  }
+
+  shop
+}
+
 fn Rulebook.check_cases(self, item_id: Str) {
   var cases = 1
   for options in @possible_options(item_id) {
@@ -198,6 +212,7 @@ pub fn Rulebook.new(take file: RulesFile) -> Rulebook {
     items_by_spelling: index_spellings(file),
     items_by_key: index_keys(file, dictionary),
     areas_by_key: index_blocks(file),
+    shop: shop_for(file),
     dictionary,
     file,
   }
@@ -397,6 +412,16 @@ fn Rulebook.sorting_steps(self, area_id: Str, item_id: Str, language: Str) -> Li
   steps
 }
 
+fn Rulebook.sorting_fees(self, area_id: Str, item_id: Str) -> List<sorting.Fee> {
+  @file.fees
+    .filter(fee => covers(fee.areas, area_id) and covers(fee.items, item_id))
+    .map(fee => sorting.Fee {
+      conditions: @conditions(fee.when),
+      categories: fee.categories else @file.categories.keys(),
+      yen: fee.yen,
+    })
+}
+
 pub fn Rulebook.sorter(self, area_id: Str, item_id: Str, language: Str) -> Sorter {
   claim every case: Case {
     result.category(case) == promises.category_of(@file, area_id, item_id, case)
@@ -410,7 +435,12 @@ pub fn Rulebook.sorter(self, area_id: Str, item_id: Str, language: Str) -> Sorte
   rules = @file.rules
     .filter(rule => covers(rule.areas, area_id) and covers(rule.items, item_id))
     .map(rule => sorting.Rule { conditions: @conditions(rule.when), category: rule.category })
-  Sorter { rules, otherwise: @file.otherwise, steps: @sorting_steps(area_id, item_id, language) }
+  Sorter {
+    rules,
+    otherwise: @file.otherwise,
+    steps: @sorting_steps(area_id, item_id, language),
+    fees: @sorting_fees(area_id, item_id),
+  }
 }
 
 // Returns none for a category that has no rounds.

@@ -203,6 +203,34 @@ test "an item can't leave too many details open" {
 
 expect complaint(`["bulky"]`, `["big"]`) == "step 13: there's no category big"
 
+test "a fee can only name what the file defines" {
+  expect complaint(`["chair", "frying-pan"`, `["sofa", "frying-pan"`)
+    == "fee 1: there's no item sofa"
+  expect complaint(`["long"]`, `["huge"]`) == "fee 4: there's no option huge"
+}
+
+test "a fee or a sticker costs a whole number of yen, from 1 to 100,000" {
+  expect complaint(`"yen": 2300`, `"yen": 100000`) == ""
+    and complaint(`"yen": 200`, `"yen": 1`) == ""
+  wrong = `"yen": ` + each("0", "-200", "100001", "200.5")
+  expect complaint(`"yen": 2300`, wrong).starts_with(`"fees[3].yen": `)
+  expect complaint(`"yen": 200`, wrong).starts_with(`"stickers.*.yen, line `)
+}
+
+test "a fee that the stickers can't add up to is refused, and so is a sixth sticker" {
+  expect complaint(`"yen": 1300`, `"yen": 1350`) == "fee 3: the stickers can't add up to 1350 yen"
+
+  var file = copy sample_book().file
+  file.stickers = Map()
+  expect Rulebook(file) fails Mistake { message: "fee 1: the stickers can't add up to 400 yen" }
+  file.stickers = helpers.stickers_of([1, 2, 3, 4, 5])
+  expect Rulebook(file) succeeds
+  file.stickers = helpers.stickers_of([1, 2, 3, 4, 5, 6])
+  expect Rulebook(file) fails Mistake {
+    message: "sticker 6: there can only be 5 kinds of stickers",
+  }
+}
+
 // Writes ASCII in full width and in capitals, swaps the two kinds of kana, and adds spaces around.
 fn respelled(name: Str) -> Text {
   var text = " "
@@ -257,7 +285,9 @@ fn is_refused_everywhere(right: Str, wrong: Str) -> Bool {
 // Either would make a request panic, or a rule silently match nothing.
 test "a missing translation or a misspelled id is refused wherever it is" {
   expect is_refused_everywhere(`"en":`, `"fr":`)
-  for field in ["items", "areas", "categories", "size", "material", "battery", "condition"] {
+  for field in [
+    "items", "areas", "categories", "size", "material", "battery", "condition", "span",
+  ] {
     start = `"` + field + `": [`
     expect is_refused_everywhere(start, start + `"x", `)
   }

@@ -4,6 +4,9 @@ import time { Date, TimeOfDay }
 import ./calendar { Booking, Change, RegularDay }
 import ./details { Detail }
 import ./names { Readings }
+import ./stickers { Yen }
+
+const max_sticker_kinds = 5
 
 // The same thing said in each of the file's languages, by the language's code.
 pub type Wording = Map<Text, Text>
@@ -35,6 +38,10 @@ pub data Step {
   text: Wording,
 }
 
+pub data Fee { items: Ids?, areas: Ids?, categories: Ids?, when: OptionsByDetail = Map(), yen: Yen }
+
+pub data Sticker { name: Wording, yen: Yen }
+
 // When one category is collected in one area. Its cutoff is the area's unless it has its own.
 pub data Round { days: List<RegularDay>, cutoff: TimeOfDay? }
 
@@ -65,6 +72,8 @@ pub data RulesFile is Json {
   rules: List<Rule>,
   otherwise: Text,  // the category if no rule matches
   steps: List<Step> = [],
+  fees: List<Fee> = [],
+  stickers: Map<Text, Sticker> = Map(),
   areas: Map<Text, Area>,
   holidays: List<Holiday> = [],
   calendar_ends: Date,
@@ -140,6 +149,22 @@ fn RulesFile.check_step(self, place: LogLine, step: Step) {
   @check_wording(place, step.text)
 }
 
+fn RulesFile.check_fee(self, place: LogLine, fee: Fee) {
+  check_ids(place, fee.items, "item", @items)
+  check_ids(place, fee.areas, "area", @areas)
+  check_ids(place, fee.categories, "category", @categories)
+  @check_options(place, fee.when)
+}
+
+fn RulesFile.check_stickers(self) {
+  for id, sticker in @stickers { @check_wording("sticker {id}", sticker.name) }
+  if @stickers.keys().get(max_sticker_kinds) is some(id) {
+    fail Mistake {
+      message: "sticker {id}: there can only be {max_sticker_kinds} kinds of stickers",
+    }
+  }
+}
+
 fn RulesFile.check_area(self, place: LogLine, area: Area) {
   for id, round in area.rounds {
     check_id(place, id, "category", @categories)
@@ -202,6 +227,8 @@ pub fn RulesFile.check(self) {
   for at, rule in @rules { @check_rule("rule {at + 1}", rule) }
   check_id("otherwise", @otherwise, "category", @categories)
   for at, step in @steps { @check_step("step {at + 1}", step) }
+  for at, fee in @fees { @check_fee("fee {at + 1}", fee) }
+  @check_stickers()
   for at, holiday in @holidays { @check_holiday("holiday {at + 1}", holiday) }
   for id, area in @areas {
     @check_area("area {id}", area)

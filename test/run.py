@@ -13,6 +13,8 @@ MAX_REQUEST_SIZE = 8192
 WEEKDAYS = ["monday", "tuesday", "wednesday", "thursday", "friday", "saturday", "sunday"]
 DETAILS = [f"detail-{n}" for n in range(12)]  # 4,096 combinations, the most that's allowed
 TRUSTED = [f"trusted-{n}" for n in range(20)]  # A step depends on each of the first half.
+TODAY = datetime.now(timezone.utc).date()
+CLOSED_MONDAYS = [TODAY + timedelta(weeks=n, days=-TODAY.weekday()) for n in range(1000)]
 
 
 def large_rules():
@@ -48,6 +50,28 @@ def large_rules():
         },
         "calendar_ends": "9999-12-31",
     }
+
+
+def largest_booking_and_fees():
+    """Adds the longest notice, a thousand closures, the largest fees and the most stickers."""
+    rules = large_rules()
+    booking = {"notice": 30, "until": "19:00", "open": ["monday"]}
+    rules["categories"]["metal"] |= {"method": "booking", "booking": booking}
+    rules["holidays"] = [
+        {
+            "name": {"en": "shut"},
+            "categories": ["metal"],
+            "change": {"closed": {"from": str(monday), "through": str(monday)}},
+        }
+        for monday in CLOSED_MONDAYS
+    ]
+    rules["stickers"] = {str(yen): {"name": {"en": "?"}, "yen": yen} for yen in range(1, 6)}
+    rules["rules"][0]["items"].append("item-4001")
+    rules["fees"] = [
+        {"items": ["item-4001"], "when": rule["when"], "yen": 99_999 - n}
+        for n, rule in enumerate(rules["rules"][1:])
+    ] + [{"when": {TRUSTED[10]: ["yes"]}, "yen": 1}, {"yen": 100_000}]
+    return rules
 
 
 def new_display():
@@ -112,17 +136,34 @@ def check_many_displays():
         assert reply["category"]["id"] == "metal", reply
 
 
-with open("rules.json", "w") as file:
-    json.dump(large_rules(), file)
+def check_booking_and_fees():
+    assert ask("the most combinations, for a fee", item="item-4001")["type"] == "question"
+    reply = ask("the longest notice and the largest fee", item="item-4000")
+    reopening = CLOSED_MONDAYS[-1] + timedelta(weeks=1)
+    assert reply["collection"]["book_by"] == f"{reopening}T19:00:00+09:00", reply
+    assert reply["collection"]["date"] == str(reopening + timedelta(weeks=29, days=1)), reply
+    assert reply["collection"]["holidays"] == [], reply
+    assert reply["fee"] == {"yen": 100_000, "stickers": [{"id": "5", "name": "?", "count": 20_000}]}
+    assert [assumption["detail"] for assumption in reply["assumed"]] == TRUSTED[:11]
 
-command = [os.environ["PROGRAM"], "--listen", f"127.0.0.1:{PORT}", "--rules", "rules.json"]
-with subprocess.Popen(command, stdout=subprocess.PIPE) as server:
-    try:
-        assert server.stdout.readline().startswith(b"listening on")
-        check_real_clock()
-        check_largest_requests()
-        check_what_gets_no_reply()
-        check_many_displays()
-    finally:
-        server.terminate()
-assert server.returncode == 0
+
+def run_server(rules, checks):
+    with open("rules.json", "w") as file:
+        json.dump(rules, file)
+
+    command = [os.environ["PROGRAM"], "--listen", f"127.0.0.1:{PORT}", "--rules", "rules.json"]
+    with subprocess.Popen(command, stdout=subprocess.PIPE) as server:
+        try:
+            assert server.stdout.readline().startswith(b"listening on")
+            for check in checks:
+                check()
+        finally:
+            server.terminate()
+    assert server.returncode == 0
+
+
+run_server(
+    large_rules(),
+    [check_real_clock, check_largest_requests, check_what_gets_no_reply, check_many_displays],
+)
+run_server(largest_booking_and_fees(), [check_booking_and_fees])

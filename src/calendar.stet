@@ -1,4 +1,6 @@
 // When one kind of trash is collected in one place. Dates and times of day are Tokyo's.
+part proofs/calendar
+
 import json { Json }
 import time { Date, TimeOfDay }
 
@@ -152,16 +154,53 @@ pub fn Schedule.cutoff_on(self, date: Date) -> Moment {
   in_tokyo(date, @cutoff)
 }
 
+spec fn Booking.opens_on(self, changes: [Change], date: Date) -> Bool {
+  opaque
+  (any weekday in @open { weekday.number() == date.weekday() }) and not any change in changes {
+    change is :closed(closure) and closure.from <= date <= closure.through
+  }
+}
+
+// The day that's reached by counting back this many office days, not counting the date itself.
+spec fn Booking.count_back(self, changes: [Change], date: Date, count: Int) -> Date? {
+  decreases days_before(date)
+
+  claim if result is some(day) { count <= 0 or day.day_number() < date.day_number() }
+
+  if count <= 0 { return date }
+  day = try date.plus_days(-1)
+  @count_back(changes, day, if @opens_on(changes, day) { count - 1 } else { count })
+}
+
+pub spec fn Booking.deadline(self, changes: [Change], date: Date) -> Moment? {
+  day = try @count_back(changes, date, @notice)
+  day.at(@until) - 9h
+}
+
+pub spec fn Booking.can_book(self, changes: [Change], date: Date, now: Moment) -> Bool {
+  @deadline(changes, date) is some(deadline) and now < deadline
+}
+
 fn Booking.is_office_day(self, changes: [Change], date: Date) -> Bool {
+  claim result == @opens_on(changes, date)
+
   @open.has(weekday_of(date)) and not changes.any(change => change.closes(date))
 }
 
 // From this moment on, it's too late to book the date's pickup. It's none if there's nothing to
 // book, or if too few office days come before the date.
 pub fn Schedule.deadline_for(self, date: Date) -> Moment? {
+  claim result == if @booking is some(booking) { booking.deadline(@changes, date) } else { none }
+
+  // Nobody is told that they can still book once their trash should be out.
+  claim if result is some(deadline) { deadline < @cutoff_on(date) }
+
   booking = try @booking
   var day = date, left: Int = booking.notice
   while left > 0 {
+    invariant booking.count_back(@changes, day, left)
+      == booking.count_back(@changes, date, booking.notice)
+
     day = try day.plus_days(-1)
     if booking.is_office_day(@changes, day) { left -= 1 }
   }
@@ -171,8 +210,24 @@ pub fn Schedule.deadline_for(self, date: Date) -> Moment? {
 
 // This counts forward once, since counting back from each date would cross a closure many times.
 fn Booking.earliest_date(self, changes: [Change], now: Moment, last: Date) -> Date? {
+  claim every date: Date {
+    if date <= last {
+      @can_book(changes, date, now) == (result is some(first) and first <= date)
+    }
+  } by {
+    chances_decide(self, changes, date, @notice, now)
+    if result is some(first) {
+      chances_grow(self, changes, first.day_number(), date.day_number(), now)
+    }
+  }
+
   var left: Int = @notice
   for day in time.date(now).day_number()..last.day_number() + 1 {
+    invariant left >= 0 and left == @notice - @chances(changes, day, now)
+    invariant every other: Date {
+      if other.day_number() < day { @chances(changes, other.day_number(), now) < @notice }
+    }
+
     date = Date.from_day_number(day)
     if left == 0 { return date }
     if @is_office_day(changes, date) and now < in_tokyo(date, @until) { left -= 1 }
@@ -181,13 +236,28 @@ fn Booking.earliest_date(self, changes: [Change], now: Moment, last: Date) -> Da
   none
 }
 
+spec fn Schedule.is_in_time_for(self, date: Date, now: Moment) -> Bool {
+  now < @cutoff_on(date)
+    and if @booking is some(booking) { booking.can_book(@changes, date, now) } else { true }
+}
+
 // Returns the calendar's first date that it isn't too late for, whether or not it has a collection.
 pub fn Schedule.earliest_date(self, now: Moment) -> Date? {
+  claim every date: Date {
+    if date <= @last_date {
+      @is_in_time_for(date, now) == (result is some(first) and first <= date)
+    }
+  }
+
   // A deadline is on an earlier day than its pickup, so it passes before the cutoff does.
   if @booking is some(booking) { return booking.earliest_date(@changes, now, @last_date) }
 
   // The date in UTC is today or yesterday in Tokyo, so it's early enough to start from.
   for day in time.date(now).day_number()..@last_date.day_number() + 1 {
+    invariant every other: Date {
+      if now < @cutoff_on(other) { day <= other.day_number() }
+    }
+
     date = Date.from_day_number(day)
     if now < @cutoff_on(date) { return date }
   }
@@ -196,7 +266,7 @@ pub fn Schedule.earliest_date(self, now: Moment) -> Date? {
 }
 
 pub spec fn Schedule.can_catch(self, date: Date, now: Moment) -> Bool {
-  @collects_on(date) and now < @cutoff_on(date) and date <= @last_date
+  @collects_on(date) and @is_in_time_for(date, now) and date <= @last_date
 }
 
 pub fn Schedule.next_collection(self, now: Moment) -> Date? {

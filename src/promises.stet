@@ -41,6 +41,20 @@ pub spec fn cutoff(file: RulesFile, area_id: Str, category_id: Str, date: Date) 
   date.at(round.cutoff else area.cutoff) - 9h
 }
 
+pub spec fn needs_booking(file: RulesFile, category_id: Str) -> Bool {
+  file.categories.get(category_id) is some(category) and category.booking is not none
+}
+
+// When a pickup on this date has to be booked by, going by the holidays for its area and category.
+pub spec fn deadline(file: RulesFile, area_id: Str, category_id: Str, date: Date) -> Moment? {
+  category = try file.categories.get(category_id)
+  booking = try category.booking
+  holidays = file.holidays.filter(
+    holiday => is_for(holiday.areas, area_id) and is_for(holiday.categories, category_id)
+  )
+  booking.deadline(holidays.map(holiday => holiday.change), date)
+}
+
 pub spec fn can_catch(
   file: RulesFile,
   area_id: Str,
@@ -51,9 +65,23 @@ pub spec fn can_catch(
   is_collected(file, area_id, category_id, date)
     and cutoff(file, area_id, category_id, date) is some(moment)
     and now < moment
+    and (not needs_booking(file, category_id)
+      or (deadline(file, area_id, category_id, date) is some(last_moment) and now < last_moment))
 }
 
-// Rules 1 to 3: `offered` is the first collection that can be caught, and is none only if none can.
+// Whether a collection has a `book_by` just if it has a deadline, and that's the deadline.
+pub spec fn has_its_deadline(
+  file: RulesFile,
+  area_id: Str,
+  category_id: Str,
+  collection: Collection,
+) -> Bool {
+  moment =
+    deadline(file, area_id, category_id, collection.date) else return collection.book_by is none
+  collection.book_by is some(text) and (moment.ms() < time.min_millis or time.parse(text) == moment)
+}
+
+// Rules 1 to 3 and 8: `offered` is the first collection that can be caught, or none if none can.
 pub spec fn is_next_collection(
   file: RulesFile,
   area_id: Str,
@@ -70,6 +98,7 @@ pub spec fn is_next_collection(
       if can_catch(file, area_id, category_id, date, now) { collection.date <= date }
     })
     and collection.weekday.number() == collection.date.weekday()
+    and has_its_deadline(file, area_id, category_id, collection)
     // Tokyo's year 0 begins before the earliest timestamp.
     and (collection.date.year == 0
       or time.parse(collection.put_out_by) == cutoff(file, area_id, category_id, collection.date))

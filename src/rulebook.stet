@@ -453,6 +453,7 @@ pub fn Rulebook.schedule(self, area_id: Str, category_id: Str) -> Schedule? {
   claim if result is some(schedule) {
     every date: Date {
       promises.cutoff(@file, area_id, category_id, date) == schedule.cutoff_on(date)
+        and promises.deadline(@file, area_id, category_id, date) == schedule.deadline_for(date)
     }
   }
 

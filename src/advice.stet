@@ -55,6 +55,8 @@ fn Inquiry.collection(self, category_id: Str) -> Collection? {
 }
 
 fn Inquiry.fee(self, yen: Yen) -> Fee {
+  claim result.yen == yen and promises.is_paid_exactly(@book.file, @language, result)
+
   kinds = @book.file.stickers.entry_list()
   counts = @book.shop.purchases(yen).map(purchase => StickerCount {
     id: kinds[purchase.kind].key,
@@ -67,6 +69,7 @@ fn Inquiry.fee(self, yen: Yen) -> Fee {
 
 spec fn Inquiry.is_outcome_of(self, case: Case, outcome: Outcome) -> Bool {
   outcome.category == promises.category_of(@book.file, @area_id, @item_id, case)
+    and outcome.fee == promises.fee_of(@book.file, @area_id, @item_id, case)
     and outcome.instructions.strictly_sorted((a, b) => a < b)
     and every at: Size {
       outcome.instructions.has(at) == @book.needs(@area_id, @item_id, @language, case, at)
@@ -76,6 +79,8 @@ spec fn Inquiry.is_outcome_of(self, case: Case, outcome: Outcome) -> Bool {
 fn Inquiry.answer(self, outcome: Outcome, take assumed: List<Assumption>) -> Answer {
   claim promises.is_item(@book.file, @item_id, @language, result.item)
   claim result.category.id == outcome.category and result.assumed == assumed
+  claim result.fee?.yen == outcome.fee
+  claim if result.fee is some(fee) { promises.is_paid_exactly(@book.file, @language, fee) }
   claim if any case: Case { @is_outcome_of(case, outcome) } {
     promises.is_answer_as_written(@book.file, @language, result)
   }
@@ -240,7 +245,7 @@ fn Inquiry.reply(self, known: Map<Text, Value>) -> Reply {
 }
 
 pub fn advise(book: Rulebook, request: Request, now: Moment) -> Reply {
-  // A request for a listed block and item gets a reply that keeps rules 1 to 5 and 7 for them.
+  // A request for a listed block and item gets a reply that keeps rules 1 to 5 and 7 to 9 for them.
   claim every area_id: Text, item_id: Text {
     if book.is_block_of(request.block, area_id) and book.is_name_of(request.item, item_id) {
       promises.keeps_rules(

@@ -190,6 +190,8 @@ fn Booking.is_office_day(self, changes: [Change], date: Date) -> Bool {
 // From this moment on, it's too late to book the date's pickup. It's none if there's nothing to
 // book, or if too few office days come before the date.
 pub fn Schedule.deadline_for(self, date: Date) -> Moment? {
+  claim never panics
+  claim terminates
   claim result == if @booking is some(booking) { booking.deadline(@changes, date) } else { none }
 
   // Nobody is told that they can still book once their trash should be out.
@@ -198,6 +200,7 @@ pub fn Schedule.deadline_for(self, date: Date) -> Moment? {
   booking = try @booking
   var day = date, left: Int = booking.notice
   while left > 0 {
+    decreases days_before(day)
     invariant booking.count_back(@changes, day, left)
       == booking.count_back(@changes, date, booking.notice)
 

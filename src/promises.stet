@@ -3,9 +3,10 @@
 import time { Date }
 import ./calendar
 import ./details { Detail, Value }
-import ./protocol { Answer, Assumption, Collection, Named, Reply }
+import ./protocol { Answer, Assumption, Collection, Fee, Named, Reply }
 import ./rules_file { Ids, OptionsByDetail, RulesFile, Step }
 import ./sorting { Case }
+import ./stickers { Yen }
 
 pub spec fn is_for(limit: Ids?, id: Str) -> Bool {
   limit is none or (limit is some(ids) and ids.has(id))
@@ -146,6 +147,27 @@ pub spec fn needs_step(
     and holds(file, step.when, case)
 }
 
+// The amount of the first fee that matches, if any does.
+pub spec fn fee_of(file: RulesFile, area_id: Str, item_id: Str, case: Case) -> Yen? {
+  opaque
+  category_id = category_of(file, area_id, item_id, case)
+  fees = file.fees.filter(fee => is_for(fee.areas, area_id) and is_for(fee.items, item_id))
+  at = try fees.find_where(
+    fee => is_for(fee.categories, category_id) and holds(file, fee.when, case)
+  )
+  fees[at].yen
+}
+
+// Rule 9: the stickers are the file's, by their own names, and add up to the fee exactly.
+pub spec fn is_paid_exactly(file: RulesFile, language: Str, fee: Fee) -> Bool {
+  opaque
+  (every each in fee.stickers {
+    each.count > 0
+      and file.stickers.get(each.id) is some(kind)
+      and kind.name.get(language) == each.name
+  }) and fee.stickers.sum(each => each.count * (file.stickers.get(each.id)?.yen else 0)) == fee.yen
+}
+
 // Whether what a display sent is this option. A measurement is the first option that it fits.
 pub spec fn means(detail: Detail, value: Value, option_id: Str) -> Bool {
   position = detail.options.keys().find(option_id) else return false
@@ -220,7 +242,21 @@ pub spec fn is_no_guess(
   }
 }
 
-// Whether the file gives two cases different categories, or steps that read differently.
+// Rule 9: whatever the item could still be, the file gives it this fee, or else none.
+pub spec fn has_right_fee(
+  file: RulesFile,
+  area_id: Str,
+  known: Map<Text, Value>,
+  answer: Answer,
+) -> Bool {
+  every case: Case {
+    if could_be(file, answer.item.id, known, case) {
+      answer.fee?.yen == fee_of(file, area_id, answer.item.id, case)
+    }
+  }
+}
+
+// Whether the file gives two cases different categories or fees, or steps that read differently.
 pub spec fn are_told_apart(
   file: RulesFile,
   area_id: Str,
@@ -231,6 +267,7 @@ pub spec fn are_told_apart(
 ) -> Bool {
   opaque
   category_of(file, area_id, item_id, one) != category_of(file, area_id, item_id, other)
+    or fee_of(file, area_id, item_id, one) != fee_of(file, area_id, item_id, other)
     or any text: Text {
       is_told(file, area_id, item_id, language, one, text)
         != is_told(file, area_id, item_id, language, other, text)
@@ -363,6 +400,8 @@ pub spec fn keeps_rules(
       and is_answer_as_written(file, language, answer)
       and (any case: Case { could_be(file, item_id, known, case) })
       and is_no_guess(file, area_id, language, known, answer)
+      and has_right_fee(file, area_id, known, answer)
+      and (if answer.fee is some(fee) { is_paid_exactly(file, language, fee) } else { true })
       and are_the_assumptions(file, area_id, item_id, language, known, answer.assumed)
       and is_next_collection(file, area_id, answer.category.id, now, answer.collection)
     :question(question) => is_item(file, item_id, language, question.item)

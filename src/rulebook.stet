@@ -22,6 +22,7 @@ pub type Rulebook {
   areas_by_key: Map<Text, Text>,
 }
   claim @file.defines_its_categories()
+  claim @shop.prices == @file.stickers.values().map(sticker => sticker.yen)
 
   // A key or a spelling leads to an entry just if it's that of one of that entry's names or blocks.
   claim @dictionary == Dictionary(@file.readings)
@@ -184,7 +185,7 @@ fn index_blocks(file: RulesFile) -> Map<Text, Text> {
 }
 
 fn shop_for(file: RulesFile) -> Shop {
-  prices = file.stickers.map((_, sticker) => sticker.yen)
+  prices = file.stickers.values().map(sticker => sticker.yen)
   shop = Shop(prices, file.fees.map(fee => Size(fee.yen)).max() else 0)
   for at, fee in file.fees {
     if not shop.can_make(fee.yen) {
@@ -430,6 +431,10 @@ pub fn Rulebook.sorter(self, area_id: Str, item_id: Str, language: Str) -> Sorte
   claim every case: Case, instruction: Size {
     result.outcome(case).instructions.has(instruction)
       == @needs(area_id, item_id, language, case, instruction)
+  }
+
+  claim every case: Case {
+    result.outcome(case).fee == promises.fee_of(@file, area_id, item_id, case)
   }
 
   rules = @file.rules

@@ -138,7 +138,7 @@ proof fn same_options_read_alike(inquiry: Inquiry, one: Case, other: Case) {
     inquiry.book.file, inquiry.area_id, inquiry.item_id, inquiry.language, one, other,
   )
 
-  // The same rules and steps match both.
+  // The same rules, steps and fees match both.
   file = inquiry.book.file
   prove every rule in file.rules {
     promises.holds(file, rule.when, one) == promises.holds(file, rule.when, other)
@@ -146,6 +146,10 @@ proof fn same_options_read_alike(inquiry: Inquiry, one: Case, other: Case) {
 
   prove every step in file.steps {
     promises.holds(file, step.when, one) == promises.holds(file, step.when, other)
+  }
+
+  prove every fee in file.fees {
+    promises.holds(file, fee.when, one) == promises.holds(file, fee.when, other)
   }
 
   prove promises.category_of(file, inquiry.area_id, inquiry.item_id, one)

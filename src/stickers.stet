@@ -67,15 +67,12 @@ pub fn Shop.purchases(self, fee: Yen) -> List<Purchase> {
   for kind, price in @prices {
     invariant purchases.sum(each => @cost(each)) + left == fee
     invariant every each in purchases { each.kind < kind and each.count > 0 }
-    invariant purchases.strictly_sorted((a, b) => a.kind < b.kind)
     invariant left < @fewest.size and @fewest[left] is not none
-    invariant every done in @prices[..kind] { not @is_worth_buying(done, left) }
 
     spec before = left
     var count: Size = 0
     while @is_worth_buying(price, left) {
       invariant count * price + left == before
-      invariant left < @fewest.size and @fewest[left] is not none
 
       // An earlier kind never becomes worth buying again, or it could have been bought first.
       invariant every done in @prices[..kind] { not @is_worth_buying(done, left) }

@@ -138,8 +138,9 @@ proof fn same_options_read_alike(inquiry: Inquiry, one: Case, other: Case) {
     inquiry.book.file, inquiry.area_id, inquiry.item_id, inquiry.language, one, other,
   )
 
-  // The same rules, steps and fees match both.
   file = inquiry.book.file
+
+  // The same rules, steps and fees match both.
   prove every rule in file.rules {
     promises.holds(file, rule.when, one) == promises.holds(file, rule.when, other)
   }
@@ -166,10 +167,6 @@ proof fn same_outcome_reads_alike(inquiry: Inquiry, one: Case, other: Case, outc
   prove every step in inquiry.book.file.steps {
     if step.text.get(inquiry.language) is some(text) {
       inquiry.book.has_first_alike(text, inquiry.language)
-    }
-  } by {
-    if step.text.get(inquiry.language) is some(text) {
-      rulebook.some_step_is_first(inquiry.book, text, inquiry.language)
     }
   }
 }

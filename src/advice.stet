@@ -171,8 +171,14 @@ fn Inquiry.assumptions(
     }
   }
 
-  positions = questions.relied_on(sorter, possible, outcome, option_counts)
-    .filter(position => not known.has(ids[position]))
+  relied_on = questions.relied_on(sorter, possible, outcome, option_counts)
+  positions = relied_on.filter(position => not known.has(ids[position]))
+
+  // The filter drops only what was sent. Without this step, the next one takes a long search.
+  prove every position, id in ids {
+    if relied_on.has(position) and not known.has(id) { positions.has(position) }
+  }
+
   assumed = positions.map(position => @assumption(position, possible[position]))
   prove every position, id in ids {
     positions.has(position)

@@ -1,27 +1,33 @@
 # Notes
 
 ## Open questions
-- May a file have `fees` and no `stickers`, for a fee that's paid some other way? It's refused, since no stickers add up to its fees (rule 9).
+None.
 
 ## Rules that always hold
 1. I'm never offered a collection whose morning cutoff has passed.
-2. The date I'm given is the next real collection: none is skipped unless it's too late to book, and none falls on a closed day.
+2. The date I'm given is the next real collection: none is skipped unless it's too late to book or before the day that I asked for, and none falls on a closed day.
 3. "Second and fourth Wednesday" is counted within the month, so a fifth Wednesday never shifts it.
 4. I'm only asked a question if my answer could change the result.
 5. I'm never given a guess: an answer is right for everything that my item could still be. What its entry says about a detail, or else that detail's `usually`, is taken on trust unless I say otherwise. So a chair is bulky waste, with no question, until I mention its built-in battery.
 6. However I spell a name, I'm never told about one listed item or block when I typed another. A name typed as the file has it finds its own item, and a spelling that could be either of two items is never answered as one.
 7. I'm told every assumption that could by itself change my answer, and no other.
-8. I'm offered the first pickup that I can still book, and never one whose deadline has passed.
+8. I'm offered the first pickup that I can still book, on or after any day that I asked for, and never one whose deadline has passed.
 9. The fee is right for everything that my item could still be, and my stickers add up to it exactly.
+10. I'm never given a collection before the day that I asked for.
+11. Giving a day changes only my collection, and never my questions, category, steps, fee or assumptions.
 
 ## Other rules
 - The sample never sends "something else" to the curb until the resident has said that it isn't rechargeable. If it is, its terminals are taped and it goes to the collection box. It's taped even if its battery is built in.
 - At the very moment of a cutoff or a booking deadline, it has passed.
+- A `from` in the past is accepted, and brings back no collection that it's too late for.
+- `from` limits a pickup's date and not its deadline, so a resident may have to book before they're home.
 - A pickup's deadline is counted back in office days from its real date, not counting that date. Closures shut the office, but moves and extra days don't change its days.
 - A holiday is named if it put the pickup there, or took away an earlier one whose deadline hasn't passed. That deadline is counted from the date that the pickup would have had, with every closure in force. A holiday that only shifts a deadline isn't named.
+- A holiday isn't named just for taking away a collection before `from`. One that moves a collection from that day or later to before it has taken that collection away, and is named.
 - The best question is the one that settles the category in the most cases, and then the one that leaves the fewest categories open. Each combination of details counts equally, and ties go to the file's first detail.
 - A detail that changes only the steps is asked about too, once the category is settled. One that changes only the fee is asked about once the steps are settled too.
 - Equal amounts are the same fee, whichever entries give them. Having no fee is a different result from having one.
+- A file with `fees` and no `stickers` is refused.
 - The stickers are the fewest that add up to the fee. Ties go to more of the file's first kind, then its second, and so on. Two kinds may cost the same, and then the later one is never used.
 - Steps that read the same in the resident's language are one step, which comes where the file first has those words.
 - A detail that the display sends replaces what the item's entry says, so a question lists all of its options. An unknown detail or field is an error.

@@ -42,7 +42,7 @@ fn Inquiry.collection(self, category_id: Str) -> Collection? {
 
   schedule = try @book.schedule(@area_id, category_id)
   date = try schedule.next_collection(@now)
-  earliest = try schedule.earliest_date(@now)
+  earliest = try schedule.earliest_date(@now, none)
   holidays = @book.file.holidays_for(@area_id, category_id)
     .filter(holiday => schedule.is_explained_by(holiday.change, earliest, date))
   Collection {

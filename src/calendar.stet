@@ -245,7 +245,7 @@ spec fn Schedule.is_in_time_for(self, date: Date, now: Moment) -> Bool {
 }
 
 // Returns the calendar's first date that it isn't too late for, whether or not it has a collection.
-pub fn Schedule.earliest_date(self, now: Moment) -> Date? {
+fn Schedule.first_in_time(self, now: Moment) -> Date? {
   claim every date: Date {
     if date <= @last_date {
       @is_in_time_for(date, now) == (result is some(first) and first <= date)
@@ -268,22 +268,34 @@ pub fn Schedule.earliest_date(self, now: Moment) -> Date? {
   none
 }
 
+// Returns the first date that the resident is in time for and home for. It may be past the
+// calendar's end.
+pub fn Schedule.earliest_date(self, now: Moment, from: Date?) -> Date? {
+  in_time = try @first_in_time(now)
+  if from is some(home) and in_time < home { home } else { in_time }
+}
+
 pub spec fn Schedule.can_catch(self, date: Date, now: Moment) -> Bool {
   @collects_on(date) and @is_in_time_for(date, now) and date <= @last_date
 }
 
-pub fn Schedule.next_collection(self, now: Moment) -> Date? {
-  claim if result is some(date) { @can_catch(date, now) }
+// Whether a resident who's home `from` that day is home on this date. With no day, they always are.
+pub spec fn is_home(from: Date?, date: Date) -> Bool {
+  if from is some(home) { home <= date } else { true }
+}
 
-  // No collection that could still be caught is skipped.
+pub fn Schedule.next_collection(self, now: Moment, from: Date? = none) -> Date? {
+  claim if result is some(date) { @can_catch(date, now) and is_home(from, date) }
+
+  // No collection that could still be caught is skipped, once the resident is home.
   claim every other: Date {
-    if @can_catch(other, now) { result is some(date) and date <= other }
+    if @can_catch(other, now) and is_home(from, other) { result is some(date) and date <= other }
   }
 
-  earliest = try @earliest_date(now)
+  earliest = try @earliest_date(now, from)
   for day in earliest.day_number()..@last_date.day_number() + 1 {
     invariant every other: Date {
-      if @can_catch(other, now) { day <= other.day_number() }
+      if @can_catch(other, now) and is_home(from, other) { day <= other.day_number() }
     }
 
     date = Date.from_day_number(day)
@@ -294,7 +306,7 @@ pub fn Schedule.next_collection(self, now: Moment) -> Date? {
 }
 
 // Whether `change` is a reason why the next collection is on `next`: it put one there, or took away
-// an earlier one that it wasn't too late for, which is one from the `earliest` date on.
+// an earlier one that the resident could have used, which is one from the `earliest` date on.
 pub fn Schedule.is_explained_by(self, change: Change, earliest: Date, next: Date) -> Bool {
   if @adds(change, next) and not @stays_regular(next) { return true }
   earliest.through(next).any(date => {

@@ -80,8 +80,8 @@ test "a closure cancels a collection that was added or moved to it" {
 }
 
 // Whether the change is named as a reason for `next`, to someone who asks at this time.
-fn Schedule.names(self, change: Change, next: Date, now: Moment) -> Bool {
-  @is_explained_by(change, @earliest_date(now) else panic("no date is left"), next)
+fn Schedule.names(self, change: Change, next: Date, now: Moment, from: Date? = none) -> Bool {
+  @is_explained_by(change, @earliest_date(now, from) else panic("no date is left"), next)
 }
 
 test "a change explains the date only while the collection that it took away could be caught" {
@@ -89,6 +89,27 @@ test "a change explains the date only while the collection that it took away cou
   schedule = Schedule { ..wednesdays(), changes: [change] }
   expect schedule.names(change, date("2027-03-24"), tokyo("2027-03-10T07:00:00"))
   expect not schedule.names(change, date("2027-03-24"), tokyo("2027-03-10T08:00:00"))
+}
+
+test "a collection on the resident's first day home is offered, and none before it" {
+  now = tokyo("2027-03-01T12:00:00")
+  expect wednesdays().next_collection(now, date("2027-03-10")) == date("2027-03-10")
+  expect wednesdays().next_collection(now, date("2027-03-11")) == date("2027-03-24")
+  expect wednesdays().next_collection(now, date(each("2028-03-23", "9999-12-31"))) is none
+}
+
+test "being home earlier doesn't bring back a collection whose cutoff has passed" {
+  from = date(each("0000-01-01", "2027-03-09", "2027-03-10"))
+  expect wednesdays().next_collection(tokyo("2027-03-10T08:00:00"), from) == date("2027-03-24")
+}
+
+test "a move to before the resident is home is named only if they were home for the old day" {
+  move = moved("2027-03-10", "2027-03-08")
+  schedule = Schedule { ..wednesdays(), changes: [move] }
+  now = tokyo("2027-03-01T12:00:00")
+  (from, is_named) = each(("2027-03-09", true), ("2027-03-10", true), ("2027-03-11", false))
+  expect schedule.next_collection(now, date(from)) == date("2027-03-24")
+  expect schedule.names(move, date("2027-03-24"), now, date(from)) == is_named
 }
 
 // A position in three weeks that begin on Monday, February 21, 2028. They're few enough for changes
@@ -250,6 +271,20 @@ fn deadline_on_wall(booking: Booking, marks: [Mark], pickup: Square) -> Moment? 
 // A longer one would seldom fit on the wall calendar.
 type ShortNotice = Int where 1 <= it <= 4
 
+// Whether the mark put a ring on `next`, or rubbed one out from one of the `earlier` squares.
+fn Mark.explains(self, days: [RegularDay], marks: [Mark], earlier: [Int], next: Square) -> Bool {
+  regular = ringed_squares(days, [])
+  planned = ringed_squares(days, marks.filter(mark => mark is not :closed(_, _)))
+  is_usual = regular[next]
+    and not marks.any(mark => mark is :moved(from, to) and from == next and to != next)
+  match self {
+    :closed(a, b) => earlier.any(square => planned[square] and min(a, b) <= square <= max(a, b))
+    :moved(from, to) =>
+      regular[from] and ((to == next and not is_usual) or (earlier.has(from) and to != from))
+    :extra(square) => square == next and not is_usual
+  }
+}
+
 test "any booking gives the pickups, deadlines and holidays on a wall calendar" (
   days: List<RegularDay>,
   marks: List<Mark>,
@@ -261,8 +296,6 @@ test "any booking gives the pickups, deadlines and holidays on a wall calendar" 
   schedule = Schedule { ..marked_schedule(days, marks), booking }
   deadlines = List.filled_by(21, square => deadline_on_wall(booking, marks, square))
   ringed = ringed_squares(days, marks)
-  regular = ringed_squares(days, [])
-  planned = ringed_squares(days, marks.filter(mark => mark is not :closed(_, _)))
   closings = List.filled_by(21, today => date_of(today).at(until) - 9h)
   for now in closings + closings.map(closing => closing - 1us) {
     in_time = List
@@ -274,15 +307,37 @@ test "any booking gives the pickups, deadlines and holidays on a wall calendar" 
     expect schedule.deadline_for(date_of(next)) == deadlines[next]
 
     earlier = in_time.filter(square => square < next)
-    is_usual = regular[next]
-      and not marks.any(mark => mark is :moved(from, to) and from == next and to != next)
     for mark in marks {
-      expect schedule.names(mark.change(), date_of(next), now) == match mark {
-        :closed(a, b) => earlier.any(square => planned[square] and min(a, b) <= square <= max(a, b))
-        :moved(from, to) =>
-          regular[from] and ((to == next and not is_usual) or (earlier.has(from) and to != from))
-        :extra(square) => square == next and not is_usual
-      }
+      expect schedule.names(mark.change(), date_of(next), now)
+        == mark.explains(days, marks, earlier, next)
+    }
+  }
+}
+
+test "any day home gives the collection and holidays on a wall calendar, booked or not" (
+  days: List<RegularDay>,
+  marks: List<Mark>,
+  office: (ShortNotice, Weekdays)?,
+  today: Square,
+) {
+  booking = office.map(((notice, open)) => Booking { notice, until: o_clock(19), open })
+  schedule = Schedule { ..marked_schedule(days, marks), booking }
+  now = tokyo("{date_of(today)}T12:00:00")
+  ringed = ringed_squares(days, marks)
+  in_time = List.filled_by(21, square => square).filter(square => {
+    terms = booking else return today < square
+    deadline_on_wall(terms, marks, square) is some(deadline) and now < deadline
+  })
+
+  for home in 0..=20 {
+    usable = in_time.filter(square => home <= square)
+    first = usable.first_where(square => ringed[square])
+    expect schedule.next_collection(now, date_of(home)) == first.map(square => date_of(square))
+    next = first else continue
+    earlier = usable.filter(square => square < next)
+    for mark in marks {
+      expect schedule.names(mark.change(), date_of(next), now, date_of(home))
+        == mark.explains(days, marks, earlier, next)
     }
   }
 }

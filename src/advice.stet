@@ -1,7 +1,7 @@
 // Works out the reply to a request.
 part proofs/advice
 
-import time { Timestamp }
+import time { Date, Timestamp }
 import ./calendar
 import ./details { Value }
 import ./promises
@@ -37,12 +37,12 @@ fn tokyo_timestamp(moment: Moment) -> Text {
   timestamp.format_with_offset(calendar.utc_offset_hours * 60)
 }
 
-fn Inquiry.collection(self, category_id: Str) -> Collection? {
-  claim promises.is_next_collection(@book.file, @area_id, category_id, @now, result)
+fn Inquiry.collection(self, category_id: Str, from: Date?) -> Collection? {
+  claim promises.is_next_collection(@book.file, @area_id, category_id, @now, from, result)
 
   schedule = try @book.schedule(@area_id, category_id)
-  date = try schedule.next_collection(@now)
-  earliest = try schedule.earliest_date(@now, none)
+  date = try schedule.next_collection(@now, from)
+  earliest = try schedule.earliest_date(@now, from)
   holidays = @book.file.holidays_for(@area_id, category_id)
     .filter(holiday => schedule.is_explained_by(holiday.change, earliest, date))
   Collection {
@@ -76,7 +76,7 @@ spec fn Inquiry.is_outcome_of(self, case: Case, outcome: Outcome) -> Bool {
     }
 }
 
-fn Inquiry.answer(self, outcome: Outcome, take assumed: List<Assumption>) -> Answer {
+fn Inquiry.answer(self, outcome: Outcome, from: Date?, take assumed: List<Assumption>) -> Answer {
   claim promises.is_item(@book.file, @item_id, @language, result.item)
   claim result.category.id == outcome.category and result.assumed == assumed
   claim result.fee?.yen == outcome.fee
@@ -85,7 +85,9 @@ fn Inquiry.answer(self, outcome: Outcome, take assumed: List<Assumption>) -> Ans
     promises.is_answer_as_written(@book.file, @language, result)
   }
 
-  claim promises.is_next_collection(@book.file, @area_id, outcome.category, @now, result.collection)
+  claim promises.is_next_collection(
+    @book.file, @area_id, outcome.category, @now, from, result.collection,
+  )
   claim every case: Case, text: Text {
     if @is_outcome_of(case, outcome) {
       result.steps.has(text)
@@ -107,7 +109,7 @@ fn Inquiry.answer(self, outcome: Outcome, take assumed: List<Assumption>) -> Ans
     category: Named { id: outcome.category, name: category.name[@language] },
     method: category.method,
     steps: outcome.instructions.map(at => @book.file.steps[at].text[@language]),
-    collection: @collection(outcome.category),
+    collection: @collection(outcome.category, from),
     fee: outcome.fee.map(yen => @fee(yen)),
     assumed,
   }
@@ -229,8 +231,8 @@ fn Inquiry.possible_options(self, known: Map<Text, Value>) -> List<Options> {
   possible
 }
 
-fn Inquiry.reply(self, known: Map<Text, Value>) -> Reply {
-  claim promises.keeps_rules(@book.file, @area_id, @item_id, @language, known, @now, result)
+fn Inquiry.reply(self, known: Map<Text, Value>, from: Date?) -> Reply {
+  claim promises.keeps_rules(@book.file, @area_id, @item_id, @language, known, @now, from, result)
 
   possible = @possible_options(known) catch refusal { return :error(refusal) }
   sorter = @book.sorter(@area_id, @item_id, @language)
@@ -240,7 +242,7 @@ fn Inquiry.reply(self, known: Map<Text, Value>) -> Reply {
         if promises.could_be(@book.file, @item_id, known, case) { @is_outcome_of(case, outcome) }
       }
 
-      :answer(@answer(outcome, @assumptions(known, sorter, possible, outcome)))
+      :answer(@answer(outcome, from, @assumptions(known, sorter, possible, outcome)))
     }
     :ask(detail) => {
       question = @question(detail)
@@ -261,6 +263,7 @@ pub fn advise(book: Rulebook, request: Request, now: Moment) -> Reply {
         book.language_for(request.language),
         request.details,
         now,
+        request.from,
         result,
       )
     }
@@ -280,5 +283,5 @@ pub fn advise(book: Rulebook, request: Request, now: Moment) -> Reply {
     return :unknown_item(Suggestions { suggestions })
   }
 
-  Inquiry { book, area_id, item_id, language, now }.reply(request.details)
+  Inquiry { book, area_id, item_id, language, now }.reply(request.details, request.from)
 }

@@ -396,6 +396,105 @@ test "once the calendar has run out, an item is still sorted but has no date" {
   expect next_date("1-1", "food scraps", "2028-03-31") == "none"
 }
 
+// Returns the reply at noon on Friday, January 8, 2027, to a resident who's home from this day.
+fn reply_from(from: Text?, item: Str, known: Str = `{}`, block: Str = "1-2") -> Reply {
+  request = Request { ..request_for(block, item, known), from: from.map(day => helpers.date(day)) }
+  advise(sample_book(), request, tokyo("2027-01-08T12:00:00"))
+}
+
+fn Reply.offer(self) -> Collection? {
+  :answer(answer) = self else panic("no answer")
+  answer.collection
+}
+
+// Returns the collection's date, followed by the holidays that changed it.
+fn Reply.dated(self) -> Text {
+  collection = @offer() else return "none"
+  "{collection.date} {collection.holidays.keys().join(", ")}".trim()
+}
+
+fn Reply.undated(self) -> Reply {
+  :answer(answer) = self else return self
+  :answer(Answer { ..answer, collection: none })
+}
+
+fn pan_from(from: Text?) -> Reply { reply_from(from, "frying-pan", `{"size":26}`) }
+
+test "a resident gets the first collection on or after the day that they're home from" {
+  expect pan_from("2027-01-13").dated() == "2027-01-13"
+  expect pan_from("2027-01-14").dated() == "2027-01-27"
+  expect pan_from("2027-01-14").offer() is some(collection)
+    and collection.weekday is :wednesday
+    and collection.put_out_by == "2027-01-27T08:00:00+09:00"
+  expect pan_from("2027-03-25").dated() == "2027-04-14"
+}
+
+test "a pickup is on or after that day too, though its deadline may come before it" {
+  reply = reply_from("2027-01-27", "chair")
+  expect reply.dated() == "2027-02-09" and reply.offer()?.book_by == "2027-02-05T19:00:00+09:00"
+  expect reply is :answer(answer) and answer.cost() == "400 = 2 x a"
+  expect reply_from("2027-02-09", "chair") == reply
+}
+
+test "a closure isn't named for a collection that the resident would have missed anyway" {
+  (from, expected, cutoff) = each(
+    ("2027-12-29", "2027-12-30 Extra year-end collection", "2027-12-30T07:30:00+09:00"),
+    ("2027-12-31", "2028-01-04 New Year holidays", "2028-01-04T07:30:00+09:00"),
+    ("2028-01-01", "2028-01-04", "2028-01-04T07:30:00+09:00"),
+  )
+  reply = reply_from(from, "food-scraps", block: "2-1")
+  expect reply.dated() == expected and reply.offer()?.put_out_by == cutoff
+}
+
+test "a moved collection counts by the day that it really comes" {
+  clean = `{"condition":"clean"}`
+  expect reply_from("2027-09-19", "pet-bottle", clean).dated() == "2027-09-21 Autumn festival"
+  expect reply_from("2027-09-19", "pet-bottle", clean).offer()?.weekday == calendar.Weekday.tuesday
+  expect reply_from("2027-09-22", "pet-bottle", clean).dated() == "2027-09-25"
+}
+
+test "a day after the calendar's last collection gets the same answer, with no collection" {
+  expect pan_from("2028-03-22").dated() == "2028-03-22"
+  expect pan_from(each("2028-03-23", "9999-12-31")) == pan_from("2028-03-22").undated()
+}
+
+test "a day changes neither a question nor an answer that has no collection" {
+  expect reply_from("2027-01-14", "frying-pan") is :question(question) and question.detail == "size"
+  expect reply_from("2027-01-14", "television").dated() == "none"
+  item = each("frying-pan", "television")
+  expect reply_from("2027-01-14", item) == reply_from(none, item)
+}
+
+test "a day in the past brings back no pickup whose deadline has passed" {
+  from = helpers.date(each("0000-01-01", "2027-01-08", "2027-01-12"))
+  request = Request { ..request_for("1-2", "chair", `{}`), from }
+  expect advise(sample_book(), request, tokyo("2027-01-08T19:00:00")).dated() == "2027-01-26"
+}
+
+// These reach from before the request until after the sample's calendar ends.
+type DaysAway = Int where -30 <= it <= 480
+
+test "any day changes only the collection, and never gets an earlier one" (
+  item: u8,
+  said: List<(u8, u8)>,
+  days_away: DaysAway,
+) {
+  book = sample_book()
+  now = tokyo("2027-01-08T12:00:00")
+  var request = request_for(each("1-2", "2-1"), nth(book.file.items, item), `{}`)
+  for (detail, option) in said {
+    id = nth(book.file.details, detail)
+    request.details[id] = :option(nth(book.file.details[id].options, option))
+  }
+
+  from = helpers.date("2027-01-08").plus_days(days_away) else panic("not a date")
+  plain = advise(book, request, now)
+  reply = advise(book, Request { ..request, from }, now)
+  expect reply.undated() == plain.undated()
+  if reply is :answer(_) and reply.offer() is some(collection) { expect from <= collection.date }
+  if days_away <= 0 { expect reply == plain }
+}
+
 // Reads the east area's non-burnable days off a wall calendar, by counting each month's Wednesdays.
 fn second_and_fourth_wednesdays_of_2027() -> List<Text> {
   var dates = List<Text>(), days_to_wednesday = 5  // The year begins on a Friday.

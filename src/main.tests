@@ -80,6 +80,44 @@ test "a chair's answer has its pickup, its deadline and its fee, and the deadlin
   })
 }
 
+fn pan_with(fields: Str) -> Text {
+  `{"id":7,"block":"1-2","item":"frying-pan","language":"en","details":{"size":26}` + fields + `}`
+}
+
+test "a `from` gives a later collection and adds no field, and null is the same as none" {
+  with_server(() => {
+    set_clock("2027-01-08T12:00:00")
+    plain = send(pan_with(""))
+    expect plain.contains(`"collection":{"date":"2027-01-13",`)
+    expect send(pan_with(`,"from":null`)) == plain
+    expect send(pan_with(`,"from":"2027-01-14"`)) == plain.replace("2027-01-13", "2027-01-27")
+  })
+}
+
+test "a `from` that isn't a real date, written as the rules file's are, is refused" {
+  with_server(() => {
+    for from in [
+      `"2027-02-30"`,
+      `"2027/01/14"`,
+      `"2027-01-14T08:00:00+09:00"`,
+      `""`,
+      `20270114`,
+      `"2027-1-14"`,
+      `"20270114"`,
+      `" 2027-01-14"`,
+      `"２０２７-01-14"`,
+      `"10000-01-01"`,
+      `20832`,
+      `false`,
+      `[2027,1,14]`,
+      `{"year":2027,"month":1,"day":14}`,
+    ] {
+      expect send(pan_with(`,"from":` + from))
+        .starts_with(`{"type":"error","id":7,"code":"bad_request"`)
+    }
+  })
+}
+
 test "a size that nothing could have is refused" {
   with_server(() => {
     for size in ["0", "-5", "1e999", "null"] {

@@ -70,6 +70,9 @@ pub spec fn can_catch(
       or (deadline(file, area_id, category_id, date) is some(last_moment) and now < last_moment))
 }
 
+// Whether the date is before the day that the resident asked for, if they asked for one.
+pub spec fn is_away(from: Date?, date: Date) -> Bool { from is some(home) and date < home }
+
 // Whether a collection has a `book_by` just if it has a deadline, and that's the deadline.
 pub spec fn has_its_deadline(
   file: RulesFile,
@@ -82,21 +85,27 @@ pub spec fn has_its_deadline(
   collection.book_by is some(text) and (moment.ms() < time.min_millis or time.parse(text) == moment)
 }
 
-// Rules 1 to 3 and 8: `offered` is the first collection that can be caught, or none if none can.
+// Rules 1 to 3 and 8: `offered` is the first collection that can be caught, on or after any `from`,
+// or none if there's no such collection.
 pub spec fn is_next_collection(
   file: RulesFile,
   area_id: Str,
   category_id: Str,
   now: Moment,
+  from: Date?,
   offered: Collection?,
 ) -> Bool {
   opaque
-  collection = offered
-    else return every date: Date { not can_catch(file, area_id, category_id, date, now) }
+  collection = offered else return every date: Date {
+    not can_catch(file, area_id, category_id, date, now) or is_away(from, date)
+  }
 
   can_catch(file, area_id, category_id, collection.date, now)
+    and not is_away(from, collection.date)
     and (every date: Date {
-      if can_catch(file, area_id, category_id, date, now) { collection.date <= date }
+      if can_catch(file, area_id, category_id, date, now) and not is_away(from, date) {
+        collection.date <= date
+      }
     })
     and collection.weekday.number() == collection.date.weekday()
     and has_its_deadline(file, area_id, category_id, collection)
@@ -392,6 +401,7 @@ pub spec fn keeps_rules(
   language: Str,
   known: Map<Text, Value>,
   now: Moment,
+  from: Date?,
   reply: Reply,
 ) -> Bool {
   if not are_understood(file, known) { return reply is :error(_) }
@@ -403,7 +413,7 @@ pub spec fn keeps_rules(
       and has_right_fee(file, area_id, known, answer)
       and (if answer.fee is some(fee) { is_paid_exactly(file, language, fee) } else { true })
       and are_the_assumptions(file, area_id, item_id, language, known, answer.assumed)
-      and is_next_collection(file, area_id, answer.category.id, now, answer.collection)
+      and is_next_collection(file, area_id, answer.category.id, now, from, answer.collection)
     :question(question) => is_item(file, item_id, language, question.item)
       and is_worth_asking(file, area_id, item_id, language, known, question.detail)
       and is_detail_as_written(file, language, question.detail, question.text, question.options)

@@ -19,6 +19,7 @@ pub data Request is Json {
   item: Text,
   language: Text?,
   details: Map<Text, Value> = Map(),
+  from: Date? = none,  // the resident's first day at home, in Tokyo
 }
 
 pub type Reply =

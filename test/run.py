@@ -6,7 +6,7 @@ import random
 import socket
 import subprocess
 import time
-from datetime import datetime, timedelta, timezone
+from datetime import date, datetime, timedelta, timezone
 
 PORT = int(os.environ["PORT"])
 MAX_REQUEST_SIZE = 8192
@@ -147,6 +147,19 @@ def check_booking_and_fees():
     assert [assumption["detail"] for assumption in reply["assumed"]] == TRUSTED[:11]
 
 
+def check_days_home():
+    def collection(label, home):
+        return ask(label, item="item-4000", **{"from": str(home)}).get("collection")
+
+    first = ask("no day home", item="item-4000")["collection"]
+    assert collection("the first day of all", date.min) == first
+    assert collection("a day among the closures", CLOSED_MONDAYS[500]) == first
+    last = collection("the last day of all", date.max)
+    assert (last["date"], last["holidays"]) == ("9999-12-31", []), last
+    office_day = date.max - timedelta(weeks=29, days=date.max.weekday())
+    assert last["book_by"] == f"{office_day}T19:00:00+09:00", last
+
+
 def run_server(rules, checks):
     with open("rules.json", "w") as file:
         json.dump(rules, file)
@@ -166,4 +179,4 @@ run_server(
     large_rules(),
     [check_real_clock, check_largest_requests, check_what_gets_no_reply, check_many_displays],
 )
-run_server(largest_booking_and_fees(), [check_booking_and_fees])
+run_server(largest_booking_and_fees(), [check_booking_and_fees, check_days_home])

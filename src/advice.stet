@@ -275,6 +275,13 @@ pub fn advise(book: Rulebook, request: Request, now: Moment) -> Reply {
       and any item_id: Text { book.is_name_of(request.item, item_id) }
   }
 
+  // Rule 10: nobody is given a collection that comes while they're away.
+  claim if result is :answer(answer)
+      and answer.collection is some(collection)
+      and request.from is some(home) {
+    home <= collection.date
+  }
+
   language = book.language_for(request.language)
   area_id = book.find_area(request.block)
     else return :error(Refusal { code: :unknown_block, message: "the rules don't list this block" })
@@ -284,4 +291,12 @@ pub fn advise(book: Rulebook, request: Request, now: Moment) -> Reply {
   }
 
   Inquiry { book, area_id, item_id, language, now }.reply(request.details, request.from)
+}
+
+// Rule 11: giving a day changes nothing but the collection.
+pub proof fn from_changes_only_the_collection(book: Rulebook, request: Request, now: Moment) {
+  claim if advise(book, request, now) returns given
+      and advise(book, Request { ..request, from: none }, now) returns plain {
+    promises.differ_only_in_collection(given, plain)
+  }
 }

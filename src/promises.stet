@@ -393,6 +393,15 @@ pub spec fn are_the_assumptions(
     }
 }
 
+// Rule 11: the replies are the same, apart from an answer's collection.
+pub spec fn differ_only_in_collection(one: Reply, other: Reply) -> Bool {
+  if one is :answer(a) and other is :answer(b) {
+    Answer { ..a, collection: none } == Answer { ..b, collection: none }
+  } else {
+    one == other
+  }
+}
+
 // Whether the reply is right for a resident of this area who has this item, and has sent `known`.
 pub spec fn keeps_rules(
   file: RulesFile,

@@ -39,7 +39,7 @@ pub data Answer {
   category: Named,
   method: Method,
   steps: List<Text>,
-  collection: Collection? = none,  // none if it has no rounds, or the calendar has run out
+  collection: Collection? = none,  // none if it has no rounds, or the calendar has no more to offer
   fee: Fee? = none,
   assumed: List<Assumption>,
 }

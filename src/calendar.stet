@@ -268,20 +268,27 @@ fn Schedule.first_in_time(self, now: Moment) -> Date? {
   none
 }
 
+// Whether a resident who's home `from` that day is home on this date. With no day, they always are.
+pub spec fn is_home(from: Date?, date: Date) -> Bool {
+  if from is some(home) { home <= date } else { true }
+}
+
 // Returns the first date that the resident is in time for and home for. It may be past the
 // calendar's end.
 pub fn Schedule.earliest_date(self, now: Moment, from: Date?) -> Date? {
+  claim every date: Date {
+    if date <= @last_date {
+      (@is_in_time_for(date, now) and is_home(from, date))
+        == (result is some(first) and first <= date)
+    }
+  }
+
   in_time = try @first_in_time(now)
   if from is some(home) and in_time < home { home } else { in_time }
 }
 
 pub spec fn Schedule.can_catch(self, date: Date, now: Moment) -> Bool {
   @collects_on(date) and @is_in_time_for(date, now) and date <= @last_date
-}
-
-// Whether a resident who's home `from` that day is home on this date. With no day, they always are.
-pub spec fn is_home(from: Date?, date: Date) -> Bool {
-  if from is some(home) { home <= date } else { true }
 }
 
 pub fn Schedule.next_collection(self, now: Moment, from: Date? = none) -> Date? {

@@ -1,0 +1,35 @@
+# Reviews
+
+## 2027-01-08, at bd32dc6
+Two small bugs, both in matching what's typed. I found no wrong date, category, step, question or fee for a block and an item that were matched rightly.
+
+### Bugs
+1. **`2 (chome 1)` gets another block's dates, with no warning.**
+   - Input: the sample, and `{"block":"2 (chome 1)","item":"food scraps","language":"en"}`, on the evening of Friday 2027-01-08.
+   - Right answer: `unknown_block`, as `2, chome 1` and `2（1丁目）` get. The resident lives in 1-2. NOTES.md says that an address whose chome comes last isn't a block, and rule 6 that nobody is told about one block when they typed another.
+   - What it did: gave block 2-1's Tuesday 2027-01-12, by 07:30. Block 1-2's is Monday 2027-01-11, by 08:00. `2 / chome 1` and `2; chome 1` do the same.
+2. **A long vowel after ティ or ディ isn't matched when it's written with イ.**
+   - Input: the sample, with the item `"cup":{"name":{"ja":"ティーカップ","en":"teacup"}}` added. Ask for `てぃいかっぷ` or `ティイカップ`.
+   - Right answer: the teacup's question. NOTES.md says that the way of writing a long vowel doesn't matter where just one item has the sound, and `すぷれえかん` does find スプレー缶.
+   - What it did: gave `unknown_item`. So does `しいでぃい` for シーディー. The right item is suggested first, so the harm is slight.
+
+### For the owner to decide
+These follow README.md and NOTES.md, but could hurt a resident. I saw each one.
+1. **Should an answer say that the calendar has run out?** With `calendar_ends` at 2026-03-31, the server starts as usual, and the pan's answer says to put it out, with no date and no reason. `from` now reaches this with a current file too, as with 2028-03-23 in the sample. Only the startup log gives the calendar's end.
+2. **Should a move to a day that can't be right be refused?** A move from 2027-01-13 to 2026-01-14 (a mistyped year) is accepted, and so is one into a closure. That collection vanishes, and the pan gets 2027-01-27.
+3. **Should assumptions that matter only together be listed?** Take out the sample's first step, and make its third rule send to the box whatever has a battery and is also rechargeable. An umbrella then goes to the curb, and `assumed` names neither detail, so the owner of a rechargeable one has nothing to correct.
+4. **Should large things go to the collection box?** In the sample, a 150 cm toy or a chair with a built-in battery does. So does a 150 cm "something else" whose rechargeable battery comes out, even though it's told to take the battery out.
+5. **Should a lone ban be taken for a chome?** If a file's blocks are whole chome, `1丁目` and `2丁目`, then `2番` gets 2丁目's dates, though every chome has a 2番.
+
+Two other gaps are as described, and earlier tickets settled them: ボウル gets the ball's answer if no bowl is listed, and a closure in the wrong year is accepted.
+
+### What I tried
+All of it was through the built server.
+- 52,000 requests on 500 generated calendars, with closures, moves, extra days, booking notices and `from`, against a separate model. Dates, cutoffs, deadlines and holidays all agreed, and `from` changed nothing else.
+- Every sample item with every set of options, 55,296 requests, against a separate model of the best question, category, steps, fee and assumptions. All agreed.
+- A cutoff and a booking deadline passing on the real clock, sizes at each limit, and odd values of `from`, `id` and `details`.
+- About 120 spellings of names and blocks by hand, and 138,000 single characters and random mixes as the item, block and language. Each got a reply, with no panic.
+- Forty displays at once, repeats, restarts, and datagrams of 8,192 bytes and over.
+- Rules files that were cut short, doubled, in Shift JIS, misspelled, linked, piped, or replaced while in use. One with 5,000 items and 3,000 readings took 6 s to load, and 30 ms for the longest name.
+
+I didn't try `pad`, which needs a sender outside private address ranges.

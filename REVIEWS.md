@@ -33,3 +33,34 @@ All of it was through the built server.
 - Rules files that were cut short, doubled, in Shift JIS, misspelled, linked, piped, or replaced while in use. One with 5,000 items and 3,000 readings took 6 s to load, and 30 ms for the longest name.
 
 I didn't try `pad`, which needs a sender outside private address ranges.
+
+## 2027-01-08, at 92dd4e6
+This one looked where the review above didn't. The code is the same, so that review's bugs and questions still stand. I found two more small bugs, and neither gives a wrong answer.
+
+### Bugs
+1. **A right file is refused as "moved twice", when no collection is.**
+   - Input: the sample, with this holiday added: `{"name":{"ja":"点検","en":"Inspection"},"categories":["unburnable"],"change":{"moved":{"from":"2027-09-18","to":"2027-09-25"}}}`.
+   - Right answer: the server starts. On that Saturday, the festival moves only east's PET bottles, and the inspection only west's non-burnables. NOTES.md says that a move takes only that day's regular collections, and README.md that the check is that no collection is moved twice.
+   - What it did: exited with 2, saying `area east: unburnable is moved twice from 2027-09-18`. East's non-burnables go on Wednesdays, so there's no such collection. With `"areas":["west"]` added, it starts, and both moves are right.
+2. **A Turkish name isn't found when it's typed in capitals.**
+   - Input: the sample, with `cam şişe` in the glass bottle's `also`, and `kağıt kutu` in the cardboard's. Ask for `CAM ŞİŞE` or `KAĞIT KUTU`.
+   - Right answer: that item's question. NOTES.md says that names match whatever their case, and `also` may be in any language. Greek, Russian and German capitals do match.
+   - What it did: gave `unknown_item`. The right item is suggested first, so the harm is slight.
+
+### For the owner to decide
+These may be as meant, but could hurt a resident. I saw each one.
+1. **Should the sample ask whether "something else" holds gas or fuel?** `ガスボンベ` (gas canister) and `ライター` (lighter) are offered only "something else". Answered truly, the canister is bagged as non-burnable with no step to use it up, and the lighter is rinsed and put out as recyclable plastic. Either could set the truck on fire, as the lithium cell could have. By the same route, `冷蔵庫` (refrigerator) gets a bulky pickup and 1,300 yen of stickers, though the sample has a category for appliances.
+2. **Should a blank translation be refused?** A missing one is, and so is an item's blank name. But with `"en":""` in the sample's fourth step, the server starts, and an English reader gets an empty step where a Japanese one is told not to puncture the spray can. A question, and the name of an option, category, sticker or holiday, may be blank too.
+3. **Should `zh-TW` and `zh-HK` get traditional characters?** If the file has `zh-Hans` and then `zh-Hant`, both tags get the simplified text. Only a tag with `Hant` in it gets the traditional.
+
+### What I tried
+- `pad`, in a test that I didn't commit: the sample's items and some bad requests, from seven outside addresses and five local ones, in IPv4 and IPv6. Of 602 outside requests, 476 were asked to pad, and each then got the local reply. None got over three times what it sent.
+
+The rest was through the built server.
+- 37,680 requests, in whole conversations on 1,000 generated rules files, with each assumption corrected in turn, against a separate model. The best question, the category, the steps and their order, the fee, the fewest stickers and their ties, and `assumed` all agreed.
+- 1,260 rules files with one change each: at every kind of place, a value that was blank, null, of the wrong type or left out, and a field that was unknown or repeated. Each started or exited with 2. Also odd cutoffs, a byte-order mark, CRLF and UTF-16.
+- 1,500 pairs of moves from one day. Each pair with a real mistake was refused, but so were 48 of the 136 right ones, which is bug 1.
+- About 75 everyday names for their suggestions, names in six more languages, 40 more blocks and 14 language tags. `2 - chome 1` is one more case of the first review's bug 1.
+- Sizes with huge exponents or thousands of digits, broken UTF-8, half a surrogate pair, and deep nesting.
+- IPv6, a second server on the same port, displays that leave before their reply, and stopping while busy.
+- 4,096 combinations with 500 each of rules, steps and fees, which took under 2 s a request. A file with a reading for each of 1,500 long names loaded in 3 s.

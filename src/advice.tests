@@ -559,6 +559,48 @@ test "a loose lithium cell that's sorted as something else is taped and taken to
   expect alkaline.steps == ["Put it out in a see-through bag."]
 }
 
+const use_it_up = "Use it up, and don't puncture it."
+
+test "a lighter that's sorted as something else is used up, and isn't recycled as plastic" {
+  thing = `{"battery":"none","rechargeable":"no","size":8,"material":"plastic","condition":"clean"`
+  expect sort("other", thing + `}`) == "fuel?"
+
+  lighter = answer_for("other", thing + `,"fuel":"yes"}`)
+  expect lighter.category.id == "unburnable"
+  expect lighter.collection?.date == helpers.date("2027-01-13")
+  expect lighter.steps == [use_it_up, "Put it out in a see-through bag."]
+
+  comb = answer_for("other", thing + `,"fuel":"no"}`)
+  expect comb.category.id == "plastic"
+  expect comb.collection?.date == helpers.date("2027-01-15")
+  expect comb.steps == ["Rinse it.", "Put it out in a see-through bag."]
+}
+
+test "something else that holds fuel is used up before a pickup or the box too" {
+  heater =
+    answer_for("other", `{"battery":"none","rechargeable":"no","size":50,"span":90,"fuel":"yes"}`)
+  expect heater.category.id == "bulky" and heater.cost() == "400 = 2 x a"
+  expect heater.steps
+    == [use_it_up, "Book a pickup with the bulky waste center, and attach a fee sticker."]
+
+  thing = `{"battery":"built-in","rechargeable":"yes"`
+  expect sort("other", thing + `}`) == "fuel?"
+  torch = answer_for("other", thing + `,"fuel":"yes"}`)
+  expect torch.category.id == "drop-box"
+  expect torch.steps
+    == ["Tape over the terminals.", use_it_up, "Take it to the box at the association's hall."]
+}
+
+test "a refrigerator, a washing machine and an air conditioner go back to the retailer" {
+  name = each("冷蔵庫", "れいぞうこ", "washing machine", "せんたくき", "せんたっき", "えあこん")
+  expect sort(name) == "appliance"
+  answer = answer_for(name, `{}`)
+  expect answer.collection is none and answer.fee is none
+  expect answer.steps == ["Ask the retailer to take it back."]
+}
+
+expect answer_for("frying-pan", `{"size":26}`).trusted() == ["material: metal", "battery: none"]
+
 // Returns all that a display could send: each detail as each of its options, or left out.
 fn all_that_can_be_said(file: RulesFile) -> List<Map<Text, Value>> {
   var all: List<Map<Text, Value>> = [Map()]

@@ -471,6 +471,17 @@ test "a day in the past brings back no pickup whose deadline has passed" {
   expect advise(sample_book(), request, tokyo("2027-01-08T19:00:00")).dated() == "2027-01-26"
 }
 
+// Chooses details and their options by number. A detail that's chosen twice has its last option.
+fn drawn_details(file: RulesFile, said: [(u8, u8)]) -> Map<Text, Value> {
+  var details = Map<Text, Value>()
+  for (detail, option) in said {
+    id = nth(file.details, detail)
+    details[id] = :option(nth(file.details[id].options, option))
+  }
+
+  details
+}
+
 // These reach from before the request until after the sample's calendar ends.
 type DaysAway = Int where -30 <= it <= 480
 
@@ -481,10 +492,9 @@ test "any day changes only the collection, and never gets an earlier one" (
 ) {
   book = sample_book()
   now = tokyo("2027-01-08T12:00:00")
-  var request = request_for(each("1-2", "2-1"), nth(book.file.items, item), `{}`)
-  for (detail, option) in said {
-    id = nth(book.file.details, detail)
-    request.details[id] = :option(nth(book.file.details[id].options, option))
+  request = Request {
+    ..request_for(each("1-2", "2-1"), nth(book.file.items, item), `{}`),
+    details: drawn_details(book.file, said),
   }
 
   from = helpers.date("2027-01-08").plus_days(days_away) else panic("not a date")
@@ -625,6 +635,47 @@ test "whatever is said of something else, it only goes to the curb if it isn't r
     if details.get("rechargeable") == Value.option("yes") {
       expect answer.category.id == "drop-box" and answer.steps.has("Tape over the terminals.")
     }
+  }
+}
+
+test "whatever is said of something else, it's used up unless it's said to hold no fuel" {
+  book = sample_book()
+  now = tokyo("2027-01-08T12:00:00")
+  block = each("1-1", "2-1")
+  for details in all_that_can_be_said(book.file) {
+    var request = Request { id: none, block, item: "other", language: "en", details }
+    :answer(answer) = advise(book, request, now) else continue
+    expect details.has("fuel")
+    holds_fuel = details["fuel"] == Value.option("yes")
+    expect answer.steps.has(use_it_up) == holds_fuel
+    if holds_fuel { expect answer.category.id is not "burnable" | "plastic" }
+
+    // Fuel changes no other category, and no fee.
+    request.details["fuel"] = :option("yes")
+    if advise(book, request, now) is :answer(fueled) {
+      is_burned_or_melted = answer.category.id is "burnable" | "plastic"
+      expect fueled.category.id
+        == if is_burned_or_melted { "unburnable" } else { answer.category.id }
+      expect fueled.fee == answer.fee
+    }
+  }
+}
+
+test "whatever is said of a large appliance, it's sorted as the television is" (
+  said: List<(u8, u8)>,
+) {
+  book = sample_book()
+  now = tokyo("2027-01-08T12:00:00")
+  request = Request {
+    ..request_for("1-2", "television", `{}`),
+    details: drawn_details(book.file, said),
+  }
+
+  :answer(television) = advise(book, request, now) else panic("no answer")
+  for item in ["refrigerator", "washing-machine", "air-conditioner"] {
+    expect advise(book, Request { ..request, item }, now) is :answer(answer)
+      and answer.item.id == item
+      and Answer { ..answer, item: television.item } == television
   }
 }
 

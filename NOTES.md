@@ -15,9 +15,11 @@ None.
 9. The fee is right for everything that my item could still be, and my stickers add up to it exactly.
 10. I'm never given a collection before the day that I asked for.
 11. Giving a day changes only my collection, and never my questions, category, steps, fee or assumptions.
+12. With the sample, I'm never told to get rid of "something else" that holds gas or fuel without using it up.
 
 ## Other rules
 - The sample never sends "something else" to the curb until the resident has said that it isn't rechargeable. If it is, its terminals are taped and it goes to the collection box. It's taped even if its battery is built in.
+- The sample gives "something else" no answer until the resident has said whether it holds gas or fuel. If it does, it's to be used up, and it's non-burnable where it would have been burnable or plastic. `fuel` changes nothing for a listed item.
 - At the very moment of a cutoff or a booking deadline, it has passed.
 - A `from` in the past is accepted, and brings back no collection that it's too late for.
 - `from` limits a pickup's date and not its deadline, so a resident may have to book before they're home.

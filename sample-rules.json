@@ -2,7 +2,7 @@
   "languages": ["ja", "en"],
   "readings": {
     "空き": "あき", "空": "あき", "缶": "かん", "瓶": "びん", "壜": "びん", "段": "だん", "生": "なま",
-    "傘": "かさ", "乾": "かん", "電池": "でんち", "椅子": "いす", "包丁": "ほうちょう"
+    "傘": "かさ", "乾": "かん", "電池": "でんち", "椅子": "いす", "包丁": "ほうちょう", "冷蔵庫": "れいぞうこ", "洗濯機": "せんたくき"
   },
   "categories": {
     "burnable": {"name": {"ja": "燃やすごみ", "en": "Burnable"}},
@@ -72,6 +72,14 @@
         "short": {"name": {"ja": "135cm以下", "en": "135 cm or less"}, "up_to": 135},
         "medium": {"name": {"ja": "135cmを超え270cm以下", "en": "Over 135 cm, up to 270 cm"}, "up_to": 270},
         "long": {"name": {"ja": "270cmを超える", "en": "Over 270 cm"}}
+      }
+    },
+    "fuel": {
+      "question": {"ja": "ガスや燃料は入っていますか？", "en": "Does it hold gas or fuel?"},
+      "usually": "no",
+      "options": {
+        "yes": {"name": {"ja": "はい", "en": "Yes"}},
+        "no": {"name": {"ja": "いいえ", "en": "No"}}
       }
     }
   },
@@ -146,14 +154,26 @@
       "name": {"ja": "テレビ", "en": "television"},
       "also": ["TV", "电视", "텔레비전", "tivi"]
     },
+    "refrigerator": {
+      "name": {"ja": "冷蔵庫", "en": "refrigerator"},
+      "also": ["fridge", "冰箱", "냉장고", "tủ lạnh"]
+    },
+    "washing-machine": {
+      "name": {"ja": "洗濯機", "en": "washing machine"},
+      "also": ["せんたっき", "洗衣机", "세탁기", "máy giặt"]
+    },
+    "air-conditioner": {
+      "name": {"ja": "エアコン", "en": "air conditioner"},
+      "also": ["空调", "에어컨", "máy điều hòa"]
+    },
     "other": {
       "name": {"ja": "その他の品物", "en": "something else"},
-      "details": {"battery": ["none", "removable", "built-in"], "rechargeable": ["yes", "no"]}
+      "details": {"battery": ["none", "removable", "built-in"], "rechargeable": ["yes", "no"], "fuel": ["yes", "no"]}
     }
   },
   "unlisted_item": "other",
   "rules": [
-    {"items": ["television"], "category": "appliance"},
+    {"items": ["television", "refrigerator", "washing-machine", "air-conditioner"], "category": "appliance"},
     {"items": ["power-bank"], "category": "drop-box"},
     {"when": {"battery": ["built-in"]}, "category": "drop-box"},
     {"items": ["battery", "other"], "when": {"rechargeable": ["yes"]}, "category": "drop-box"},
@@ -163,6 +183,7 @@
     {"items": ["food-scraps", "pet-bottle", "cardboard"], "category": "burnable"},
     {"items": ["glass-bottle"], "category": "unburnable"},
     {"when": {"size": ["large"]}, "category": "bulky"},
+    {"items": ["other"], "when": {"fuel": ["yes"]}, "category": "unburnable"},
     {"when": {"material": ["metal", "glass", "ceramic"]}, "category": "unburnable"},
     {"when": {"material": ["plastic"], "condition": ["clean"]}, "category": "plastic"}
   ],
@@ -183,6 +204,11 @@
     },
     {
       "items": ["spray-can"],
+      "text": {"ja": "中身を使い切り、穴は開けないでください。", "en": "Use it up, and don't puncture it."}
+    },
+    {
+      "items": ["other"],
+      "when": {"fuel": ["yes"]},
       "text": {"ja": "中身を使い切り、穴は開けないでください。", "en": "Use it up, and don't puncture it."}
     },
     {

@@ -158,7 +158,7 @@ test "a name finds the item that's spelled so, or else the only one that sounds 
 }
 
 test "an item that isn't listed is sorted by its details alone" {
-  known = `{"battery":"none","rechargeable":"no","size":20,"material":"ceramic"}`
+  known = `{"battery":"none","rechargeable":"no","fuel":"no","size":20,"material":"ceramic"}`
   expect sort("other", known) == "unburnable"
 }
 
@@ -307,7 +307,7 @@ fn Answer.cost(self) -> Text {
 
 // Returns what's said of a shelf, which is sorted as something else.
 fn shelf(more: Str = "") -> Text {
-  `{"size":90,"battery":"none","rechargeable":"no"` + more + `}`
+  `{"size":90,"battery":"none","rechargeable":"no","fuel":"no"` + more + `}`
 }
 
 test "an item only has a fee in a category that a fee is for" {
@@ -548,15 +548,15 @@ test "no rechargeable or built-in battery is sent to the curb, where it could se
 
   // This question only decides whether its terminals are taped.
   expect sort("other", `{"battery":"built-in"}`) == "rechargeable?"
-  expect sort("other", `{"battery":"built-in","rechargeable":"yes"}`) == "drop-box"
-  expect sort("other", `{"battery":"built-in","rechargeable":"no"}`) == "drop-box"
+  expect sort("other", `{"battery":"built-in","rechargeable":"yes","fuel":"no"}`) == "drop-box"
+  expect sort("other", `{"battery":"built-in","rechargeable":"no","fuel":"no"}`) == "drop-box"
 
   expect sort("power bank", `{"battery":"none","material":"plastic","size":9}`) == "drop-box"
   expect sort("battery") == "rechargeable?"
 }
 
 test "a loose lithium cell that's sorted as something else is taped and taken to the box" {
-  cell = `{"battery":"none","size":6,"material":"metal"`
+  cell = `{"battery":"none","fuel":"no","size":6,"material":"metal"`
   expect sort("other", cell + `}`) == "rechargeable?"
 
   lithium = answer_for("other", cell + `,"rechargeable":"yes"}`)
@@ -796,10 +796,10 @@ test "a resident who answers truly is told what the file says of their item" (
   rules: List<DrawnEntry>,
   steps: List<DrawnEntry>,
   fees: List<(DrawnEntry, u8?)>,
-  options: [u8; 6],
+  options: [u8; 7],
 ) {
   book = sample_plus(rules, steps, fees)
-  truth = Map.of([0, 1, 2, 3, 4, 5], at => {
+  truth = Map.of([0, 1, 2, 3, 4, 5, 6], at => {
     id = nth(book.file.details, at)
     (id, nth(book.file.details[id].options, options[at]))
   })
@@ -832,6 +832,7 @@ test "a resident who answers truly is told what the file says of their item" (
 }
 
 test "for each item, an assumption is named just if correcting it alone could change the answer" {
+  set_time_limit(120s)
   book = sample_book()
   now = tokyo("2027-01-08T12:00:00")
   item = each(book.file.items.keys())

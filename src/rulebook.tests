@@ -178,7 +178,7 @@ test "a closure or an extra day that changes nothing is accepted" {
 }
 
 test "a rule or an item can only name what the file defines" {
-  expect complaint(`["television"]`, `["radio"]`) == "rule 1: there's no item radio"
+  expect complaint(`["television"`, `["radio"`) == "rule 1: there's no item radio"
   expect complaint(`["built-in"]`, `["solar"]`) == "rule 3: there's no option solar"
   expect complaint(`"size": ["small"]`, `"age": ["old"]`) == "item can: there's no detail age"
   expect complaint(`"usually": "no"`, `"usually": "nay"`)
@@ -201,7 +201,7 @@ test "an item can't leave too many details open" {
   }
 }
 
-expect complaint(`["bulky"]`, `["big"]`) == "step 13: there's no category big"
+expect complaint(`["bulky"]`, `["big"]`) == "step 14: there's no category big"
 
 test "a fee can only name what the file defines" {
   expect complaint(`["chair", "frying-pan"`, `["sofa", "frying-pan"`)
@@ -286,7 +286,7 @@ fn is_refused_everywhere(right: Str, wrong: Str) -> Bool {
 test "a missing translation or a misspelled id is refused wherever it is" {
   expect is_refused_everywhere(`"en":`, `"fr":`)
   for field in [
-    "items", "areas", "categories", "size", "material", "battery", "condition", "span",
+    "items", "areas", "categories", "size", "material", "battery", "condition", "span", "fuel",
   ] {
     start = `"` + field + `": [`
     expect is_refused_everywhere(start, start + `"x", `)

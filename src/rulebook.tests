@@ -94,6 +94,17 @@ test "block 2 of chome 1 isn't taken for block 2-1" {
   expect sample_book().find_area(each("2 chome 1", "2-chome, 1")) == "west"
 }
 
+test "a number that's set apart from the chome after it isn't taken for that chome" {
+  book = sample_book()
+  for block in ["2 (chome 1)", "2 / chome 1", "2; chome 1", "2 - chome 1", "2. chome 1"] {
+    expect book.find_area(block) is none
+  }
+
+  for block in ["2-chome 1", "2－chome 1", "2chome1", "2 chome (1)", "2丁目1番"] {
+    expect book.find_area(block) == "west"
+  }
+}
+
 test "a block can't be in two areas" {
   expect complaint(`"2-3"`, `"1 chome 3"`) == `area west: block "1 chome 3" is listed twice`
 }

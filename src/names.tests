@@ -177,19 +177,22 @@ test "two numbers are a block just if the first can be its chome and the second 
   }
 }
 
-test "a chome belongs to the number before it just if no comma comes between them" {
+test "a chome belongs to the number before it just across nothing, spaces or one dash" {
   town = each("", "Mita, ", "麻布十番、")
   number = each("2", "二")
   chome = each("chome", "Chōme", "丁目")
-  commas: List<Text> = [",", "，", "、", "､", "﹐"]
-  gaps = commas + ["", " ", "\u{3000}", "-", ".", "・", "\u{200b}", " の "]
+  unseen: List<Text> = ["", "\u{200b}"]
+  spaces: List<Text> = [" ", "\u{3000}"]
+  dashes: List<Text> = ["-", "－", "ー"]
+  gaps = unseen + spaces + dashes + [",", "，", "、", "､", "﹐", ".", "・", "(", " の "]
   for first in gaps {
     for second in gaps {
       gap = first + second
+      seen = [first, second].filter(each => not unseen.has(each))
       expect (block_key("{town}{number}{gap}{chome} 1") == block_key("{town}2-1"))
-        == not (commas.has(first) or commas.has(second))
+        == (seen.all(each => spaces.has(each)) or (seen is [only] and dashes.has(only)))
 
-      // A comma anywhere else is like any other gap.
+      // Anywhere else, one gap is like another.
       for block in [
         "{number}{chome} {gap}1",
         "{gap}{chome} {number} {gap}1",
@@ -199,6 +202,24 @@ test "a chome belongs to the number before it just if no comma comes between the
       }
     }
   }
+}
+
+test "of all spaces and marks, just a space or a dash joins a number to its chome" {
+  ranges = unicode.property_ranges("Dash") else panic("no such property")
+  for gap in all_gaps() + ['ー', 'ｰ'] {
+    is_any_dash =
+      "ーｰ~～".contains("{gap}") or ranges.chunks(2).any(range => range[0] <= Int(gap) <= range[1])
+    expect (block_key("2{gap}chome 1") == "2-1") == (gap.is_space() or is_any_dash)
+    for wider in ["{gap}{gap}", " {gap}", "{gap} "] {
+      expect (block_key("2{wider}丁目1") == "2-1") == gap.is_space()
+    }
+  }
+}
+
+test "no word joins a number to its chome, even one that's left out elsewhere" {
+  word = each("の", "ノ", "番", "ban", "chome")
+  expect block_key("2 {word} chome 1") != block_key("2-1")
+  expect block_key("2 {word} chome") != block_key("2")
 }
 
 test "any text has a block key, which spaces around it don't change" (block: Text) {

@@ -198,7 +198,16 @@ fn plain_digits(number: [Char]) -> Text {
   if digits.to_int() is some(value) { "{value}" } else { digits }
 }
 
-// Splits an address into its words, its commas and its numbers, which are in plain digits.
+// Whether a gap is just spaces or just one dash, which leave a number joined to its chome.
+fn is_joining(gap: [Char]) -> Bool {
+  if gap.all(c => c.is_space()) { return true }
+  gap is [c] and (is_dash(c) or c == '⁓' or unicode.category(c) is :dash_punctuation)
+}
+
+// Stands for any other gap.
+const separator = ","
+
+// Splits an address into its words, its separators and its numbers, which are in plain digits.
 fn address_parts(address: Str) -> List<Text> {
   var parts = List<Text>()
 
@@ -208,7 +217,7 @@ fn address_parts(address: Str) -> List<Text> {
     match address_part(run[0]) {
       :number => parts.push(plain_digits(run))
       :word => parts.push(run.map(c => "{c}").join(""))
-      :gap => if run.any(c => c is ',' | '、') { parts.push(",") }
+      :gap => if not is_joining(run) { parts.push(separator) }
     }
   }
 
@@ -219,26 +228,23 @@ fn is_number(text: Str) -> Bool { text[0].is_digit() }
 
 // 一丁目2番 and 1-chome 2 both become 1-2. Numbers are kept apart, so that 1-12 isn't 11-2. A word
 // is kept if it shows that the numbers may not be a chome and then a ban, so that none of
-// "2-ban 1-chome", "2, chome 1" and 2番1 (block 2, house 1) is 2-1.
+// "2-ban 1-chome", "2 (chome 1)" and 2番1 (block 2, house 1) is 2-1.
 pub fn block_key(block: Str) -> Text {
   parts = address_parts(block)
   last_number = parts.find_last_where(is_number) else 0
-  var kept = List<Text>(), has_chome = false, is_after_comma = false
+  var kept = List<Text>(), has_chome = false
   for at, each in parts {
     is_after_numbers = at > last_number
-    if each == "," {
-      is_after_comma = true
-    } else if chome_words.has(each) {
-      is_cut_off = is_after_comma and kept.last_items(1).any(is_number)
+    if chome_words.has(each) {
+      is_cut_off = kept.last_items(1).any(is_number) and not is_number(parts[at - 1])
       comes_last = is_after_numbers and kept.last_items(2).count(is_number) == 2
       if has_chome or is_cut_off or comes_last { kept.push("chome") }
       has_chome = true
     } else if ban_words.has(each) {
       comes_first = not kept.last_items(1).any(is_number) or not (has_chome or is_after_numbers)
       if comes_first { kept.push("ban") }
-    } else if each is not "の" | "ノ" {
+    } else if each != separator and each is not "の" | "ノ" {
       kept.push(each)
-      is_after_comma = false
     }
   }
 

@@ -105,6 +105,27 @@ test "a number that's set apart from the chome after it isn't taken for that cho
   }
 }
 
+// Returns the sample rules, with just one block in each area.
+fn sample_with_blocks(east: Str, west: Str) -> RulesFile {
+  var file = copy sample_book().file
+  file.areas["east"].blocks = [east]
+  file.areas["west"].blocks = [west]
+  file
+}
+
+test "a lone ban isn't taken for a chome, nor a chome for a ban" {
+  chomes = Rulebook(sample_with_blocks("1丁目", "2丁目"))
+  for block in ["2番", "2番地", "2-ban"] { expect chomes.find_area(block) is none }
+  for block in ["二丁目", "2-chome", "2"] { expect chomes.find_area(block) == "west" }
+
+  bans = Rulebook(sample_with_blocks("1番", "2番"))
+  expect bans.find_area("2丁目") is none
+  for block in ["2-ban", "2"] { expect bans.find_area(block) == "west" }
+
+  numbers = Rulebook(sample_with_blocks("1", "2"))
+  for block in ["2丁目", "2番"] { expect numbers.find_area(block) == "west" }
+}
+
 test "a block can't be in two areas" {
   expect complaint(`"2-3"`, `"1 chome 3"`) == `area west: block "1 chome 3" is listed twice`
 }

@@ -126,6 +126,48 @@ test "a lone ban isn't taken for a chome, nor a chome for a ban" {
   for block in ["2丁目", "2番"] { expect numbers.find_area(block) == "west" }
 }
 
+// The ways to write a block of one number, which goes in place of the #.
+table Label | forms: Str {
+  bare      | "#,(#)"
+  chome     | "#丁目,#-chome,# Chōme,chome #,chome (#)"
+  ban       | "#番,#番地,#-ban,# banchi,(#) ban"
+}
+
+fn Label.written(self, town: Str, number: Str) -> List<Text> {
+  @forms.split(',').map(form => town.replace("#", form.replace("#", number)))
+}
+
+test "one number finds its block unless one of them is a chome and the other a ban" {
+  town = each("#", "Mita #", "三田 #", "麻布十番 #", "#, Mita")
+  listed = each(Label.all)
+  for west in listed.written(town, "2") {
+    book = Rulebook(sample_with_blocks(listed.written(town, "1")[0], west))
+    for label in Label.all {
+      is_same = label == listed or label is :bare or listed is :bare
+      for typed in label.written(town, "2") + label.written(town, "二") {
+        expect book.find_area(typed) == if is_same { "west" } else { none }
+      }
+
+      for typed in label.written(town, "3") { expect book.find_area(typed) is none }
+    }
+  }
+}
+
+test "a file can't list one number twice, however each is labeled" {
+  east = each(Label.all).written("#", "2")[0]
+  west = each(Label.all).written("#", "2")[0]
+  expect Rulebook(sample_with_blocks(east, west)) fails Mistake { .. }
+}
+
+test "two numbers find their block whichever of them are labeled" {
+  spellings: List<Text> = [
+    "2-1", "2丁目1", "2丁目1番", "2-1番地", "2 chome 1", "chome 2, 1", "chome 2 1-ban",
+  ]
+  town = each("", "三田 ")
+  book = Rulebook(sample_with_blocks("1-2", town + each(spellings)))
+  for typed in spellings { expect book.find_area(town + typed) == "west" }
+}
+
 test "a block can't be in two areas" {
   expect complaint(`"2-3"`, `"1 chome 3"`) == `area west: block "1 chome 3" is listed twice`
 }

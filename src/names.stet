@@ -226,27 +226,45 @@ fn address_parts(address: Str) -> List<Text> {
 
 fn is_number(text: Str) -> Bool { text[0].is_digit() }
 
-// 一丁目2番 and 1-chome 2 both become 1-2. Numbers are kept apart, so that 1-12 isn't 11-2. A word
-// is kept if it shows that the numbers may not be a chome and then a ban, so that none of
+// A block as it was written. The key leaves out whether its last number was called a chome or a
+// ban, so that a bare 2 can be either 2丁目 or 2番.
+pub data Block { key: Text, is_chome: Bool, is_ban: Bool }
+
+// 一丁目2番 and 1-chome 2 both have the key 1-2. Numbers are kept apart, so that 1-12 isn't 11-2. A
+// word is kept if it shows that the numbers may not be a chome and then a ban, so that none of
 // "2-ban 1-chome", "2 (chome 1)" and 2番1 (block 2, house 1) is 2-1.
-pub fn block_key(block: Str) -> Text {
-  parts = address_parts(block)
+pub fn Block.new(text: Str) -> Block {
+  parts = address_parts(text)
   last_number = parts.find_last_where(is_number) else 0
-  var kept = List<Text>(), has_chome = false
+  var kept = List<Text>(), has_chome = false, is_chome = false, is_ban = false
   for at, each in parts {
     is_after_numbers = at > last_number
+    follows_number = kept.last_items(1).any(is_number)
     if chome_words.has(each) {
-      is_cut_off = kept.last_items(1).any(is_number) and not is_number(parts[at - 1])
+      is_cut_off = follows_number and not is_number(parts[at - 1])
       comes_last = is_after_numbers and kept.last_items(2).count(is_number) == 2
-      if has_chome or is_cut_off or comes_last { kept.push("chome") }
+      if has_chome or is_cut_off or comes_last {
+        kept.push("chome")
+      } else {
+        // One that follows no number is the next number's, as in "chome 2".
+        is_chome = is_after_numbers or not (follows_number or parts[at..last_number].any(is_number))
+      }
+
       has_chome = true
     } else if ban_words.has(each) {
-      comes_first = not kept.last_items(1).any(is_number) or not (has_chome or is_after_numbers)
-      if comes_first { kept.push("ban") }
+      comes_first = not follows_number or not (has_chome or is_after_numbers)
+      if comes_first { kept.push("ban") } else { is_ban = is_after_numbers }
     } else if each != separator and each is not "の" | "ノ" {
       kept.push(each)
     }
   }
 
-  kept.join("-")
+  Block { key: kept.join("-"), is_chome, is_ban }
+}
+
+fn Block.is_bare(self) -> Bool { not @is_chome and not @is_ban }
+
+// Whether the two can be one block. Every chome has a 2番, so that isn't 2丁目.
+pub fn Block.matches(self, other: Block) -> Bool {
+  self == other or (@key == other.key and (@is_bare() or other.is_bare()))
 }

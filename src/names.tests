@@ -97,6 +97,8 @@ test "a space before a voicing mark or an accent changes nothing, however that's
 
 test "spaces around a name never matter" (name: Text) { expect key(" {name}　") == key(name) }
 
+fn block_key(text: Str) -> Text { Block(text).key }
+
 expect block_key(each("1-2", "１－２", "1ー2", "一丁目二番", "1丁目2番地", "1の2", "1-Chome 02"))
   == "1-2"
 

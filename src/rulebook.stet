@@ -1,7 +1,7 @@
 // The association's rules, once they've been checked, and the lookups that a request needs.
 import time { Date }
 import ./calendar { Schedule }
-import ./names { Dictionary }
+import ./names { Block, Dictionary }
 import ./promises
 import ./questions { Options }
 import ./rules_file { Item, Mistake, OptionsByDetail, RulesFile, covers }
@@ -12,6 +12,8 @@ import ./suggestions
 // A request sorts every case that its item could be, so this bounds the work that it takes.
 const max_cases = 4096
 
+data ListedBlock { block: Block, area_id: Text }
+
 // Each id in `file` refers to something, and each wording has every language.
 pub type Rulebook {
   pub readonly file: RulesFile,
@@ -19,7 +21,7 @@ pub type Rulebook {
   dictionary: Dictionary,
   items_by_spelling: Map<Text, Text>,
   items_by_key: Map<Text, Set<Text>>,  // those that sound alike, in the file's order
-  areas_by_key: Map<Text, Text>,
+  blocks_by_key: Map<Text, ListedBlock>,
 }
   claim @file.defines_its_categories()
   claim @shop.prices == @file.stickers.values().map(sticker => sticker.yen)
@@ -32,8 +34,8 @@ pub type Rulebook {
   claim every spelling: Text, id: Text {
     (@items_by_spelling.get(spelling) == id) == item_has_spelling(@file, id, spelling)
   }
-  claim every key: Text, id: Text {
-    (@areas_by_key.get(key) == id) == area_has_key(@file, id, key)
+  claim every key: Text, listed: ListedBlock {
+    (@blocks_by_key.get(key) == listed) == is_listed(@file, key, listed)
   }
 
 spec fn leads_to(index: Map<Text, Set<Text>>, key: Str, id: Str) -> Bool {
@@ -54,8 +56,9 @@ spec fn item_has_key(file: RulesFile, dictionary: Dictionary, id: Str, key: Str)
     or any name in item.also { names.item_key(name, dictionary) == key }
 }
 
-spec fn area_has_key(file: RulesFile, id: Str, key: Str) -> Bool {
-  file.areas.get(id) is some(area) and any block in area.blocks { names.block_key(block) == key }
+spec fn is_listed(file: RulesFile, key: Str, listed: ListedBlock) -> Bool {
+  area = file.areas.get(listed.area_id) else return false
+  listed.block.key == key and any text in area.blocks { Block(text) == listed.block }
 }
 
 // Whether `typed` sounds like the item's id or one of its names, and is either spelled like one too
@@ -70,7 +73,8 @@ pub spec fn Rulebook.is_name_of(self, typed: Str, item_id: Str) -> Bool {
 
 // Whether `typed` is a spelling of one of the area's blocks.
 pub spec fn Rulebook.is_block_of(self, typed: Str, area_id: Str) -> Bool {
-  area_has_key(@file, area_id, names.block_key(typed))
+  area = @file.areas.get(area_id) else return false
+  any text in area.blocks { Block(text).matches(Block(typed)) }
 }
 
 fn all_names(id: Str, item: Item) -> List<Text> {
@@ -154,30 +158,34 @@ fn index_keys(file: RulesFile, dictionary: Dictionary) -> Map<Text, Set<Text>> {
   index
 }
 
-fn index_blocks(file: RulesFile) -> Map<Text, Text> {
+fn index_blocks(file: RulesFile) -> Map<Text, ListedBlock> {
   claim if succeeds {
-    every key: Text, id: Text { (result.get(key) == id) == area_has_key(file, id, key) }
+    every key: Text, listed: ListedBlock {
+      (result.get(key) == listed) == is_listed(file, key, listed)
+    }
   }
 
-  var index = Map<Text, Text>()
+  var index = Map<Text, ListedBlock>()
   for id, area in file.areas {
-    invariant every key, owner in index { area_has_key(file, owner, key) }
-    invariant every key: Text, done: Text {
-      if area_has_key(file, done, key) { _rest.has(done) or index.get(key) == done }
+    invariant every key, listed in index { is_listed(file, key, listed) }
+    invariant every key: Text, done: ListedBlock {
+      if is_listed(file, key, done) { _rest.has(done.area_id) or index.get(key) == done }
     }
 
     spec before = index
-    for at, block in area.blocks {
-      invariant every key, owner in before { index.get(key) == owner }
-      invariant every done in area.blocks[..at] { index.get(names.block_key(done)) == id }
-
-      key = names.block_key(block)
-      if key.is_empty() { fail Mistake { message: "area {id}: a block is blank" } }
-      if index.has(key) {
-        fail Mistake { message: "area {id}: block {block} is listed twice" }
+    for at, text in area.blocks {
+      invariant every key, listed in before { index.get(key) == listed }
+      invariant every done in area.blocks[..at] {
+        index.get(Block(done).key) == ListedBlock { block: Block(done), area_id: id }
       }
 
-      index[key] = id
+      block = Block(text)
+      if block.key.is_empty() { fail Mistake { message: "area {id}: a block is blank" } }
+      if index.has(block.key) {
+        fail Mistake { message: "area {id}: block {text} is listed twice" }
+      }
+
+      index[block.key] = ListedBlock { block, area_id: id }
     }
   }
 
@@ -212,7 +220,7 @@ pub fn Rulebook.new(take file: RulesFile) -> Rulebook {
   book = Rulebook {
     items_by_spelling: index_spellings(file),
     items_by_key: index_keys(file, dictionary),
-    areas_by_key: index_blocks(file),
+    blocks_by_key: index_blocks(file),
     shop: shop_for(file),
     dictionary,
     file,
@@ -254,7 +262,20 @@ pub fn Rulebook.suggest_items(self, name: Str) -> List<Text> {
 pub fn Rulebook.find_area(self, block: Str) -> Text? {
   claim every id: Text { (result == id) == @is_block_of(block, id) }
 
-  @areas_by_key.get(names.block_key(block))
+  // A block that's typed as the file has it finds its own area.
+  claim every id, area in @file.areas {
+    if area.blocks.has(block) { result == id }
+  }
+
+  prove every id, area in @file.areas {
+    every text in area.blocks {
+      is_listed(@file, Block(text).key, ListedBlock { block: Block(text), area_id: id })
+    }
+  }
+
+  typed = Block(block)
+  listed = try @blocks_by_key.get(typed.key)
+  if listed.block.matches(typed) { listed.area_id } else { none }
 }
 
 // Returns where the entry with a checked id comes in the file.

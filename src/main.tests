@@ -188,6 +188,7 @@ test "the server doesn't start on rules that have a mistake" {
   (right, wrong, message) = each(
     ("残飯", "", "item food-scraps: a name is blank"),
     (`["bulky"], "yen": 400`, `["bulky"], "yen": 100`, "fee 1: the stickers can't add up to 100"),
+    ("Use it up, and don't puncture it.", "", "step 4: needs a translation for en"),
     (`"notice": 3`, `"notice": 0`, ":17: notice must be 1 to 30"),
   )
   scenarios.run(main, autostart: false, files: [("rules.json", sample_with(right, wrong))], () => {

@@ -80,6 +80,18 @@ test "a blank name or a missing translation is refused" {
   expect complaint(`, "en": "Burnable"`, "") == "category burnable: needs a translation for en"
 }
 
+test "a blank translation is refused as a missing one is" {
+  expect complaint("Use it up, and don't puncture it.", each("", " ", "\u{3000}"))
+    == "step 4: needs a translation for en"
+  expect complaint("いちばん長い辺は何cmですか？", "") == "detail size: needs a translation for ja"
+  expect complaint("30 cm or less", "") == "detail size, option small: needs a translation for en"
+  expect complaint("PET bottles", "") == "category pet: needs a translation for en"
+  expect complaint("A sticker", "") == "sticker a: needs a translation for en"
+  expect complaint("Autumn festival", "") == "holiday 1: needs a translation for en"
+}
+
+expect complaint("frying pan", each("", " ", "\u{3000}")) == "item frying-pan: a name is blank"
+
 expect sample_book().find_area("一丁目十二番") == "east"
 expect sample_book().find_area(each("11-2", "1", "1-2-3", "")) is none
 

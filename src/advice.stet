@@ -282,6 +282,9 @@ pub fn advise(book: Rulebook, request: Request, now: Moment) -> Reply {
     home <= collection.date
   }
 
+  // Rule 13: nobody is shown a blank in place of a warning, or of any other words.
+  claim promises.shows_no_blank(result)
+
   language = book.language_for(request.language)
   area_id = book.find_area(request.block)
     else return :error(Refusal { code: :unknown_block, message: "the rules don't list this block" })

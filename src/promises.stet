@@ -1,6 +1,7 @@
 // What the rules in NOTES.md ask of a reply, in terms of the rules file itself. It's only for
 // claims, and calls none of the code that works out a reply, so that one slip can't change both.
 import time { Date }
+import unicode
 import ./calendar
 import ./details { Detail, Value }
 import ./protocol { Answer, Assumption, Collection, Fee, Named, Reply }
@@ -399,6 +400,38 @@ pub spec fn differ_only_in_collection(one: Reply, other: Reply) -> Bool {
     Answer { ..a, collection: none } == Answer { ..b, collection: none }
   } else {
     one == other
+  }
+}
+
+// Whether there's anything to see in the text.
+pub spec fn is_visible(text: Str) -> Bool {
+  opaque
+  any c in text.char_list() { not c.is_space() and not unicode.is_default_ignorable(c) }
+}
+
+pub spec fn is_detail_visible(text: Str, options: [Named]) -> Bool {
+  is_visible(text) and every option in options { is_visible(option.name) }
+}
+
+pub spec fn is_answer_visible(answer: Answer) -> Bool {
+  opaque
+  is_visible(answer.category.name)
+    and (every step in answer.steps { is_visible(step) })
+    and (if answer.collection is some(collection) {
+      every name in collection.holidays { is_visible(name) }
+    } else {
+      true
+    })
+    and (if answer.fee is some(fee) { every each in fee.stickers { is_visible(each.name) } } else { true })
+    and every each in answer.assumed { is_detail_visible(each.text, each.options) }
+}
+
+// Rule 13, but for the names of items: no step, question or name in the reply is blank.
+pub spec fn shows_no_blank(reply: Reply) -> Bool {
+  match reply {
+    :answer(answer) => is_answer_visible(answer)
+    :question(question) => is_detail_visible(question.text, question.options)
+    :unknown_item(_) | :pad(_) | :error(_) => true
   }
 }
 

@@ -1,4 +1,5 @@
 import json
+import unicode
 import ./helpers { date, sample_book, sample_with, tokyo }
 
 // Returns what's said about the sample rules once one piece of their text is replaced.
@@ -385,6 +386,33 @@ test "a missing translation or a misspelled id is refused wherever it is" {
 
   expect is_refused_everywhere(`"when": {`, `"when": {"x": ["y"], `)
   expect is_refused_everywhere(`"when": {`, `"areas": ["x"], "when": {`)
+}
+
+test "a blank text is refused wherever it is" {
+  start = `"` + each("ja", "en") + `": `
+  blank = each(`""`, `" \u3000"`)
+
+  // The text that was there moves to a language that the file doesn't list.
+  expect is_refused_everywhere(start, start + blank + `, "fr": `)
+}
+
+test "a text is refused just if nothing in it can be seen" {
+  all = List.filled_by(0xe1000, code => Char.of(u32(code))).filter_map(c => c)
+  blanks = all.filter(c => c.is_space() or unicode.is_default_ignorable(c))
+  blank = blanks.map(c => "{c}").join("")
+  var file = copy sample_book().file
+  file.steps[3].text["fr"] = ""  // Nobody is shown this.
+  for seen in ["?", "・", "ー", "a"] {
+    file.steps[3].text["en"] = blank + seen + blank
+    file.check()
+  }
+
+  file.steps[3].text["en"] = blank
+  expect file.check() fails Mistake { message: "step 4: needs a translation for en" }
+
+  file = copy sample_book().file
+  file.items["toy"].name["en"] = blank
+  expect Rulebook(file) fails Mistake { message: "item toy: a name is blank" }
 }
 
 test "a blank block, an empty reading or a detail with no options is refused" {

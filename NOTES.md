@@ -16,6 +16,7 @@ None.
 10. I'm never given a collection before the day that I asked for.
 11. Giving a day changes only my collection, and never my questions, category, steps, fee or assumptions.
 12. With the sample, I'm never told to get rid of "something else" that holds gas or fuel without using it up.
+13. No step, question or name that I'm shown is blank.
 
 ## Other rules
 - The sample never sends "something else" to the curb until the resident has said that it isn't rechargeable. If it is, its terminals are taped and it goes to the collection box. It's taped even if its battery is built in.
@@ -29,6 +30,7 @@ None.
 - The best question is the one that settles the category in the most cases, and then the one that leaves the fewest categories open. Each combination of details counts equally, and ties go to the file's first detail.
 - A detail that changes only the steps is asked about too, once the category is settled. One that changes only the fee is asked about once the steps are settled too.
 - Equal amounts are the same fee, whichever entries give them. Having no fee is a different result from having one.
+- A translation is blank if it has only spaces and characters that can't be seen, and it's then refused as a missing one is. One in a language that the file doesn't list is never shown, and may be blank unless it's an item's name.
 - A file with `fees` and no `stickers` is refused.
 - The stickers are the fewest that add up to the fee. Ties go to more of the file's first kind, then its second, and so on. Two kinds may cost the same, and then the later one is never used.
 - Steps that read the same in the resident's language are one step, which comes where the file first has those words.

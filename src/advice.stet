@@ -16,6 +16,7 @@ import ./stickers { Yen }
 
 // A request whose block and item have been recognized.
 type Inquiry { book: read Rulebook, area_id: Text, item_id: Text, language: Text, now: Moment }
+  claim @book.file.languages.has(@language)
 
 fn named_item(book: Rulebook, id: Str, language: Str) -> Named {
   Named { id, name: book.file.items[id].name[language] }
@@ -39,12 +40,20 @@ fn tokyo_timestamp(moment: Moment) -> Text {
 
 fn Inquiry.collection(self, category_id: Str, from: Date?) -> Collection? {
   claim promises.is_next_collection(@book.file, @area_id, category_id, @now, from, result)
+  claim if result is some(collection) {
+    every name in collection.holidays { promises.is_visible(name) }
+  }
 
   schedule = try @book.schedule(@area_id, category_id)
   date = try schedule.next_collection(@now, from)
   earliest = try schedule.earliest_date(@now, from)
   holidays = @book.file.holidays_for(@area_id, category_id)
     .filter(holiday => schedule.is_explained_by(holiday.change, earliest, date))
+  prove every holiday in holidays { @book.file.holidays.has(holiday) }
+  prove every holiday in holidays {
+    holiday.name.get(@language) is some(name) and promises.is_visible(name)
+  }
+
   Collection {
     date,
     weekday: calendar.weekday_of(date),
@@ -56,6 +65,7 @@ fn Inquiry.collection(self, category_id: Str, from: Date?) -> Collection? {
 
 fn Inquiry.fee(self, yen: Yen) -> Fee {
   claim result.yen == yen and promises.is_paid_exactly(@book.file, @language, result)
+  claim every each in result.stickers { promises.is_visible(each.name) }
 
   kinds = @book.file.stickers.entry_list()
   counts = @book.shop.purchases(yen).map(purchase => StickerCount {
@@ -80,6 +90,10 @@ fn Inquiry.answer(self, outcome: Outcome, from: Date?, take assumed: List<Assump
   claim promises.is_item(@book.file, @item_id, @language, result.item)
   claim result.category.id == outcome.category and result.assumed == assumed
   claim result.fee?.yen == outcome.fee
+  claim if every each in assumed { promises.is_detail_visible(each.text, each.options) } {
+    promises.is_answer_visible(result)
+  }
+
   claim if result.fee is some(fee) { promises.is_paid_exactly(@book.file, @language, fee) }
   claim if any case: Case { @is_outcome_of(case, outcome) } {
     promises.is_answer_as_written(@book.file, @language, result)
@@ -121,6 +135,7 @@ fn Inquiry.question(self, position: Size) -> Question {
   claim promises.is_detail_as_written(
     @book.file, @language, result.detail, result.text, result.options,
   )
+  claim promises.is_detail_visible(result.text, result.options)
 
   detail_id = @book.file.details.keys()[position]
   detail = @book.file.details[detail_id]
@@ -134,6 +149,7 @@ fn Inquiry.question(self, position: Size) -> Question {
 
 fn Inquiry.assumption(self, position: Size, trusted: Options) -> Assumption {
   claim @book.file.details.keys().get(position) == result.detail
+  claim promises.is_detail_visible(result.text, result.options)
   claim if @are_trusted(result.detail, trusted) {
     promises.is_assumption_as_written(@book.file, @item_id, @language, result)
   }
@@ -159,6 +175,7 @@ fn Inquiry.assumptions(
   }
 
   claim promises.are_the_assumptions(@book.file, @area_id, @item_id, @language, known, result)
+  claim every each in result { promises.is_detail_visible(each.text, each.options) }
 
   ids = @book.file.details.keys()
   option_counts: List<Size> = @book.file.details.map((_, detail) => detail.options.size)
@@ -233,6 +250,7 @@ fn Inquiry.possible_options(self, known: Map<Text, Value>) -> List<Options> {
 
 fn Inquiry.reply(self, known: Map<Text, Value>, from: Date?) -> Reply {
   claim promises.keeps_rules(@book.file, @area_id, @item_id, @language, known, @now, from, result)
+  claim promises.shows_no_blank(result)
 
   possible = @possible_options(known) catch refusal { return :error(refusal) }
   sorter = @book.sorter(@area_id, @item_id, @language)

@@ -49,7 +49,7 @@ fn is_dash(c: Char) -> Bool { c is 'ー' | '-' | '\u{2010}'..='\u{2015}' | '−'
 
 fn is_mark(c: Char) -> Bool { is_dash(c) or unicode.is_punctuation_or_symbol(c) }
 
-fn is_invisible(c: Char) -> Bool { c.is_space() or unicode.is_default_ignorable(c) }
+pub fn is_invisible(c: Char) -> Bool { c.is_space() or unicode.is_default_ignorable(c) }
 
 // Whether this is punctuation, such as ´, that NFKC would turn into a combining accent.
 fn is_lone_accent(c: Char) -> Bool {

@@ -422,7 +422,11 @@ pub spec fn is_answer_visible(answer: Answer) -> Bool {
     } else {
       true
     })
-    and (if answer.fee is some(fee) { every each in fee.stickers { is_visible(each.name) } } else { true })
+    and (if answer.fee is some(fee) {
+      every each in fee.stickers { is_visible(each.name) }
+    } else {
+      true
+    })
     and every each in answer.assumed { is_detail_visible(each.text, each.options) }
 }
 

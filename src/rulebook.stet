@@ -24,6 +24,7 @@ pub type Rulebook {
   blocks_by_key: Map<Text, ListedBlock>,
 }
   claim @file.defines_its_categories()
+  claim @file.has_no_blank_wording()
   claim @shop.prices == @file.stickers.values().map(sticker => sticker.yen)
 
   // A key or a spelling leads to an entry just if it's that of one of that entry's names or blocks.
@@ -499,6 +500,8 @@ fn plain_tag(tag: Str) -> Text { tag.lower_ascii().replace("_", "-") }
 // Chooses the language for a tag such as zh-Hant-TW: that one, zh-Hant, zh, or else the first other
 // kind of zh. The file's first is for all other readers.
 pub fn Rulebook.language_for(self, tag: Text?) -> Text {
+  claim @file.languages.has(result)
+
   var wanted = plain_tag(tag else return @file.languages[0])
   listed = @file.languages.map(plain_tag)
   while not listed.has(wanted) and wanted.find_last('-') is some(at) { wanted.truncate(at) }

@@ -4,6 +4,7 @@ import time { Date, TimeOfDay }
 import ./calendar { Booking, Change, RegularDay }
 import ./details { Detail }
 import ./names { Readings }
+import ./promises
 import ./stickers { Yen }
 
 const max_sticker_kinds = 5
@@ -99,13 +100,34 @@ fn check_reading(kanji: Str, kana: Str) {
   if names.is_blank(kana) { fail Mistake { message: "readings: {kanji} has no kana" } }
 }
 
+fn untranslated(place: LogLine, language: Str) -> Mistake {
+  Mistake { message: "{place}: needs a translation for {language}" }
+}
+
+// Whether there's something to see in each of the file's languages.
+spec fn RulesFile.is_worded(self, wording: Wording) -> Bool {
+  every language in @languages {
+    wording.get(language) is some(text) and promises.is_visible(text)
+  }
+}
+
+spec fn RulesFile.is_detail_worded(self, detail: Detail) -> Bool {
+  @is_worded(detail.question) and every _, option in detail.options { @is_worded(option.name) }
+}
+
+// A blank translation is as bad as a missing one.
 fn RulesFile.check_wording(self, place: LogLine, wording: Wording) {
-  if @languages.first_where(language => not wording.has(language)) is some(missing) {
-    fail Mistake { message: "{place}: needs a translation for {missing}" }
+  claim succeeds == @is_worded(wording)
+
+  for language in @languages {
+    text = wording.get(language) else fail untranslated(place, language)
+    if text.char_list().all(names.is_invisible) { fail untranslated(place, language) }
   }
 }
 
 fn RulesFile.check_category(self, place: LogLine, category: Category) {
+  claim if succeeds { @is_worded(category.name) }
+
   @check_wording(place, category.name)
   if category.booking is not none and category.method is not :booking {
     fail Mistake { message: "{place}: has a booking, but its method isn't booking" }
@@ -113,6 +135,8 @@ fn RulesFile.check_category(self, place: LogLine, category: Category) {
 }
 
 fn RulesFile.check_detail(self, place: LogLine, detail: Detail) {
+  claim if succeeds { @is_detail_worded(detail) }
+
   @check_wording(place, detail.question)
   for id, option in detail.options { @check_wording("{place}, option {id}", option.name) }
   if detail.options.is_empty() { fail Mistake { message: "{place}: has no options" } }
@@ -130,7 +154,11 @@ fn RulesFile.check_options(self, place: LogLine, options: OptionsByDetail) {
 }
 
 fn RulesFile.check_item(self, place: LogLine, item: Item) {
-  @check_wording(place, item.name)
+  // A blank name has a message of its own, from the rulebook's index of spellings.
+  for language in @languages {
+    if not item.name.has(language) { fail untranslated(place, language) }
+  }
+
   @check_options(place, item.details)
 }
 
@@ -142,6 +170,8 @@ fn RulesFile.check_rule(self, place: LogLine, rule: Rule) {
 }
 
 fn RulesFile.check_step(self, place: LogLine, step: Step) {
+  claim if succeeds { @is_worded(step.text) }
+
   check_ids(place, step.items, "item", @items)
   check_ids(place, step.areas, "area", @areas)
   check_ids(place, step.categories, "category", @categories)
@@ -157,6 +187,10 @@ fn RulesFile.check_fee(self, place: LogLine, fee: Fee) {
 }
 
 fn RulesFile.check_stickers(self) {
+  claim if succeeds {
+    every _, sticker in @stickers { @is_worded(sticker.name) }
+  }
+
   for id, sticker in @stickers { @check_wording("sticker {id}", sticker.name) }
   if @stickers.keys().get(max_sticker_kinds) is some(id) {
     fail Mistake {
@@ -182,6 +216,8 @@ fn RulesFile.check_area(self, place: LogLine, area: Area) {
 }
 
 fn RulesFile.check_holiday(self, place: LogLine, holiday: Holiday) {
+  claim if succeeds { @is_worded(holiday.name) }
+
   @check_wording(place, holiday.name)
   check_ids(place, holiday.areas, "area", @areas)
   check_ids(place, holiday.categories, "category", @categories)
@@ -215,21 +251,50 @@ pub spec fn RulesFile.defines_its_categories(self) -> Bool {
   @categories.has(@otherwise) and every rule in @rules { @categories.has(rule.category) }
 }
 
+pub spec fn RulesFile.has_no_blank_wording(self) -> Bool {
+  (every _, category in @categories { @is_worded(category.name) })
+    and (every _, detail in @details { @is_detail_worded(detail) })
+    and (every step in @steps { @is_worded(step.text) })
+    and (every _, sticker in @stickers { @is_worded(sticker.name) })
+    and every holiday in @holidays { @is_worded(holiday.name) }
+}
+
 // Fails with the first Mistake that it finds.
 pub fn RulesFile.check(self) {
   claim if succeeds { @defines_its_categories() }
+  claim if succeeds { @has_no_blank_wording() }
 
   for kanji, kana in @readings { check_reading(kanji, kana) }
-  for id, category in @categories { @check_category("category {id}", category) }
-  for id, detail in @details { @check_detail("detail {id}", detail) }
+  for id, category in @categories {
+    invariant every done, each in @categories { _rest.has(done) or @is_worded(each.name) }
+
+    @check_category("category {id}", category)
+  }
+
+  for id, detail in @details {
+    invariant every done, each in @details { _rest.has(done) or @is_detail_worded(each) }
+
+    @check_detail("detail {id}", detail)
+  }
+
   for id, item in @items { @check_item("item {id}", item) }
   if @unlisted_item is some(id) { check_id("unlisted_item", id, "item", @items) }
   for at, rule in @rules { @check_rule("rule {at + 1}", rule) }
   check_id("otherwise", @otherwise, "category", @categories)
-  for at, step in @steps { @check_step("step {at + 1}", step) }
+  for at, step in @steps {
+    invariant every done in @steps[..at] { @is_worded(done.text) }
+
+    @check_step("step {at + 1}", step)
+  }
+
   for at, fee in @fees { @check_fee("fee {at + 1}", fee) }
   @check_stickers()
-  for at, holiday in @holidays { @check_holiday("holiday {at + 1}", holiday) }
+  for at, holiday in @holidays {
+    invariant every done in @holidays[..at] { @is_worded(done.name) }
+
+    @check_holiday("holiday {at + 1}", holiday)
+  }
+
   for id, area in @areas {
     @check_area("area {id}", area)
     for category_id, _ in area.rounds { @check_moves(id, category_id) }

@@ -418,6 +418,32 @@ fn Reply.undated(self) -> Reply {
   :answer(Answer { ..answer, collection: none })
 }
 
+test "two moves from one day are both made, if they take different collections" {
+  var file = copy sample_book().file
+  file.holidays.push(rules_file.Holiday {
+    name: Map.of_pairs([("ja", "点検"), ("en", "Inspection")]),
+    areas: none,
+    categories: ["unburnable"],
+    change: :moved(calendar.Move {
+      from: helpers.date("2027-09-18"),
+      to: helpers.date("2027-09-25"),
+    }),
+  })
+
+  book = Rulebook(file)
+  (block, item, expected) = each(
+    ("2-1", "frying-pan", "2027-09-25 Inspection"),
+    ("1-2", "frying-pan", "2027-09-22"),
+    ("1-2", "pet-bottle", "2027-09-21 Autumn festival"),
+  )
+  request = Request {
+    ..request_for(block, item, `{"size":26,"condition":"clean"}`),
+    from: helpers.date("2027-09-18"),
+  }
+
+  expect advise(book, request, tokyo("2027-01-08T12:00:00")).dated() == expected
+}
+
 fn pan_from(from: Text?) -> Reply { reply_from(from, "frying-pan", `{"size":26}`) }
 
 test "a resident gets the first collection on or after the day that they're home from" {

@@ -222,7 +222,22 @@ test "a holiday that can't be meant is refused" {
 
   festival = `"change": {"moved": {"from": "2027-09-18", "to": "2027-09-21"}}`
   expect complaint(festival, festival + `}, {"name": {"ja": "台風", "en": "Typhoon"}, ` + festival)
-    == "area east: burnable is moved twice from 2027-09-18"
+    == "area east: pet is moved twice from 2027-09-18"
+}
+
+test "a second move is refused for the collection that the first one takes too" {
+  var file = copy sample_book().file
+  limits: List<rules_file.Ids?> = [none, ["pet"]]
+  change: calendar.Change =
+    :moved(calendar.Move { from: date("2027-09-18"), to: date("2027-09-25") })
+  file.holidays.push(rules_file.Holiday {
+    ..file.holidays[0],
+    areas: none,
+    categories: each(limits),
+    change,
+  })
+
+  expect file.check() fails Mistake { message: "area east: pet is moved twice from 2027-09-18" }
 }
 
 test "a move is refused unless it has a collection to move" {

@@ -273,6 +273,49 @@ test "a move is accepted just if someone that it covers would have been offered 
   }
 }
 
+// Returns the mistake that the file's own check finds, or nothing.
+fn verdict(file: RulesFile) -> Text {
+  file.check() catch mistake { return "{mistake.message}" }
+  ""
+}
+
+test "two moves are refused just if they take the same collection, which is named" {
+  book = sample_book()  // It has no holiday in March 2027.
+  area_limits: List<rules_file.Ids?> = [none, ["east"], ["west"]]
+  category_limits: List<rules_file.Ids?> = [none, ["unburnable"], ["bulky"], ["plastic", "pet"]]
+  limits = [(each(area_limits), each(category_limits)), (each(area_limits), each(category_limits))]
+  for from in date("2027-03-01").through(date("2027-03-14")) {
+    // A pickup is only offered some days ahead.
+    times = [tokyo("{from}T00:00:00"), tokyo("{from}T00:00:00") - 24h * 7]
+    var file = copy book.file, taken = List<Set<Text>>()
+    for (areas, categories) in limits {
+      change: calendar.Change = :moved(calendar.Move { from, to: date("2027-04-01") })
+      file.holidays.push(rules_file.Holiday { ..file.holidays[0], areas, categories, change })
+      var collections = Set<Text>()
+      for area in areas else book.file.areas.keys() {
+        for id in categories else book.file.categories.keys() {
+          schedule = book.schedule(area, id) else continue
+          if times.any(now => schedule.next_collection(now) == from) {
+            collections.add("area {area}: {id}")
+          }
+        }
+      }
+
+      taken.push(collections)
+    }
+
+    twice = taken[0].intersection(taken[1])
+    said = verdict(file)
+    if not twice.is_empty() {
+      expect twice.any(each => said == "{each} is moved twice from {from}")
+    } else if taken.any(collections => collections.is_empty()) {
+      expect said.ends_with("there's no regular collection to move from {from}")
+    } else {
+      expect said == ""
+    }
+  }
+}
+
 test "a closure or an extra day that changes nothing is accepted" {
   expect complaint(`"2027-12-31", "through": "2028-01-03"`, `"2028-01-02", "through": "2028-01-02"`)
     == ""

@@ -43,7 +43,7 @@ None.
 - A block that's typed as the file has it is found, even if it's written in one of those ways.
 - A block of one number isn't found if it's typed as a ban and the file has it as a chome, or the other way round, with or without a town's name. "chome 2" is a chome too. A number with no label, typed or in the file, matches either, so a file can't list both 2丁目 and 2番.
 - Only the file's holidays count, so a national holiday doesn't stop a collection by itself.
-- A closure beats a moved or an extra collection. A move takes only that day's regular collections, and can't be listed twice.
+- A closure beats a moved or an extra collection. A move takes only that day's regular collections. Two moves from one day are refused only if both cover an area and category with a regular collection that day, and the message names such an area and category.
 - A file is refused if an item's details could be over 4,096 combinations, counting those that no rule uses. A `usually` or the item's own `details` narrows them.
 - A datagram gets no reply if it's too large, isn't JSON, repeats a field, or has neither a block nor an item as text.
 - Senders have no rate limit.

@@ -224,10 +224,11 @@ fn RulesFile.check_holiday(self, place: LogLine, holiday: Holiday) {
 }
 
 // A collection that was moved twice would be offered on both of its new days.
-fn RulesFile.check_moves(self, area_id: Str, category_id: Str) {
+fn RulesFile.check_moves(self, area_id: Str, category_id: Str, round: Round) {
   var moved = Set<Date>()
   for holiday in @holidays_for(area_id, category_id) {
-    if holiday.change is :moved(move) and not moved.add(move.from) {
+    :moved(move) = holiday.change else continue
+    if calendar.is_one_of(round.days, move.from) and not moved.add(move.from) {
       fail Mistake { message: "area {area_id}: {category_id} is moved twice from {move.from}" }
     }
   }
@@ -297,7 +298,7 @@ pub fn RulesFile.check(self) {
 
   for id, area in @areas {
     @check_area("area {id}", area)
-    for category_id, _ in area.rounds { @check_moves(id, category_id) }
+    for category_id, round in area.rounds { @check_moves(id, category_id, round) }
   }
 
   for at, holiday in @holidays { @check_moved_day("holiday {at + 1}", holiday) }

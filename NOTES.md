@@ -35,7 +35,7 @@ None.
 - The stickers are the fewest that add up to the fee. Ties go to more of the file's first kind, then its second, and so on. Two kinds may cost the same, and then the later one is never used.
 - Steps that read the same in the resident's language are one step, which comes where the file first has those words.
 - A detail that the display sends replaces what the item's entry says, so a question lists all of its options. An unknown detail or field is an error.
-- Names match whatever their width, case, kind of kana, small kana, spaces or punctuation. Where just one item has the sound, the way of writing a long vowel doesn't matter either. A dash after a kana is a long vowel, and a long vowel counts unless it ends the name. Voicing marks and accents count, even after a space, but an accent that stands alone, such as ´, is punctuation, the same as an apostrophe. Punctuation counts between digits, where a comma is the same as a point: 1.8L isn't 18L, and 1,000ml isn't 1000ml.
+- Names match whatever their width, case, kind of kana, small kana, spaces or punctuation. Where just one item has the sound, the way of writing a long vowel doesn't matter either. README.md gives two rare exceptions. A dash after a kana is a long vowel, and a long vowel counts unless it ends the name. Voicing marks and accents count, even after a space, but an accent that stands alone, such as ´, is punctuation, the same as an apostrophe. Punctuation counts between digits, where a comma is the same as a point: 1.8L isn't 18L, and 1,000ml isn't 1000ml.
 - Where several items sound alike, a spelling that none of them has gets all of them as suggestions, in the file's order, followed by the item for anything unlisted.
 - Among such items, leaving off a name's last long vowel is a way of writing it, so トレー and トレ can be two items. So can 空缶 and 空き缶, if both 空 and 空き have a reading. A dash after ん is only punctuation.
 - A near miss is never taken as a match. Up to three are suggested, followed by the item for anything unlisted.

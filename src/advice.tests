@@ -77,6 +77,22 @@ test "where just one item has the sound, every spelling finds it" {
   expect found(each("ボウル", "ぼうる", "ﾎﾞｳﾙ", "ボール", "ぼ-る", "ボオル"), book) == "ball"
 }
 
+test "two rare spellings are only suggested" {
+  book = Rulebook(sample_with_items([
+    ("cup", ["ティーカップ"]),
+    ("cd", ["シーディー"]),
+    ("flask", ["cam şişe"]),
+    ("carton", ["kağıt kutu"]),
+  ]))
+  (typed, id) = each(
+    ("ティイカップ", "cup"),
+    ("しいでぃい", "cd"),
+    ("CAM ŞİŞE", "flask"),
+    ("KAĞIT KUTU", "carton"),
+  )
+  expect found(typed, book) == "maybe {id}, other"
+}
+
 test "paper and hair are told apart by their kanji" {
   book = Rulebook(sample_with_items([("paper", ["紙"]), ("hair", ["髪"])]))
   expect found("紙", book) == "paper" and found("髪", book) == "hair"

@@ -113,6 +113,8 @@ def check_largest_requests():
     for text in ["x" * 8000, "ア" * 2700, "\ufdfa" * 2700, "a" + "\u0323\u0301" * 2000, "9" * 8000]:
         assert ask("the longest name", item=text)["type"] == "unknown_item"
         assert ask("the longest block", item="item-1", block=text)["code"] == "unknown_block"
+    for text in ["1-" * 4000, "chome " * 1300 + "1", "1" + "(" * 8000 + "chome", "1番" * 2000]:
+        assert ask("the most parts in a block", item="item-1", block=text)["code"] == "unknown_block"
     assert ask("the most lone accents", item="´" * 4000)["type"] == "unknown_item"
 
 

@@ -39,7 +39,7 @@ None.
 - Where several items sound alike, a spelling that none of them has gets all of them as suggestions, in the file's order, followed by the item for anything unlisted.
 - Among such items, leaving off a name's last long vowel is a way of writing it, so トレー and トレ can be two items. So can 空缶 and 空き缶, if both 空 and 空き have a reading. A dash after ん is only punctuation.
 - A near miss is never taken as a match. Up to three are suggested, followed by the item for anything unlisted.
-- 1-2, 一丁目二番 and 1-chome 2 are the same block. An address with a house number, such as 1-2-3 or 2番1, isn't a block. Nor is one whose chome comes last, such as 2-ban 1-chome or 2-1-chome, since its order would be a guess. Nor is one with anything between a number and the chome after it but just spaces or just one dash, such as "2 (chome 1)" or "2 - chome 1". A wave dash or ー is a dash, and what can't be seen counts as nothing.
+- 1-2, 一丁目二番 and 1-chome 2 are the same block. An address with a house number, such as 1-2-3 or 2番1, isn't a block. Nor is one whose chome comes last, such as 2-ban 1-chome or 2-1-chome, since its order would be a guess. Nor is one with anything between a number and the chome after it but just spaces or just one dash, such as "2 (chome 1)" or "2 - chome 1". A wave dash or ー is a dash, and what can't be seen counts as nothing. A number in a town's name doesn't count, so "三田, chome 2" is 三田2丁目.
 - A block that's typed as the file has it is found, even if it's written in one of those ways.
 - A block of one number isn't found if it's typed as a ban and the file has it as a chome, or the other way round, with or without a town's name. "chome 2" is a chome too. A number with no label, typed or in the file, matches either, so a file can't list both 2丁目 and 2番.
 - Only the file's holidays count, so a national holiday doesn't stop a collection by itself.

@@ -271,7 +271,7 @@ fn Inquiry.reply(self, known: Map<Text, Value>, from: Date?) -> Reply {
 }
 
 pub fn advise(book: Rulebook, request: Request, now: Moment) -> Reply {
-  // A request for a listed block and item gets a reply that keeps rules 1 to 5 and 7 to 9 for them.
+  // A request for a listed block and item gets a reply that keeps rules 1 to 5, 7 and 8 for them.
   claim every area_id: Text, item_id: Text {
     if book.is_block_of(request.block, area_id) and book.is_name_of(request.item, item_id) {
       promises.keeps_rules(
@@ -293,14 +293,14 @@ pub fn advise(book: Rulebook, request: Request, now: Moment) -> Reply {
       and any item_id: Text { book.is_name_of(request.item, item_id) }
   }
 
-  // Rule 10: nobody is given a collection that comes while they're away.
+  // Part of rule 2: nobody is given a collection that comes while they're away.
   claim if result is :answer(answer)
       and answer.collection is some(collection)
       and request.from is some(home) {
     home <= collection.date
   }
 
-  // Rule 13: nobody is shown a blank in place of a warning, or of any other words.
+  // Rule 11: nobody is shown a blank in place of a warning, or of any other words.
   claim promises.shows_no_blank(result)
 
   language = book.language_for(request.language)
@@ -314,7 +314,7 @@ pub fn advise(book: Rulebook, request: Request, now: Moment) -> Reply {
   Inquiry { book, area_id, item_id, language, now }.reply(request.details, request.from)
 }
 
-// Rule 11: giving a day changes nothing but the collection.
+// Rule 9: giving a day changes nothing but the collection.
 pub proof fn from_changes_only_the_collection(book: Rulebook, request: Request, now: Moment) {
   claim if advise(book, request, now) returns given
       and advise(book, Request { ..request, from: none }, now) returns plain {

@@ -86,7 +86,7 @@ pub spec fn has_its_deadline(
   collection.book_by is some(text) and (moment.ms() < time.min_millis or time.parse(text) == moment)
 }
 
-// Rules 1 to 3 and 8: `offered` is the first collection that can be caught, on or after any `from`,
+// Rules 1 to 3: `offered` is the first collection that can be caught, on or after any `from`,
 // or none if there's no such collection.
 pub spec fn is_next_collection(
   file: RulesFile,
@@ -168,7 +168,7 @@ pub spec fn fee_of(file: RulesFile, area_id: Str, item_id: Str, case: Case) -> Y
   fees[at].yen
 }
 
-// Rule 9: the stickers are the file's, by their own names, and add up to the fee exactly.
+// Rule 8: the stickers are the file's, by their own names, and add up to the fee exactly.
 pub spec fn is_paid_exactly(file: RulesFile, language: Str, fee: Fee) -> Bool {
   opaque
   (every each in fee.stickers {
@@ -252,7 +252,7 @@ pub spec fn is_no_guess(
   }
 }
 
-// Rule 9: whatever the item could still be, the file gives it this fee, or else none.
+// Rule 5: whatever the item could still be, the file gives it this fee, or else none.
 pub spec fn has_right_fee(
   file: RulesFile,
   area_id: Str,
@@ -394,7 +394,7 @@ pub spec fn are_the_assumptions(
     }
 }
 
-// Rule 11: the replies are the same, apart from an answer's collection.
+// Rule 9: the replies are the same, apart from an answer's collection.
 pub spec fn differ_only_in_collection(one: Reply, other: Reply) -> Bool {
   if one is :answer(a) and other is :answer(b) {
     Answer { ..a, collection: none } == Answer { ..b, collection: none }
@@ -430,7 +430,7 @@ pub spec fn is_answer_visible(answer: Answer) -> Bool {
     and every each in answer.assumed { is_detail_visible(each.text, each.options) }
 }
 
-// Rule 13, but for the names of items: no step, question or name in the reply is blank.
+// Rule 11, but for the names of items: no step, question or name in the reply is blank.
 pub spec fn shows_no_blank(reply: Reply) -> Bool {
   match reply {
     :answer(answer) => is_answer_visible(answer)

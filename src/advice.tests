@@ -1,22 +1,7 @@
 import json
-import ./helpers { book_from, sample_book, sample_with, sample_with_items, tokyo }
+import ./asking { answer_for, answer_in, ask, cost, dated, friday_noon, request_for, sort }
+import ./helpers { book_from, date, sample_book, sample_with, sample_with_items, tokyo }
 import ./rules_file { Ids, Mistake, OptionsByDetail, RulesFile }
-
-fn request_for(block: Str, item: Str, known: Str) -> Request {
-  details = json.try_decode<Map<Text, Value>>(known) else panic("not details")
-  Request { id: none, block, item, language: "en", details }
-}
-
-// Returns the gist of the reply.
-fn sort(item: Str, known: Str = `{}`, block: Str = "1-1", book: Rulebook = sample_book()) -> Text {
-  match advise(book, request_for(block, item, known), tokyo("2027-01-08T12:00:00")) {
-    :answer(answer) => answer.category.id
-    :question(question) => "{question.detail}?"
-    :unknown_item(offer) => "maybe {offer.suggestions.map(each => each.id).join(", ")}"
-    :pad(_) => panic("only the protocol asks for padding")
-    :error(refusal) => refusal.message
-  }
-}
 
 test "size is asked about only where it matters" {
   expect sort("frying pan") == "size?"
@@ -24,8 +9,8 @@ test "size is asked about only where it matters" {
   expect sort("chair") == "bulky"
 }
 
-expect sort("フライハ ゜ン", block: "1-2") == "size?" and found("フライハ ゜ン") == "frying-pan"
-expect sort("frying´pan", block: "1-2") == "size?" and found("frying´pan") == "frying-pan"
+expect sort("フライハ ゜ン") == "size?" and found("フライハ ゜ン") == "frying-pan"
+expect sort("frying´pan") == "size?" and found("frying´pan") == "frying-pan"
 
 test "a size may be measured or chosen, and a limit belongs to the smaller option" {
   expect sort("frying pan", each(`{"size":30}`, `{"size":"small"}`)) == "unburnable"
@@ -191,12 +176,6 @@ test "a detail that the rules don't know is refused, and not ignored" {
     == "material has no such option"
 }
 
-fn answer_for(item: Str, known: Str, book: Rulebook = sample_book()) -> Answer {
-  reply = advise(book, request_for("1-1", item, known), tokyo("2027-01-08T12:00:00"))
-  :answer(answer) = reply else panic("no answer")
-  answer
-}
-
 test "steps come from the details and the category, in the file's order" {
   expect answer_for("toy", `{"size":9,"material":"wood","battery":"removable"}`).steps
     == ["Take out the batteries, and sort them separately.", "Put it out in a see-through bag."]
@@ -215,47 +194,43 @@ test "nothing is asked to choose between steps that read the same in the residen
         + `{"when": {"condition": ["dirty"]}, "text": {"ja": "洗う", "en": "Wash it."}},`,
     )
   )
-  request = request_for("1-1", "umbrella", `{}`)
-  now = tokyo("2027-01-08T12:00:00")
-  expect advise(book, request, now) is :answer(answer)
-    and answer.steps == ["Wash it.", "Put it out in a see-through bag."]
-  expect advise(book, Request { ..request, language: "ja" }, now) is :question(question)
+  expect answer_for("umbrella", book: book).steps
+    == ["Wash it.", "Put it out in a see-through bag."]
+  in_japanese = Request { ..request_for("umbrella"), language: "ja" }
+  expect advise(book, in_japanese, friday_noon) is :question(question)
     and question.detail == "condition"
 }
 
 test "bulky waste has a step for booking it, and a date" {
-  answer = answer_for("chair", `{}`)
-  expect answer.method is :booking and answer.collection?.date == helpers.date("2027-01-12")
+  answer = answer_for("chair")
+  expect answer.method is :booking and answer.collection?.date == date("2027-01-12")
   expect answer.steps == ["Book a pickup with the bulky waste center, and attach a fee sticker."]
 }
 
 test "a category with no booking has no deadline, and only a curbside one has a date" {
-  television = answer_for("television", `{}`)
+  television = answer_for("television")
   expect television.method is :booking and television.collection is none
   expect answer_for("frying-pan", `{"size":26}`).collection is some(collection)
-    and collection.date == helpers.date("2027-01-13")
+    and collection.date == date("2027-01-13")
     and collection.book_by is none
-  expect answer_for("frying-pan", `{"size":45}`).collection == answer_for("chair", `{}`).collection
-}
-
-// Returns the date of a chair's pickup and its deadline, followed by the holidays that are named.
-fn pickup(now: Str, block: Str = "1-2", book: Rulebook = sample_book()) -> Text {
-  reply = advise(book, request_for(block, "chair", `{}`), tokyo(now))
-  :answer(answer) = reply else panic("no answer")
-  Collection { date, book_by, holidays, .. } = answer.collection else return "none"
-  "{date} by {book_by else "no deadline"} {holidays.keys().join(", ")}".trim()
+  expect answer_for("frying-pan", `{"size":45}`).collection == answer_for("chair").collection
 }
 
 test "a pickup is offered until its deadline, and none is after the calendar's last" {
-  expect pickup("2027-01-08T18:59:59") == "2027-01-12 by 2027-01-08T19:00:00+09:00"
-  expect pickup("2027-01-08T19:00:00") == "2027-01-26 by 2027-01-22T19:00:00+09:00"
-  expect pickup("2028-03-24T18:59:59") == "2028-03-28 by 2028-03-24T19:00:00+09:00"
-  expect pickup("2028-03-24T19:00:00") == "none"
+  expect dated(ask("chair", now: tokyo("2027-01-08T18:59:59")))
+    == "2027-01-12 by 2027-01-08T19:00:00+09:00"
+  expect dated(ask("chair", now: tokyo("2027-01-08T19:00:00")))
+    == "2027-01-26 by 2027-01-22T19:00:00+09:00"
+  expect dated(ask("chair", now: tokyo("2028-03-24T18:59:59")))
+    == "2028-03-28 by 2028-03-24T19:00:00+09:00"
+  expect dated(ask("chair", now: tokyo("2028-03-24T19:00:00"))) == "none"
 }
 
 test "the office shuts for New Year, which brings a deadline forward and isn't named" {
-  expect pickup("2027-12-29T18:00:00", "2-1") == "2028-01-05 by 2027-12-29T19:00:00+09:00"
-  expect pickup("2027-12-30T09:00:00", "2-1") == "2028-01-19 by 2028-01-15T19:00:00+09:00"
+  expect dated(ask("chair", block: "2-1", now: tokyo("2027-12-29T18:00:00")))
+    == "2028-01-05 by 2027-12-29T19:00:00+09:00"
+  expect dated(ask("chair", block: "2-1", now: tokyo("2027-12-30T09:00:00")))
+    == "2028-01-19 by 2028-01-15T19:00:00+09:00"
 }
 
 fn sample_with_roadworks(fields: Str) -> Rulebook {
@@ -275,7 +250,7 @@ test "a moved pickup has its own deadline, and the move is named until the old o
     ("2027-01-21T12:00:00", "2027-02-09 by 2027-02-05T19:00:00+09:00 Roadworks"),
     ("2027-01-23T07:00:00", "2027-02-09 by 2027-02-05T19:00:00+09:00"),
   )
-  expect pickup(now, book: book) == expected
+  expect dated(ask("chair", now: tokyo(now), book: book)) == expected
 }
 
 test "a closure shuts the office only for the areas and categories that it names" {
@@ -287,7 +262,8 @@ test "a closure shuts the office only for the areas and categories that it names
   book = sample_with_roadworks(
     limit + `, "change": {"closed": {"from": "2027-01-25", "through": "2027-01-25"}}`
   )
-  expect pickup("2027-01-19T12:00:00", book: book) == "2027-01-26 by {deadline}T19:00:00+09:00"
+  expect dated(ask("chair", now: tokyo("2027-01-19T12:00:00"), book: book))
+    == "2027-01-26 by {deadline}T19:00:00+09:00"
 }
 
 // Returns each assumed detail, with the options that were trusted.
@@ -303,7 +279,7 @@ test "what's trusted is only named if it could by itself change the answer" {
 }
 
 test "an assumption that could only change the steps is named too" {
-  expect answer_for("television", `{}`).trusted() == ["battery: none"]
+  expect answer_for("television").trusted() == ["battery: none"]
 }
 
 test "the trusted options come once each, in their detail's order" {
@@ -315,42 +291,36 @@ test "the trusted options come once each, in their detail's order" {
     == ["material: metal, ceramic"]
 }
 
-// Returns the fee, followed by its stickers.
-fn Answer.cost(self) -> Text {
-  fee = @fee else return "no fee"
-  "{fee.yen} = {fee.stickers.map(each => "{each.count} x {each.id}").join(" + ")}"
-}
-
 // Returns what's said of a shelf, which is sorted as something else.
 fn shelf(more: Str = "") -> Text {
   `{"size":90,"battery":"none","rechargeable":"no","fuel":"no"` + more + `}`
 }
 
 test "an item only has a fee in a category that a fee is for" {
-  expect answer_for(each("chair", "frying-pan", "plate"), `{"size":45}`).cost() == "400 = 2 x a"
-  expect answer_for("frying-pan", `{"size":26}`).cost() == "no fee"
-  expect answer_for("television", `{}`).cost() == "no fee"
+  expect cost(answer_for(each("chair", "frying-pan", "plate"), `{"size":45}`)) == "400 = 2 x a"
+  expect cost(answer_for("frying-pan", `{"size":26}`)) == "no fee"
+  expect cost(answer_for("television")) == "no fee"
 }
 
 test "there's still a fee once the calendar has run out" {
-  reply = advise(sample_book(), request_for("1-2", "chair", `{}`), tokyo("2028-03-24T19:00:00"))
-  expect reply is :answer(answer) and answer.collection is none and answer.cost() == "400 = 2 x a"
+  reply = ask("chair", now: tokyo("2028-03-24T19:00:00"))
+  expect reply is :answer(answer) and answer.collection is none and cost(answer) == "400 = 2 x a"
 }
 
 test "a shelf's fee goes by its span, which is asked about last" {
   expect sort("toy", `{"size":90}`) == "battery?"
   expect sort("other", shelf()) == "span?"
-  expect answer_for("other", shelf(`,"span":135`)).cost() == "400 = 2 x a"
-  expect answer_for("other", shelf(each(`,"span":135.001`, `,"span":270`))).cost()
+  expect cost(answer_for("other", shelf(`,"span":135`))) == "400 = 2 x a"
+  expect cost(answer_for("other", shelf(each(`,"span":135.001`, `,"span":270`))))
     == "1300 = 2 x a + 3 x b"
-  expect answer_for("other", shelf(`,"span":271`)).cost() == "2300 = 1 x a + 7 x b"
+  expect cost(answer_for("other", shelf(`,"span":271`))) == "2300 = 1 x a + 7 x b"
 }
 
 test "an assumption that could only change the fee is named too" {
   book = book_from(sample_with(`"span": {`, `"span": {"usually": "short",`))
-  expect answer_for("other", shelf(), book).cost() == "400 = 2 x a"
+  expect cost(answer_for("other", shelf(), book)) == "400 = 2 x a"
   expect answer_for("other", shelf(), book).trusted() == ["span: short"]
-  expect answer_for("chair", `{}`, book).trusted() == ["size: large", "battery: none"]
+  expect answer_for("chair", book: book).trusted() == ["size: large", "battery: none"]
 }
 
 fn sample_with_every_fee(yen: Yen) -> RulesFile {
@@ -363,70 +333,53 @@ test "equal amounts are one fee, so nothing is asked or assumed to choose betwee
   var file = sample_with_every_fee(400)
   if each(false, true) { file.details["span"].usually = "short" }
   answer = answer_for("other", shelf(), Rulebook(file))
-  expect answer.cost() == "400 = 2 x a" and answer.assumed.is_empty()
+  expect cost(answer) == "400 = 2 x a" and answer.assumed.is_empty()
 }
 
 test "a tie between stickers goes to the file's first kind" {
   var file = sample_with_every_fee(600)
   file.stickers = helpers.stickers_of([200, 300, 400])
-  expect answer_for("chair", `{}`, Rulebook(file)).cost() == "600 = 1 x 200 + 1 x 400"
+  expect cost(answer_for("chair", book: Rulebook(file))) == "600 = 1 x 200 + 1 x 400"
   file.stickers = helpers.stickers_of([300, 200, 400])
-  expect answer_for("chair", `{}`, Rulebook(file)).cost() == "600 = 2 x 300"
+  expect cost(answer_for("chair", book: Rulebook(file))) == "600 = 2 x 300"
 }
 
-// Returns the date of the item's next collection, followed by the holidays that changed it.
-fn next_date(block: Str, item: Str, today: Str, book: Rulebook = sample_book()) -> Text {
-  request = request_for(block, item, `{"condition":"clean"}`)
-  :answer(answer) = advise(book, request, tokyo("{today}T12:00:00")) else panic("no answer")
-  collection = answer.collection else return "none"
-  "{collection.date} {collection.holidays.keys().join(", ")}".trim()
-}
+fn noon_on(day: Str) -> Moment { tokyo("{day}T12:00:00") }
+
+const clean = `{"condition":"clean"}`
 
 test "a holiday changes only the areas and categories that it names" {
-  expect next_date("1-1", "PET bottle", "2027-09-17") == "2027-09-21 Autumn festival"
-  expect next_date("1-1", "food scraps", "2027-09-17") == "2027-09-20"
-  expect next_date("2-1", "food scraps", "2027-12-29") == "2027-12-30 Extra year-end collection"
-  expect next_date("2-1", "PET bottle", "2027-12-29") == "2027-12-30"
-  expect next_date("1-1", "food scraps", "2027-12-29") == "2027-12-30"
+  expect dated(ask("PET bottle", clean, now: noon_on("2027-09-17"))) == "2027-09-21 Autumn festival"
+  expect dated(ask("food scraps", now: noon_on("2027-09-17"))) == "2027-09-20"
+  expect dated(ask("food scraps", block: "2-1", now: noon_on("2027-12-29")))
+    == "2027-12-30 Extra year-end collection"
+  expect dated(ask("PET bottle", clean, block: "2-1", now: noon_on("2027-12-29"))) == "2027-12-30"
+  expect dated(ask("food scraps", now: noon_on("2027-12-29"))) == "2027-12-30"
 }
 
 test "a holiday isn't named for a day that has a collection anyway" {
   // The extra day is a Thursday, when the west's PET bottles are always collected.
   book = book_from(sample_with(`"categories": ["burnable"],`, ""))
-  expect next_date("2-1", "PET bottle", "2027-12-29", book) == "2027-12-30"
+  expect dated(ask("PET bottle", clean, block: "2-1", now: noon_on("2027-12-29"), book: book))
+    == "2027-12-30"
 }
 
 test "a holiday that makes two changes is named once" {
   catch_up =
     `{"name": {"ja": "年末年始", "en": "New Year holidays"}, "change": {"extra": "2028-01-04"}},`
   book = book_from(sample_with(`"holidays": [`, `"holidays": [` + catch_up))
-  expect next_date("1-1", "food scraps", "2027-12-30", book) == "2028-01-04 New Year holidays"
+  expect dated(ask("food scraps", now: noon_on("2027-12-30"), book: book))
+    == "2028-01-04 New Year holidays"
 }
 
 test "nothing is collected over the New Year" {
-  expect next_date("1-1", "food scraps", "2027-12-30") == "2028-01-06 New Year holidays"
-  expect next_date("2-1", "food scraps", "2027-12-30") == "2028-01-04 New Year holidays"
+  expect dated(ask("food scraps", now: noon_on("2027-12-30"))) == "2028-01-06 New Year holidays"
+  expect dated(ask("food scraps", block: "2-1", now: noon_on("2027-12-30")))
+    == "2028-01-04 New Year holidays"
 }
 
 test "once the calendar has run out, an item is still sorted but has no date" {
-  expect next_date("1-1", "food scraps", "2028-03-31") == "none"
-}
-
-// Returns the reply at noon on Friday, January 8, 2027, to a resident who's home from this day.
-fn reply_from(from: Text?, item: Str, known: Str = `{}`, block: Str = "1-2") -> Reply {
-  request = Request { ..request_for(block, item, known), from: from.map(day => helpers.date(day)) }
-  advise(sample_book(), request, tokyo("2027-01-08T12:00:00"))
-}
-
-fn Reply.offer(self) -> Collection? {
-  :answer(answer) = self else panic("no answer")
-  answer.collection
-}
-
-// Returns the collection's date, followed by the holidays that changed it.
-fn Reply.dated(self) -> Text {
-  collection = @offer() else return "none"
-  "{collection.date} {collection.holidays.keys().join(", ")}".trim()
+  expect dated(ask("food scraps", now: noon_on("2028-03-31"))) == "none"
 }
 
 fn Reply.undated(self) -> Reply {
@@ -440,10 +393,7 @@ test "two moves from one day are both made, if they take different collections" 
     name: Map.of_pairs([("ja", "点検"), ("en", "Inspection")]),
     areas: none,
     categories: ["unburnable"],
-    change: :moved(calendar.Move {
-      from: helpers.date("2027-09-18"),
-      to: helpers.date("2027-09-25"),
-    }),
+    change: :moved(calendar.Move { from: date("2027-09-18"), to: date("2027-09-25") }),
   })
 
   book = Rulebook(file)
@@ -452,30 +402,26 @@ test "two moves from one day are both made, if they take different collections" 
     ("1-2", "frying-pan", "2027-09-22"),
     ("1-2", "pet-bottle", "2027-09-21 Autumn festival"),
   )
-  request = Request {
-    ..request_for(block, item, `{"size":26,"condition":"clean"}`),
-    from: helpers.date("2027-09-18"),
-  }
-
-  expect advise(book, request, tokyo("2027-01-08T12:00:00")).dated() == expected
+  known = `{"size":26,"condition":"clean"}`
+  expect dated(ask(item, known, block, from: "2027-09-18", book: book)) == expected
 }
 
-fn pan_from(from: Text?) -> Reply { reply_from(from, "frying-pan", `{"size":26}`) }
+fn pan_from(from: Str) -> Reply { ask("frying-pan", `{"size":26}`, from: from) }
 
 test "a resident gets the first collection on or after the day that they're home from" {
-  expect pan_from("2027-01-13").dated() == "2027-01-13"
-  expect pan_from("2027-01-14").dated() == "2027-01-27"
-  expect pan_from("2027-01-14").offer() is some(collection)
+  expect dated(pan_from("2027-01-13")) == "2027-01-13"
+  expect dated(pan_from("2027-01-14")) == "2027-01-27"
+  expect answer_in(pan_from("2027-01-14")).collection is some(collection)
     and collection.weekday is :wednesday
     and collection.put_out_by == "2027-01-27T08:00:00+09:00"
-  expect pan_from("2027-03-25").dated() == "2027-04-14"
+  expect dated(pan_from("2027-03-25")) == "2027-04-14"
 }
 
 test "a pickup is on or after that day too, though its deadline may come before it" {
-  reply = reply_from("2027-01-27", "chair")
-  expect reply.dated() == "2027-02-09" and reply.offer()?.book_by == "2027-02-05T19:00:00+09:00"
-  expect reply is :answer(answer) and answer.cost() == "400 = 2 x a"
-  expect reply_from("2027-02-09", "chair") == reply
+  reply = ask("chair", from: "2027-01-27")
+  expect dated(reply) == "2027-02-09 by 2027-02-05T19:00:00+09:00"
+  expect reply is :answer(answer) and cost(answer) == "400 = 2 x a"
+  expect ask("chair", from: "2027-02-09") == reply
 }
 
 test "a closure isn't named for a collection that the resident would have missed anyway" {
@@ -484,33 +430,33 @@ test "a closure isn't named for a collection that the resident would have missed
     ("2027-12-31", "2028-01-04 New Year holidays", "2028-01-04T07:30:00+09:00"),
     ("2028-01-01", "2028-01-04", "2028-01-04T07:30:00+09:00"),
   )
-  reply = reply_from(from, "food-scraps", block: "2-1")
-  expect reply.dated() == expected and reply.offer()?.put_out_by == cutoff
+  reply = ask("food-scraps", block: "2-1", from: from)
+  expect dated(reply) == expected and answer_in(reply).collection?.put_out_by == cutoff
 }
 
 test "a moved collection counts by the day that it really comes" {
-  clean = `{"condition":"clean"}`
-  expect reply_from("2027-09-19", "pet-bottle", clean).dated() == "2027-09-21 Autumn festival"
-  expect reply_from("2027-09-19", "pet-bottle", clean).offer()?.weekday == calendar.Weekday.tuesday
-  expect reply_from("2027-09-22", "pet-bottle", clean).dated() == "2027-09-25"
+  expect dated(ask("pet-bottle", clean, from: "2027-09-19")) == "2027-09-21 Autumn festival"
+  expect answer_in(ask("pet-bottle", clean, from: "2027-09-19")).collection?.weekday
+    == calendar.Weekday.tuesday
+  expect dated(ask("pet-bottle", clean, from: "2027-09-22")) == "2027-09-25"
 }
 
 test "a day after the calendar's last collection gets the same answer, with no collection" {
-  expect pan_from("2028-03-22").dated() == "2028-03-22"
+  expect dated(pan_from("2028-03-22")) == "2028-03-22"
   expect pan_from(each("2028-03-23", "9999-12-31")) == pan_from("2028-03-22").undated()
 }
 
 test "a day changes neither a question nor an answer that has no collection" {
-  expect reply_from("2027-01-14", "frying-pan") is :question(question) and question.detail == "size"
-  expect reply_from("2027-01-14", "television").dated() == "none"
+  expect ask("frying-pan", from: "2027-01-14") is :question(question) and question.detail == "size"
+  expect dated(ask("television", from: "2027-01-14")) == "none"
   item = each("frying-pan", "television")
-  expect reply_from("2027-01-14", item) == reply_from(none, item)
+  expect ask(item, from: "2027-01-14") == ask(item)
 }
 
 test "a day in the past brings back no pickup whose deadline has passed" {
-  from = helpers.date(each("0000-01-01", "2027-01-08", "2027-01-12"))
-  request = Request { ..request_for("1-2", "chair", `{}`), from }
-  expect advise(sample_book(), request, tokyo("2027-01-08T19:00:00")).dated() == "2027-01-26"
+  from = each("0000-01-01", "2027-01-08", "2027-01-12")
+  expect dated(ask("chair", from: from, now: tokyo("2027-01-08T19:00:00")))
+    == "2027-01-26 by 2027-01-22T19:00:00+09:00"
 }
 
 // Chooses details and their options by number. A detail that's chosen twice has its last option.
@@ -533,17 +479,19 @@ test "any day changes only the collection, and never gets an earlier one" (
   days_away: DaysAway,
 ) {
   book = sample_book()
-  now = tokyo("2027-01-08T12:00:00")
   request = Request {
-    ..request_for(each("1-2", "2-1"), nth(book.file.items, item), `{}`),
+    ..request_for(nth(book.file.items, item), block: each("1-2", "2-1")),
     details: drawn_details(book.file, said),
   }
 
-  from = helpers.date("2027-01-08").plus_days(days_away) else panic("not a date")
-  plain = advise(book, request, now)
-  reply = advise(book, Request { ..request, from }, now)
+  from = date("2027-01-08").plus_days(days_away) else panic("not a date")
+  plain = advise(book, request, friday_noon)
+  reply = advise(book, Request { ..request, from }, friday_noon)
   expect reply.undated() == plain.undated()
-  if reply is :answer(_) and reply.offer() is some(collection) { expect from <= collection.date }
+  if reply is :answer(answer) and answer.collection is some(collection) {
+    expect from <= collection.date
+  }
+
   if days_away <= 0 { expect reply == plain }
 }
 
@@ -574,7 +522,7 @@ test "all year, each cutoff hands over to the next second or fourth Wednesday" {
   expect dates.size == 24
   for at in 0..dates.size - 1 {
     for (time_of_day, expected) in [("07:59:59", dates[at]), ("08:00:00", dates[at + 1])] {
-      reply = advise(book, request_for("1-1", "かさ", `{}`), tokyo("{dates[at]}T{time_of_day}"))
+      reply = ask("かさ", now: tokyo("{dates[at]}T{time_of_day}"), book: book)
       expect reply is :answer(answer)
         and answer.collection?.put_out_by == "{expected}T08:00:00+09:00"
     }
@@ -619,19 +567,19 @@ test "a lighter that's sorted as something else is used up, and isn't recycled a
 
   lighter = answer_for("other", thing + `,"fuel":"yes"}`)
   expect lighter.category.id == "unburnable"
-  expect lighter.collection?.date == helpers.date("2027-01-13")
+  expect lighter.collection?.date == date("2027-01-13")
   expect lighter.steps == [use_it_up, "Put it out in a see-through bag."]
 
   comb = answer_for("other", thing + `,"fuel":"no"}`)
   expect comb.category.id == "plastic"
-  expect comb.collection?.date == helpers.date("2027-01-15")
+  expect comb.collection?.date == date("2027-01-15")
   expect comb.steps == ["Rinse it.", "Put it out in a see-through bag."]
 }
 
 test "something else that holds fuel is used up before a pickup or the box too" {
   heater =
     answer_for("other", `{"battery":"none","rechargeable":"no","size":50,"span":90,"fuel":"yes"}`)
-  expect heater.category.id == "bulky" and heater.cost() == "400 = 2 x a"
+  expect heater.category.id == "bulky" and cost(heater) == "400 = 2 x a"
   expect heater.steps
     == [use_it_up, "Book a pickup with the bulky waste center, and attach a fee sticker."]
 
@@ -646,7 +594,7 @@ test "something else that holds fuel is used up before a pickup or the box too" 
 test "a refrigerator, a washing machine and an air conditioner go back to the retailer" {
   name = each("冷蔵庫", "れいぞうこ", "washing machine", "せんたくき", "せんたっき", "えあこん")
   expect sort(name) == "appliance"
-  answer = answer_for(name, `{}`)
+  answer = answer_for(name)
   expect answer.collection is none and answer.fee is none
   expect answer.steps == ["Ask the retailer to take it back."]
 }
@@ -671,8 +619,8 @@ test "whatever is said of something else, it only goes to the curb if it isn't r
   book = sample_book()
   block = each("1-1", "2-1")
   for details in all_that_can_be_said(book.file) {
-    request = Request { id: none, block, item: "other", language: "en", details }
-    :answer(answer) = advise(book, request, tokyo("2027-01-08T12:00:00")) else continue
+    request = Request { ..request_for("other", block: block), details }
+    :answer(answer) = advise(book, request, friday_noon) else continue
     if answer.method is :curbside { expect details.get("rechargeable") == Value.option("no") }
     if details.get("rechargeable") == Value.option("yes") {
       expect answer.category.id == "drop-box" and answer.steps.has("Tape over the terminals.")
@@ -682,11 +630,10 @@ test "whatever is said of something else, it only goes to the curb if it isn't r
 
 test "whatever is said of something else, it's used up unless it's said to hold no fuel" {
   book = sample_book()
-  now = tokyo("2027-01-08T12:00:00")
   block = each("1-1", "2-1")
   for details in all_that_can_be_said(book.file) {
-    var request = Request { id: none, block, item: "other", language: "en", details }
-    :answer(answer) = advise(book, request, now) else continue
+    var request = Request { ..request_for("other", block: block), details }
+    :answer(answer) = advise(book, request, friday_noon) else continue
     expect details.has("fuel")
     holds_fuel = details["fuel"] == Value.option("yes")
     expect answer.steps.has(use_it_up) == holds_fuel
@@ -694,7 +641,7 @@ test "whatever is said of something else, it's used up unless it's said to hold 
 
     // Fuel changes no other category, and no fee.
     request.details["fuel"] = :option("yes")
-    if advise(book, request, now) is :answer(fueled) {
+    if advise(book, request, friday_noon) is :answer(fueled) {
       is_burned_or_melted = answer.category.id is "burnable" | "plastic"
       expect fueled.category.id
         == if is_burned_or_melted { "unburnable" } else { answer.category.id }
@@ -707,15 +654,11 @@ test "whatever is said of a large appliance, it's sorted as the television is" (
   said: List<(u8, u8)>,
 ) {
   book = sample_book()
-  now = tokyo("2027-01-08T12:00:00")
-  request = Request {
-    ..request_for("1-2", "television", `{}`),
-    details: drawn_details(book.file, said),
-  }
+  request = Request { ..request_for("television"), details: drawn_details(book.file, said) }
 
-  :answer(television) = advise(book, request, now) else panic("no answer")
+  television = answer_in(advise(book, request, friday_noon))
   for item in ["refrigerator", "washing-machine", "air-conditioner"] {
-    expect advise(book, Request { ..request, item }, now) is :answer(answer)
+    expect advise(book, Request { ..request, item }, friday_noon) is :answer(answer)
       and answer.item.id == item
       and Answer { ..answer, item: television.item } == television
   }
@@ -727,7 +670,7 @@ test "any name at any time gets a reply, and never a cutoff that has passed" (
 ) {
   book = sample_book()
   for item in [name, "umbrella"] {
-    if advise(book, request_for("1-1", item, `{}`), now) is :answer(answer)
+    if ask(item, now: now, book: book) is :answer(answer)
         and answer.collection is some(collection) {
       expect time.parse(collection.put_out_by) is some(cutoff) and now < cutoff
     }
@@ -848,7 +791,10 @@ test "a resident who answers truly is told what the file says of their item" (
 
   for (area, language) in [("east", "ja"), ("west", "en")] {
     for item in ["toy", "knife"] {
-      var request = Request { id: none, block: book.file.areas[area].blocks[0], item, language }
+      var request = Request {
+        ..request_for(item, block: book.file.areas[area].blocks[0]),
+        language,
+      }
 
       // They speak up only where what's taken on trust isn't true.
       for id, option in truth {
@@ -857,13 +803,12 @@ test "a resident who answers truly is told what the file says of their item" (
         if not is_trusted { request.details[id] = :option(option) }
       }
 
-      now = tokyo("2027-01-08T12:00:00")
-      while advise(book, request, now) is :question(question) {
+      while advise(book, request, friday_noon) is :question(question) {
         expect not request.details.has(question.detail)
         request.details[question.detail] = :option(truth[question.detail])
       }
 
-      :answer(answer) = advise(book, request, now) else panic("no answer")
+      answer = answer_in(advise(book, request, friday_noon))
       expect (answer.category.id, answer.steps, answer.fee?.yen)
         == by_hand(book.file, area, item, truth, language)
       is_bulky = answer.category.id == "bulky"
@@ -876,16 +821,15 @@ test "a resident who answers truly is told what the file says of their item" (
 test "for each item, an assumption is named just if correcting it alone could change the answer" {
   set_time_limit(120s)
   book = sample_book()
-  now = tokyo("2027-01-08T12:00:00")
   item = each(book.file.items.keys())
   for details in all_that_can_be_said(book.file) {
-    request = Request { id: none, block: "1-1", item, language: "en", details }
-    :answer(answer) = advise(book, request, now) else continue
+    request = Request { ..request_for(item), details }
+    :answer(answer) = advise(book, request, friday_noon) else continue
     correctable = book.file.details.filter((id, detail) => {
       not details.has(id) and detail.options.any((option, _) => {
         var corrected = copy request
         corrected.details[id] = :option(option)
-        :answer(other) = advise(book, corrected, now) else return true
+        :answer(other) = advise(book, corrected, friday_noon) else return true
         (other.category, other.steps, other.fee) != (answer.category, answer.steps, answer.fee)
       })
     })

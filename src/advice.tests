@@ -1,6 +1,9 @@
 import json
 import ./asking { answer_for, answer_in, ask, cost, dated, friday_noon, request_for, sort }
-import ./helpers { book_from, date, sample_book, sample_with, sample_with_items, tokyo }
+import ./helpers {
+  book_from, closed, date, holiday, moved, sample_book, sample_file, sample_with,
+  sample_with_holidays, sample_with_items, tokyo,
+}
 import ./rules_file { Ids, Mistake, OptionsByDetail, RulesFile }
 
 test "size is asked about only where it matters" {
@@ -233,18 +236,9 @@ test "the office shuts for New Year, which brings a deadline forward and isn't n
     == "2028-01-19 by 2028-01-15T19:00:00+09:00"
 }
 
-fn sample_with_roadworks(fields: Str) -> Rulebook {
-  start = `"holidays": [`
-  book_from(
-    sample_with(start, start + `{"name": {"ja": "工事", "en": "Roadworks"}, ` + fields + `},`)
-  )
-}
-
 test "a moved pickup has its own deadline, and the move is named until the old one passes" {
-  book = sample_with_roadworks(
-    `"areas": ["east"], "categories": ["bulky"], `
-      + `"change": {"moved": {"from": "2027-01-26", "to": "2027-01-23"}}`
-  )
+  roadworks = holiday("Roadworks", moved("2027-01-26", "2027-01-23"), ["east"], ["bulky"])
+  book = Rulebook(sample_with_holidays([roadworks]))
   (now, expected) = each(
     ("2027-01-19T12:00:00", "2027-01-23 by 2027-01-20T19:00:00+09:00 Roadworks"),
     ("2027-01-21T12:00:00", "2027-02-09 by 2027-02-05T19:00:00+09:00 Roadworks"),
@@ -254,14 +248,13 @@ test "a moved pickup has its own deadline, and the move is named until the old o
 }
 
 test "a closure shuts the office only for the areas and categories that it names" {
-  (limit, deadline) = each(
-    (`"areas": ["east"], "categories": ["bulky"]`, "2027-01-21"),
-    (`"areas": ["west"]`, "2027-01-22"),
-    (`"categories": ["burnable"]`, "2027-01-22"),
+  closure = closed("2027-01-25", "2027-01-25")
+  (roadworks, deadline) = each(
+    (holiday("Roadworks", closure, ["east"], ["bulky"]), "2027-01-21"),
+    (holiday("Roadworks", closure, areas: ["west"]), "2027-01-22"),
+    (holiday("Roadworks", closure, categories: ["burnable"]), "2027-01-22"),
   )
-  book = sample_with_roadworks(
-    limit + `, "change": {"closed": {"from": "2027-01-25", "through": "2027-01-25"}}`
-  )
+  book = Rulebook(sample_with_holidays([roadworks]))
   expect dated(ask("chair", now: tokyo("2027-01-19T12:00:00"), book: book))
     == "2027-01-26 by {deadline}T19:00:00+09:00"
 }
@@ -324,7 +317,7 @@ test "an assumption that could only change the fee is named too" {
 }
 
 fn sample_with_every_fee(yen: Yen) -> RulesFile {
-  var file = copy sample_book().file
+  var file = sample_file()
   for edit fee in file.fees { fee.yen = yen }
   file
 }
@@ -365,11 +358,22 @@ test "a holiday isn't named for a day that has a collection anyway" {
 }
 
 test "a holiday that makes two changes is named once" {
-  catch_up =
-    `{"name": {"ja": "年末年始", "en": "New Year holidays"}, "change": {"extra": "2028-01-04"}},`
-  book = book_from(sample_with(`"holidays": [`, `"holidays": [` + catch_up))
+  catch_up = holiday("New Year holidays", :extra(date("2028-01-04")))
+  book = Rulebook(sample_with_holidays([catch_up]))
   expect dated(ask("food scraps", now: noon_on("2027-12-30"), book: book))
     == "2028-01-04 New Year holidays"
+}
+
+test "two moves from one day are both made, if they take different collections" {
+  inspection = holiday("Inspection", moved("2027-09-18", "2027-09-25"), categories: ["unburnable"])
+  book = Rulebook(sample_with_holidays([inspection]))
+  (block, item, expected) = each(
+    ("2-1", "frying-pan", "2027-09-25 Inspection"),
+    ("1-2", "frying-pan", "2027-09-22"),
+    ("1-2", "pet-bottle", "2027-09-21 Autumn festival"),
+  )
+  known = `{"size":26,"condition":"clean"}`
+  expect dated(ask(item, known, block, from: "2027-09-18", book: book)) == expected
 }
 
 test "nothing is collected over the New Year" {
@@ -385,25 +389,6 @@ test "once the calendar has run out, an item is still sorted but has no date" {
 fn Reply.undated(self) -> Reply {
   :answer(answer) = self else return self
   :answer(Answer { ..answer, collection: none })
-}
-
-test "two moves from one day are both made, if they take different collections" {
-  var file = copy sample_book().file
-  file.holidays.push(rules_file.Holiday {
-    name: Map.of_pairs([("ja", "点検"), ("en", "Inspection")]),
-    areas: none,
-    categories: ["unburnable"],
-    change: :moved(calendar.Move { from: date("2027-09-18"), to: date("2027-09-25") }),
-  })
-
-  book = Rulebook(file)
-  (block, item, expected) = each(
-    ("2-1", "frying-pan", "2027-09-25 Inspection"),
-    ("1-2", "frying-pan", "2027-09-22"),
-    ("1-2", "pet-bottle", "2027-09-21 Autumn festival"),
-  )
-  known = `{"size":26,"condition":"clean"}`
-  expect dated(ask(item, known, block, from: "2027-09-18", book: book)) == expected
 }
 
 fn pan_from(from: Str) -> Reply { ask("frying-pan", `{"size":26}`, from: from) }
@@ -701,7 +686,7 @@ fn DrawnEntry.options(self, file: RulesFile) -> OptionsByDetail {
 
 // The sample, with more entries before its own. Some steps are alike in one language only.
 fn sample_plus(rules: [DrawnEntry], steps: [DrawnEntry], fees: [(DrawnEntry, u8?)]) -> Rulebook {
-  var file = copy sample_book().file
+  var file = sample_file()
   for rule in rules {
     file.rules.insert(0, rules_file.Rule {
       items: rule.items(),

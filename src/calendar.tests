@@ -1,4 +1,4 @@
-import ./helpers { date, tokyo }
+import ./helpers { closed, date, moved, tokyo }
 
 // March 2027 has five Wednesdays: the 3rd, 10th, 17th, 24th and 31st.
 fn wednesdays(weeks: Weeks = [2, 4]) -> Schedule {
@@ -36,12 +36,6 @@ test "nothing is offered after the calendar's last date" {
   expect schedule.next_collection(tokyo("2027-03-10T08:00:00")) is none
   expect schedule.next_collection(tokyo("9999-12-31T23:00:00")) is none
 }
-
-fn closed(from: Str, through: Str) -> Change {
-  :closed(Closure { from: date(from), through: date(through) })
-}
-
-fn moved(from: Str, to: Str) -> Change { :moved(Move { from: date(from), to: date(to) }) }
 
 fn next_after_noon(today: Str, changes: List<Change>) -> Date? {
   Schedule { ..wednesdays(), changes }.next_collection(tokyo("{today}T12:00:00"))

@@ -1,7 +1,8 @@
 import json
 import time { Date }
+import ./calendar { Change, Closure, Move }
 import ./rulebook { Rulebook }
-import ./rules_file { Item, RulesFile, Sticker }
+import ./rules_file { Holiday, Ids, Item, RulesFile, Sticker }
 import ./stickers { Yen }
 
 pub const sample_rules: [u8] = embed "../sample-rules.json"
@@ -9,6 +10,8 @@ pub const sample_rules: [u8] = embed "../sample-rules.json"
 pub fn book_from(rules: [u8]) -> Rulebook {
   Rulebook(json.decode_strict<RulesFile>(rules)) catch _ { panic("the rules have a mistake") }
 }
+
+pub fn sample_file() -> RulesFile { json.decode_strict<RulesFile>(sample_rules) }
 
 pub fn sample_book() -> Rulebook { book_from(sample_rules) }
 
@@ -26,7 +29,7 @@ pub fn tokyo(text: Str) -> Moment { time.parse("{text}+09:00") else panic("not a
 
 // Returns the sample rules with more items, each an id and its names. 紙 and 髪 are both read かみ.
 pub fn sample_with_items(items: [(Text, List<Text>)]) -> RulesFile {
-  var file = copy sample_book().file
+  var file = sample_file()
   for kanji in ["紙", "髪"] { file.readings[kanji] = "かみ" }
   for (id, names) in items {
     file.items[id] = Item { name: Map.of_pairs([("ja", names[0]), ("en", id)]), also: names[1..] }
@@ -41,4 +44,22 @@ pub fn stickers_of(prices: [Yen]) -> Map<Text, Sticker> {
     id = "{yen}"
     (id, Sticker { name: Map.of_pairs([("ja", id), ("en", id)]), yen })
   })
+}
+
+pub fn closed(from: Str, through: Str) -> Change {
+  :closed(Closure { from: date(from), through: date(through) })
+}
+
+pub fn moved(from: Str, to: Str) -> Change { :moved(Move { from: date(from), to: date(to) }) }
+
+// Returns a holiday that has the same name in both of the sample's languages.
+pub fn holiday(name: Str, change: Change, areas: Ids? = none, categories: Ids? = none) -> Holiday {
+  Holiday { name: Map.of_pairs([("ja", name), ("en", name)]), areas, categories, change }
+}
+
+// Returns the sample rules, with more holidays after its own.
+pub fn sample_with_holidays(holidays: [Holiday]) -> RulesFile {
+  var file = sample_file()
+  file.holidays.extend(holidays)
+  file
 }

@@ -1,6 +1,9 @@
 import json
 import unicode
-import ./helpers { date, sample_book, sample_with, tokyo }
+import ./helpers {
+  date, holiday, moved, sample_book, sample_file, sample_with, sample_with_holidays, tokyo,
+}
+import ./rules_file { Holiday }
 
 // Returns what's said about the sample rules once one piece of their text is replaced.
 fn complaint(right: Str, wrong: Str) -> Text {
@@ -120,7 +123,7 @@ test "a number that's set apart from the chome after it isn't taken for that cho
 
 // Returns the sample rules, with just one block in each area.
 fn sample_with_blocks(east: Str, west: Str) -> RulesFile {
-  var file = copy sample_book().file
+  var file = sample_file()
   file.areas["east"].blocks = [east]
   file.areas["west"].blocks = [west]
   file
@@ -201,7 +204,7 @@ test "a category with a booking needs that method, and a round in every area" {
   expect complaint(start + `"name"`, start + booking + `"name"`)
     == "category {id}: has a booking, but its method isn't booking"
 
-  var file = copy sample_book().file
+  var file = sample_file()
   file.areas["west"].rounds.retain((category, _) => category != "bulky")
   expect file.check() fails Mistake { message: "area west: needs a round for bulky" }
 }
@@ -220,23 +223,16 @@ test "a holiday that can't be meant is refused" {
   expect complaint(`["east"]`, `["north"]`) == "holiday 1: there's no area north"
   expect complaint("2028-01-03", "2027-01-03").contains("can't end before it begins")
 
-  festival = `"change": {"moved": {"from": "2027-09-18", "to": "2027-09-21"}}`
-  expect complaint(festival, festival + `}, {"name": {"ja": "台風", "en": "Typhoon"}, ` + festival)
-    == "area east: pet is moved twice from 2027-09-18"
+  typhoon = holiday("Typhoon", moved("2027-09-18", "2027-09-21"))
+  expect Rulebook(sample_with_holidays([typhoon])) fails Mistake {
+    message: "area east: pet is moved twice from 2027-09-18",
+  }
 }
 
 test "a second move is refused for the collection that the first one takes too" {
-  var file = copy sample_book().file
   limits: List<rules_file.Ids?> = [none, ["pet"]]
-  change: calendar.Change =
-    :moved(calendar.Move { from: date("2027-09-18"), to: date("2027-09-25") })
-  file.holidays.push(rules_file.Holiday {
-    ..file.holidays[0],
-    areas: none,
-    categories: each(limits),
-    change,
-  })
-
+  typhoon = holiday("Typhoon", moved("2027-09-18", "2027-09-25"), categories: each(limits))
+  file = sample_with_holidays([typhoon])
   expect file.check() fails Mistake { message: "area east: pet is moved twice from 2027-09-18" }
 }
 
@@ -248,70 +244,70 @@ test "a move is refused unless it has a collection to move" {
   expect complaint(`["east"]`, `["east"], "categories": ["burnable", "pet"]`) == ""
 }
 
-test "a move is accepted just if someone that it covers would have been offered its day" {
-  book = sample_book()  // It has no holiday in March 2027.
+// The areas and the categories that a holiday is for.
+data Reach { areas: rules_file.Ids?, categories: rules_file.Ids? }
+
+fn each_reach() -> Reach {
   area_limits: List<rules_file.Ids?> = [none, ["east"], ["west"]]
   category_limits: List<rules_file.Ids?> = [none, ["unburnable"], ["bulky"], ["plastic", "pet"]]
-  areas = each(area_limits)
-  categories = each(category_limits)
-  schedules = (areas else book.file.areas.keys()).flat_map(
-    area => (categories else book.file.categories.keys()).filter_map(id => book.schedule(area, id))
-  )
+  Reach { areas: each(area_limits), categories: each(category_limits) }
+}
 
-  for from in date("2027-03-01").through(date("2027-03-31")) {
-    var file = copy book.file
-    change: calendar.Change = :moved(calendar.Move { from, to: date("2027-04-01") })
-    file.holidays.push(rules_file.Holiday { ..file.holidays[0], areas, categories, change })
+// The sample has no holiday of its own in March 2027.
+fn days_of_march(last_day: Int) -> List<Date> {
+  List.filled_by(last_day, at => date("2027-03-{(at + 1).zero_pad(2)}"))
+}
 
-    // A pickup is only offered some days ahead.
-    times = [tokyo("{from}T00:00:00"), tokyo("{from}T00:00:00") - 24h * 7]
-    if schedules.any(schedule => times.any(now => schedule.next_collection(now) == from)) {
-      file.check()
-    } else {
+fn Reach.move_from(self, from: Date) -> Holiday {
+  holiday("Roadworks", moved("{from}", "2027-04-01"), @areas, @categories)
+}
+
+// Returns the collections that someone would have been offered on this day, as a mistake names
+// them.
+fn Reach.collections_on(self, day: Date, book: Rulebook) -> Set<Text> {
+  // A pickup is only offered some days ahead.
+  times = [tokyo("{day}T00:00:00"), tokyo("{day}T00:00:00") - 24h * 7]
+  var collections = Set<Text>()
+  for area in @areas else book.file.areas.keys() {
+    for id in @categories else book.file.categories.keys() {
+      schedule = book.schedule(area, id) else continue
+      if times.any(now => schedule.next_collection(now) == day) {
+        collections.add("area {area}: {id}")
+      }
+    }
+  }
+
+  collections
+}
+
+test "a move is accepted just if someone that it covers would have been offered its day" {
+  book = sample_book()
+  reach = each_reach()
+  for from in days_of_march(31) {
+    file = sample_with_holidays([reach.move_from(from)])
+    if reach.collections_on(from, book).is_empty() {
       expect file.check() fails Mistake { .. }
+    } else {
+      file.check()
     }
   }
 }
 
-// Returns the mistake that the file's own check finds, or nothing.
-fn verdict(file: RulesFile) -> Text {
-  file.check() catch mistake { return "{mistake.message}" }
-  ""
-}
-
 test "two moves are refused just if they take the same collection, which is named" {
-  book = sample_book()  // It has no holiday in March 2027.
-  area_limits: List<rules_file.Ids?> = [none, ["east"], ["west"]]
-  category_limits: List<rules_file.Ids?> = [none, ["unburnable"], ["bulky"], ["plastic", "pet"]]
-  limits = [(each(area_limits), each(category_limits)), (each(area_limits), each(category_limits))]
-  for from in date("2027-03-01").through(date("2027-03-14")) {
-    // A pickup is only offered some days ahead.
-    times = [tokyo("{from}T00:00:00"), tokyo("{from}T00:00:00") - 24h * 7]
-    var file = copy book.file, taken = List<Set<Text>>()
-    for (areas, categories) in limits {
-      change: calendar.Change = :moved(calendar.Move { from, to: date("2027-04-01") })
-      file.holidays.push(rules_file.Holiday { ..file.holidays[0], areas, categories, change })
-      var collections = Set<Text>()
-      for area in areas else book.file.areas.keys() {
-        for id in categories else book.file.categories.keys() {
-          schedule = book.schedule(area, id) else continue
-          if times.any(now => schedule.next_collection(now) == from) {
-            collections.add("area {area}: {id}")
-          }
-        }
-      }
-
-      taken.push(collections)
-    }
-
+  book = sample_book()
+  reaches = [each_reach(), each_reach()]
+  for from in days_of_march(14) {
+    file = sample_with_holidays(reaches.map(reach => reach.move_from(from)))
+    taken = reaches.map(reach => reach.collections_on(from, book))
     twice = taken[0].intersection(taken[1])
-    said = verdict(file)
     if not twice.is_empty() {
-      expect twice.any(each => said == "{each} is moved twice from {from}")
+      expect file.check() fails Mistake { message }
+        and twice.any(each => "{message}" == "{each} is moved twice from {from}")
     } else if taken.any(collections => collections.is_empty()) {
-      expect said.ends_with("there's no regular collection to move from {from}")
+      expect file.check() fails Mistake { message }
+        and "{message}".ends_with("there's no regular collection to move from {from}")
     } else {
-      expect said == ""
+      file.check()
     }
   }
 }
@@ -339,7 +335,7 @@ test "the sizes have to cover every measurement, in order" {
 }
 
 test "an item can't leave too many details open" {
-  var file = json.decode_strict<RulesFile>(helpers.sample_rules)
+  var file = sample_file()
   for number in 0..64 { file.details["extra-{number}"] = file.details["condition"] }
   expect Rulebook(file) fails Mistake {
     message: "item food-scraps: its details have over 4096 combinations",
@@ -365,7 +361,7 @@ test "a fee or a sticker costs a whole number of yen, from 1 to 100,000" {
 test "a fee that the stickers can't add up to is refused, and so is a sixth sticker" {
   expect complaint(`"yen": 1300`, `"yen": 1350`) == "fee 3: the stickers can't add up to 1350 yen"
 
-  var file = copy sample_book().file
+  var file = sample_file()
   file.stickers = Map()
   expect Rulebook(file) fails Mistake { message: "fee 1: the stickers can't add up to 400 yen" }
   file.stickers = helpers.stickers_of([1, 2, 3, 4, 5])
@@ -458,7 +454,7 @@ test "a text is refused just if nothing in it can be seen" {
   all = List.filled_by(0xe1000, code => Char.of(u32(code))).filter_map(c => c)
   blanks = all.filter(c => c.is_space() or unicode.is_default_ignorable(c))
   blank = blanks.map(c => "{c}").join("")
-  var file = copy sample_book().file
+  var file = sample_file()
   file.steps[3].text["fr"] = ""  // Nobody is shown this.
   for seen in ["?", "・", "ー", "a"] {
     file.steps[3].text["en"] = blank + seen + blank
@@ -468,7 +464,7 @@ test "a text is refused just if nothing in it can be seen" {
   file.steps[3].text["en"] = blank
   expect file.check() fails Mistake { message: "step 4: needs a translation for en" }
 
-  file = copy sample_book().file
+  file = sample_file()
   file.items["toy"].name["en"] = blank
   expect Rulebook(file) fails Mistake { message: "item toy: a name is blank" }
 }
@@ -485,7 +481,7 @@ test "a reading whose kana were left out is refused" {
 }
 
 test "a reading is accepted just if both of its sides count for something in a name" (c: Char) {
-  var file = copy sample_book().file
+  var file = sample_file()
   side = "{c}".repeat(each(0..3))
   file.readings = Map.of_pairs([each((side, "かみ"), ("紙", side))])
   if names.item_key(side, Dictionary(Map())).is_empty() {

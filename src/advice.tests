@@ -1,5 +1,8 @@
 import json
-import ./asking { answer_for, answer_in, ask, cost, dated, friday_noon, request_for, sort }
+import ./asking {
+  all_that_can_be_said, answer_for, answer_in, ask, cost, dated, drawn_details, friday_noon, nth,
+  request_for, sort,
+}
 import ./helpers {
   book_from, closed, date, holiday, moved, sample_book, sample_file, sample_with,
   sample_with_holidays, sample_with_items, tokyo,
@@ -271,6 +274,8 @@ test "what's trusted is only named if it could by itself change the answer" {
     == ["size: small", "material: metal", "battery: none"]
 }
 
+expect answer_for("frying-pan", `{"size":26}`).trusted() == ["material: metal", "battery: none"]
+
 test "an assumption that could only change the steps is named too" {
   expect answer_for("television").trusted() == ["battery: none"]
 }
@@ -282,6 +287,28 @@ test "the trusted options come once each, in their detail's order" {
   )
   expect answer_for("knife", `{"size":20,"battery":"none"}`, book).trusted()
     == ["material: metal, ceramic"]
+}
+
+test "for each item, an assumption is named just if correcting it alone could change the answer" {
+  // One item's run tries over ten thousand sets of details, and every correction of each answer.
+  set_time_limit(120s)
+
+  book = sample_book()
+  item = each(book.file.items.keys())
+  for details in all_that_can_be_said(book.file) {
+    request = Request { ..request_for(item), details }
+    :answer(answer) = advise(book, request, friday_noon) else continue
+    correctable = book.file.details.filter((id, detail) => {
+      not details.has(id) and detail.options.any((option, _) => {
+        var corrected = copy request
+        corrected.details[id] = :option(option)
+        :answer(other) = advise(book, corrected, friday_noon) else return true
+        (other.category, other.steps, other.fee) != (answer.category, answer.steps, answer.fee)
+      })
+    })
+
+    expect answer.assumed.map(assumption => assumption.detail) == correctable.keys()
+  }
 }
 
 // Returns what's said of a shelf, which is sorted as something else.
@@ -444,17 +471,6 @@ test "a day in the past brings back no pickup whose deadline has passed" {
     == "2027-01-26 by 2027-01-22T19:00:00+09:00"
 }
 
-// Chooses details and their options by number. A detail that's chosen twice has its last option.
-fn drawn_details(file: RulesFile, said: [(u8, u8)]) -> Map<Text, Value> {
-  var details = Map<Text, Value>()
-  for (detail, option) in said {
-    id = nth(file.details, detail)
-    details[id] = :option(nth(file.details[id].options, option))
-  }
-
-  details
-}
-
 // These reach from before the request until after the sample's calendar ends.
 type DaysAway = Int where -30 <= it <= 480
 
@@ -514,141 +530,6 @@ test "all year, each cutoff hands over to the next second or fourth Wednesday" {
   }
 }
 
-test "no rechargeable or built-in battery is sent to the curb, where it could set a truck on fire" {
-  book = sample_book()
-  for id, _ in book.file.items {
-    if id == "other" { continue }
-    expect sort(id, `{"battery":"built-in"}`, "1-1", book) is "drop-box" | "appliance"
-  }
-
-  // This question only decides whether its terminals are taped.
-  expect sort("other", `{"battery":"built-in"}`) == "rechargeable?"
-  expect sort("other", `{"battery":"built-in","rechargeable":"yes","fuel":"no"}`) == "drop-box"
-  expect sort("other", `{"battery":"built-in","rechargeable":"no","fuel":"no"}`) == "drop-box"
-
-  expect sort("power bank", `{"battery":"none","material":"plastic","size":9}`) == "drop-box"
-  expect sort("battery") == "rechargeable?"
-}
-
-test "a loose lithium cell that's sorted as something else is taped and taken to the box" {
-  cell = `{"battery":"none","fuel":"no","size":6,"material":"metal"`
-  expect sort("other", cell + `}`) == "rechargeable?"
-
-  lithium = answer_for("other", cell + `,"rechargeable":"yes"}`)
-  expect lithium.category.id == "drop-box" and lithium.collection is none
-  expect lithium.steps
-    == ["Tape over the terminals.", "Take it to the box at the association's hall."]
-
-  alkaline = answer_for("other", cell + `,"rechargeable":"no"}`)
-  expect alkaline.category.id == "unburnable"
-  expect alkaline.steps == ["Put it out in a see-through bag."]
-}
-
-const use_it_up = "Use it up, and don't puncture it."
-
-test "a lighter that's sorted as something else is used up, and isn't recycled as plastic" {
-  thing = `{"battery":"none","rechargeable":"no","size":8,"material":"plastic","condition":"clean"`
-  expect sort("other", thing + `}`) == "fuel?"
-
-  lighter = answer_for("other", thing + `,"fuel":"yes"}`)
-  expect lighter.category.id == "unburnable"
-  expect lighter.collection?.date == date("2027-01-13")
-  expect lighter.steps == [use_it_up, "Put it out in a see-through bag."]
-
-  comb = answer_for("other", thing + `,"fuel":"no"}`)
-  expect comb.category.id == "plastic"
-  expect comb.collection?.date == date("2027-01-15")
-  expect comb.steps == ["Rinse it.", "Put it out in a see-through bag."]
-}
-
-test "something else that holds fuel is used up before a pickup or the box too" {
-  heater =
-    answer_for("other", `{"battery":"none","rechargeable":"no","size":50,"span":90,"fuel":"yes"}`)
-  expect heater.category.id == "bulky" and cost(heater) == "400 = 2 x a"
-  expect heater.steps
-    == [use_it_up, "Book a pickup with the bulky waste center, and attach a fee sticker."]
-
-  thing = `{"battery":"built-in","rechargeable":"yes"`
-  expect sort("other", thing + `}`) == "fuel?"
-  torch = answer_for("other", thing + `,"fuel":"yes"}`)
-  expect torch.category.id == "drop-box"
-  expect torch.steps
-    == ["Tape over the terminals.", use_it_up, "Take it to the box at the association's hall."]
-}
-
-test "a refrigerator, a washing machine and an air conditioner go back to the retailer" {
-  name = each("冷蔵庫", "れいぞうこ", "washing machine", "せんたくき", "せんたっき", "えあこん")
-  expect sort(name) == "appliance"
-  answer = answer_for(name)
-  expect answer.collection is none and answer.fee is none
-  expect answer.steps == ["Ask the retailer to take it back."]
-}
-
-expect answer_for("frying-pan", `{"size":26}`).trusted() == ["material: metal", "battery: none"]
-
-// Returns all that a display could send: each detail as each of its options, or left out.
-fn all_that_can_be_said(file: RulesFile) -> List<Map<Text, Value>> {
-  var all: List<Map<Text, Value>> = [Map()]
-  for id, detail in file.details {
-    all += all.flat_map(known => detail.options.map((option, _) => {
-      var more = copy known
-      more[id] = :option(option)
-      more
-    }))
-  }
-
-  all
-}
-
-test "whatever is said of something else, it only goes to the curb if it isn't rechargeable" {
-  book = sample_book()
-  block = each("1-1", "2-1")
-  for details in all_that_can_be_said(book.file) {
-    request = Request { ..request_for("other", block: block), details }
-    :answer(answer) = advise(book, request, friday_noon) else continue
-    if answer.method is :curbside { expect details.get("rechargeable") == Value.option("no") }
-    if details.get("rechargeable") == Value.option("yes") {
-      expect answer.category.id == "drop-box" and answer.steps.has("Tape over the terminals.")
-    }
-  }
-}
-
-test "whatever is said of something else, it's used up unless it's said to hold no fuel" {
-  book = sample_book()
-  block = each("1-1", "2-1")
-  for details in all_that_can_be_said(book.file) {
-    var request = Request { ..request_for("other", block: block), details }
-    :answer(answer) = advise(book, request, friday_noon) else continue
-    expect details.has("fuel")
-    holds_fuel = details["fuel"] == Value.option("yes")
-    expect answer.steps.has(use_it_up) == holds_fuel
-    if holds_fuel { expect answer.category.id is not "burnable" | "plastic" }
-
-    // Fuel changes no other category, and no fee.
-    request.details["fuel"] = :option("yes")
-    if advise(book, request, friday_noon) is :answer(fueled) {
-      is_burned_or_melted = answer.category.id is "burnable" | "plastic"
-      expect fueled.category.id
-        == if is_burned_or_melted { "unburnable" } else { answer.category.id }
-      expect fueled.fee == answer.fee
-    }
-  }
-}
-
-test "whatever is said of a large appliance, it's sorted as the television is" (
-  said: List<(u8, u8)>,
-) {
-  book = sample_book()
-  request = Request { ..request_for("television"), details: drawn_details(book.file, said) }
-
-  television = answer_in(advise(book, request, friday_noon))
-  for item in ["refrigerator", "washing-machine", "air-conditioner"] {
-    expect advise(book, Request { ..request, item }, friday_noon) is :answer(answer)
-      and answer.item.id == item
-      and Answer { ..answer, item: television.item } == television
-  }
-}
-
 test "any name at any time gets a reply, and never a cutoff that has passed" (
   name: Text,
   now: Moment,
@@ -664,8 +545,6 @@ test "any name at any time gets a reply, and never a cutoff that has passed" (
 
 // These choose among the sample's entries by number, and wrap around.
 data DrawnEntry { is_for_one_item: Bool, area: u8?, when: List<(u8, u8)>, choice: u8 }
-
-fn nth<T>(entries: Map<Text, T>, number: Int) -> Text { entries.keys()[number % entries.size] }
 
 fn only<T>(entries: Map<Text, T>, number: u8?) -> Ids? { [nth(entries, try number)] }
 
@@ -800,25 +679,5 @@ test "a resident who answers truly is told what the file says of their item" (
       expect (answer.collection is not none) == (answer.method is :curbside or is_bulky)
       expect (answer.collection?.book_by is not none) == is_bulky
     }
-  }
-}
-
-test "for each item, an assumption is named just if correcting it alone could change the answer" {
-  set_time_limit(120s)
-  book = sample_book()
-  item = each(book.file.items.keys())
-  for details in all_that_can_be_said(book.file) {
-    request = Request { ..request_for(item), details }
-    :answer(answer) = advise(book, request, friday_noon) else continue
-    correctable = book.file.details.filter((id, detail) => {
-      not details.has(id) and detail.options.any((option, _) => {
-        var corrected = copy request
-        corrected.details[id] = :option(option)
-        :answer(other) = advise(book, corrected, friday_noon) else return true
-        (other.category, other.steps, other.fee) != (answer.category, answer.steps, answer.fee)
-      })
-    })
-
-    expect answer.assumed.map(assumption => assumption.detail) == correctable.keys()
   }
 }

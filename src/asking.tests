@@ -5,6 +5,7 @@ import ./details { Value }
 import ./helpers { date, sample_book, tokyo }
 import ./protocol { Answer, Collection, Reply, Request }
 import ./rulebook { Rulebook }
+import ./rules_file { RulesFile }
 
 // When a request is made, unless its test says otherwise.
 pub const friday_noon = tokyo("2027-01-08T12:00:00")
@@ -62,4 +63,32 @@ pub fn dated(reply: Reply) -> Text {
 pub fn cost(answer: Answer) -> Text {
   fee = answer.fee else return "no fee"
   "{fee.yen} = {fee.stickers.map(each => "{each.count} x {each.id}").join(" + ")}"
+}
+
+// Chooses an id by number, and wraps around.
+pub fn nth<T>(entries: Map<Text, T>, number: Int) -> Text { entries.keys()[number % entries.size] }
+
+// Chooses details and their options by number. A detail that's chosen twice has its last option.
+pub fn drawn_details(file: RulesFile, said: [(u8, u8)]) -> Map<Text, Value> {
+  var details = Map<Text, Value>()
+  for (detail, option) in said {
+    id = nth(file.details, detail)
+    details[id] = :option(nth(file.details[id].options, option))
+  }
+
+  details
+}
+
+// Returns all that a display could send: each detail as each of its options, or left out.
+pub fn all_that_can_be_said(file: RulesFile) -> List<Map<Text, Value>> {
+  var all: List<Map<Text, Value>> = [Map()]
+  for id, detail in file.details {
+    all += all.flat_map(known => detail.options.map((option, _) => {
+      var more = copy known
+      more[id] = :option(option)
+      more
+    }))
+  }
+
+  all
 }

@@ -50,6 +50,14 @@ test "a near miss is offered as a choice, and never sorted as if it were a match
   expect sort("折りたたみ傘") == "maybe umbrella, other"
 }
 
+expect sort("somethin else") == "maybe other"
+
+test "with no item for anything unlisted, only near misses are suggested" {
+  book = Rulebook(RulesFile { ..sample_file(), unlisted_item: none })
+  expect ask("moon rock", book: book) is :unknown_item(offer) and offer.suggestions.is_empty()
+  expect sort("フライバン", book: book) == "maybe frying-pan"
+}
+
 // Returns the id of the item that a name is taken for, or else what's suggested.
 fn found(name: Str, book: Rulebook = sample_book()) -> Text {
   book.find_item(name) else sort(name, book: book)
@@ -321,6 +329,21 @@ test "an item only has a fee in a category that a fee is for" {
   expect cost(answer_for("television")) == "no fee"
 }
 
+test "a fee can be for one area, and for a category that has no collection" {
+  var file = sample_file()
+  file.fees.push(rules_file.Fee {
+    items: none,
+    areas: ["west"],
+    categories: ["appliance"],
+    yen: 3100,
+  })
+
+  book = Rulebook(file)
+  west = answer_in(ask("refrigerator", block: "2-1", book: book))
+  expect west.collection is none and cost(west) == "3100 = 2 x a + 9 x b"
+  expect cost(answer_for("refrigerator", book: book)) == "no fee"
+}
+
 test "there's still a fee once the calendar has run out" {
   reply = ask("chair", now: tokyo("2028-03-24T19:00:00"))
   expect reply is :answer(answer) and answer.collection is none and cost(answer) == "400 = 2 x a"
@@ -400,6 +423,12 @@ test "two moves from one day are both made, if they take different collections" 
   )
   known = `{"size":26,"condition":"clean"}`
   expect dated(ask(item, known, block, from: "2027-09-18", book: book)) == expected
+}
+
+test "a collection that's moved to a mistyped year is lost, and the move is named" {
+  inspection = holiday("Inspection", moved("2027-01-13", "2026-01-14"), areas: ["east"])
+  book = Rulebook(sample_with_holidays([inspection]))
+  expect dated(ask("frying-pan", `{"size":26}`, book: book)) == "2027-01-27 Inspection"
 }
 
 test "nothing is collected over the New Year" {

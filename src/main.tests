@@ -127,6 +127,49 @@ test "a size that nothing could have is refused" {
   })
 }
 
+test "a size may have three decimal places but no more, and a number in quotes is no size" {
+  with_server(() => {
+    for (size, expected) in [
+      ("0.001", `"category":{"id":"unburnable"`),
+      ("30.001", `"category":{"id":"bulky"`),
+      ("30.0001", `"code":"bad_request"`),
+      (`"30"`, `"code":"bad_detail"`),
+    ] {
+      expect send(
+        `{"block":"1-2","item":"frying-pan","language":"en","details":{"size":` + size + `}}`
+      ).contains(expected)
+    }
+  })
+}
+
+test "a request is checked for its form, then its block, then its item, and then its details" {
+  with_server(() => {
+    for (fields, start) in [
+      (`"block":"1-2","item":"plate"`, `{"type":"error","code":"bad_detail"`),
+      (`"block":"1-2","item":"moon rock"`, `{"type":"unknown_item"`),
+      (`"block":"9-9","item":"moon rock"`, `{"type":"error","code":"unknown_block"`),
+      (
+        `"block":"9-9","item":"moon rock","from":"2027-02-30"`,
+        `{"type":"error","code":"bad_request"`,
+      ),
+    ] {
+      expect send(`{"language":"en","details":{"weight":3},` + fields + `}`).starts_with(start)
+    }
+  })
+}
+
+test "an id may be negative, and one that isn't a whole number is refused and not sent back" {
+  with_server(() => {
+    start = `{"block":"1-2","item":"umbrella","language":"en","id":`
+    expect send(start + "-7}").starts_with(`{"type":"answer","id":-7,`)
+    for id in [`"7"`, "7.5"] {
+      reply = send(start + id + "}")
+      expect reply.starts_with(`{"type":"error","code":"bad_request"`)
+      expect not reply.contains(`"id":`)
+    }
+  })
+}
+
 test "the same request gets a later date once the round's own cutoff passes" {
   with_server(() => {
     request = `{"block":"2-1","item":"生ごみ"}`
@@ -152,6 +195,13 @@ test "a datagram that isn't a request gets no reply" {
     expect send("[1]") == ""
     expect send(send(`{"block":"1-2","item":"umbrella"}`)) == ""
     expect send(send(`{"item":"can"}`)) == ""
+  })
+}
+
+test "a datagram that repeats a field gets no reply" {
+  with_server(() => {
+    expect send(`{"block":"1-2","item":"umbrella","item":"umbrella"}`) == ""
+    expect send(`{"block":"1-2","item":"umbrella","details":{"size":26,"size":26}}`) == ""
   })
 }
 

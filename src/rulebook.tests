@@ -1,5 +1,6 @@
 import json
 import unicode
+import ./asking { ask, dated }
 import ./helpers {
   date, holiday, moved, sample_book, sample_file, sample_with, sample_with_holidays, tokyo,
 }
@@ -79,6 +80,15 @@ test "a 1.8-liter can isn't taken for the listed 18-liter one" {
   expect book.find_item("1.8L缶") is none
 }
 
+test "a name's missing translation is named before a later mistake, and a blank name after it" {
+  var file = sample_file()
+  file.otherwise = "x"
+  file.items["toy"].name["ja"] = ""
+  expect Rulebook(file) fails Mistake { message: "otherwise: there's no category x" }
+  file.items["toy"].name.retain((language, _) => language != "en")
+  expect Rulebook(file) fails Mistake { message: "item toy: needs a translation for en" }
+}
+
 test "a blank name or a missing translation is refused" {
   expect complaint("残飯", "・") == "item food-scraps: a name is blank"
   expect complaint(`, "en": "Burnable"`, "") == "category burnable: needs a translation for en"
@@ -140,6 +150,29 @@ test "a lone ban isn't taken for a chome, nor a chome for a ban" {
 
   numbers = Rulebook(sample_with_blocks("1", "2"))
   for block in ["2丁目", "2番"] { expect numbers.find_area(block) == "west" }
+}
+
+test "a block that the file sets apart from its chome is found as it's written" {
+  var file = sample_file()
+  file.areas["east"].blocks.push("2 (chome 1)")
+  book = Rulebook(file)
+  expect dated(ask("food-scraps", block: "2 (chome 1)", book: book)) == "2027-01-11"
+  expect dated(ask("food-scraps", block: "2 chome 1", book: book)) == "2027-01-12"
+}
+
+test "a town's chome is found by its bare number, but not with a house, a ban or no town" {
+  book = Rulebook(sample_with_blocks("三田1丁目", "三田2丁目"))
+  expect dated(ask("food-scraps", block: "三田2", book: book)) == "2027-01-12"
+  for block in ["三田2号", "三田2丁目1番", "2丁目"] {
+    expect ask("food-scraps", block: block, book: book) is :error(refusal)
+      and refusal.code is :unknown_block
+  }
+}
+
+test "a number that's labeled as both a chome and a ban is taken for neither" {
+  typed = each("chome 2-ban", "2丁目 番")
+  expect Rulebook(sample_with_blocks("1", each("2丁目", "2番"))).find_area(typed) is none
+  expect Rulebook(sample_with_blocks("1", each("2", "chome 2番"))).find_area(typed) == "west"
 }
 
 // The ways to write a block of one number, which goes in place of the #.

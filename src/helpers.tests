@@ -1,5 +1,6 @@
 import json
 import time { Date }
+import unicode
 import ./calendar { Change, Closure, Move }
 import ./rulebook { Rulebook }
 import ./rules_file { Holiday, Ids, Item, RulesFile, Sticker }
@@ -62,4 +63,16 @@ pub fn sample_with_holidays(holidays: [Holiday]) -> RulesFile {
   var file = sample_file()
   file.holidays.extend(holidays)
   file
+}
+
+// Returns all the spaces, punctuation and symbols, but for the voicing marks and those that stand
+// for letters or numbers, such as ㎝.
+pub fn all_gaps() -> List<Char> {
+  List.filled_by(0x20000, code => Char.of(u32(code))).filter_map(c => c).filter(c => {
+    (c.is_space() or unicode.is_punctuation_or_symbol(c))
+      and c is not '゛' | '゜'
+      and unicode.nfkc("{c}")
+        .char_list()
+        .all(part => unicode.category(part).label[0] is not 'L' | 'N')
+  })
 }

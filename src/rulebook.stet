@@ -1,7 +1,8 @@
 // The association's rules, once they've been checked, and the lookups that a request needs.
 import time { Date }
+import ./blocks { Block }
 import ./calendar { Schedule }
-import ./names { Block, Dictionary }
+import ./names { Dictionary }
 import ./promises
 import ./questions { Options }
 import ./rules_file { Item, Mistake, OptionsByDetail, RulesFile, covers }

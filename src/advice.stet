@@ -4,6 +4,7 @@ part proofs/advice
 import time { Date, Timestamp }
 import ./calendar
 import ./details { Value }
+import ./item_index
 import ./promises
 import ./protocol {
   Answer, Assumption, Collection, Fee, Named, Question, Refusal, Reply, Request, StickerCount,
@@ -273,7 +274,8 @@ fn Inquiry.reply(self, known: Map<Text, Value>, from: Date?) -> Reply {
 pub fn advise(book: Rulebook, request: Request, now: Moment) -> Reply {
   // A request for a listed block and item gets a reply that keeps rules 1 to 5, 7 and 8 for them.
   claim every area_id: Text, item_id: Text {
-    if book.is_block_of(request.block, area_id) and book.is_name_of(request.item, item_id) {
+    if book.is_block_of(request.block, area_id)
+        and item_index.is_name_of(book.file, request.item, item_id) {
       promises.keeps_rules(
         book.file,
         area_id,
@@ -290,7 +292,7 @@ pub fn advise(book: Rulebook, request: Request, now: Moment) -> Reply {
   // No other is answered or asked about. With the claim above, that's rule 6.
   claim if result is :answer(_) | :question(_) {
     (any area_id: Text { book.is_block_of(request.block, area_id) })
-      and any item_id: Text { book.is_name_of(request.item, item_id) }
+      and any item_id: Text { item_index.is_name_of(book.file, request.item, item_id) }
   }
 
   // Part of rule 2: nobody is given a collection that comes while they're away.

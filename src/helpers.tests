@@ -23,6 +23,13 @@ pub fn sample_with(before: Str, after: Str) -> List<u8> {
   sample_rules.replace(before, after)
 }
 
+// Returns what's said about the sample rules once one piece of their text is replaced.
+pub fn complaint(right: Str, wrong: Str) -> Text {
+  file = json.decode_strict<RulesFile>(sample_with(right, wrong)) catch e { return "{e}" }
+  _ = Rulebook(file) catch mistake { return "{mistake.message}" }
+  ""
+}
+
 pub fn date(text: Str) -> Date { Date.parse(text) else panic("not a date") }
 
 // Reads a time in Tokyo, such as "2027-03-10T07:59:59".

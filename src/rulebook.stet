@@ -2,13 +2,12 @@
 import time { Date }
 import ./blocks { Block }
 import ./calendar { Schedule }
-import ./names { Dictionary }
+import ./item_index { ItemIndex }
 import ./promises
 import ./questions { Options }
-import ./rules_file { Item, Mistake, OptionsByDetail, RulesFile, covers }
+import ./rules_file { Mistake, OptionsByDetail, RulesFile, covers }
 import ./sorting { Case, Condition, Sorter }
 import ./stickers { Shop }
-import ./suggestions
 
 // A request sorts every case that its item could be, so this bounds the work that it takes.
 const max_cases = 4096
@@ -19,145 +18,26 @@ data ListedBlock { block: Block, area_id: Text }
 pub type Rulebook {
   pub readonly file: RulesFile,
   pub readonly shop: Shop,
-  dictionary: Dictionary,
-  items_by_spelling: Map<Text, Text>,
-  items_by_key: Map<Text, Set<Text>>,  // those that sound alike, in the file's order
+  items: ItemIndex,
   blocks_by_key: Map<Text, ListedBlock>,
 }
   claim @file.defines_its_categories()
   claim @file.has_no_blank_wording()
   claim @shop.prices == @file.stickers.values().map(sticker => sticker.yen)
-
-  // A key or a spelling leads to an entry just if it's that of one of that entry's names or blocks.
-  claim @dictionary == Dictionary(@file.readings)
-  claim every key: Text, id: Text {
-    leads_to(@items_by_key, key, id) == item_has_key(@file, @dictionary, id, key)
-  }
-  claim every spelling: Text, id: Text {
-    (@items_by_spelling.get(spelling) == id) == item_has_spelling(@file, id, spelling)
-  }
+  claim @items.indexes(@file)
   claim every key: Text, listed: ListedBlock {
     (@blocks_by_key.get(key) == listed) == is_listed(@file, key, listed)
   }
-
-spec fn leads_to(index: Map<Text, Set<Text>>, key: Str, id: Str) -> Bool {
-  index.get(key) is some(ids) and ids.has(id)
-}
-
-spec fn item_has_spelling(file: RulesFile, id: Str, spelling: Str) -> Bool {
-  item = file.items.get(id) else return false
-  names.plain_spelling(id) == spelling
-    or (any _, name in item.name { names.plain_spelling(name) == spelling })
-    or any name in item.also { names.plain_spelling(name) == spelling }
-}
-
-spec fn item_has_key(file: RulesFile, dictionary: Dictionary, id: Str, key: Str) -> Bool {
-  item = file.items.get(id) else return false
-  names.item_key(id, dictionary) == key
-    or (any _, name in item.name { names.item_key(name, dictionary) == key })
-    or any name in item.also { names.item_key(name, dictionary) == key }
-}
 
 spec fn is_listed(file: RulesFile, key: Str, listed: ListedBlock) -> Bool {
   area = file.areas.get(listed.area_id) else return false
   listed.block.key == key and any text in area.blocks { Block(text) == listed.block }
 }
 
-// Whether `typed` sounds like the item's id or one of its names, and is either spelled like one too
-// or sounds like no other item's.
-pub spec fn Rulebook.is_name_of(self, typed: Str, item_id: Str) -> Bool {
-  key = names.item_key(typed, @dictionary)
-  item_has_key(@file, @dictionary, item_id, key)
-    and (item_has_spelling(@file, item_id, names.plain_spelling(typed)) or every other: Text {
-      other == item_id or not item_has_key(@file, @dictionary, other, key)
-    })
-}
-
 // Whether `typed` is a spelling of one of the area's blocks.
 pub spec fn Rulebook.is_block_of(self, typed: Str, area_id: Str) -> Bool {
   area = @file.areas.get(area_id) else return false
   any text in area.blocks { Block(text).matches(Block(typed)) }
-}
-
-fn all_names(id: Str, item: Item) -> List<Text> {
-  claim result.has(id)
-  claim every name in item.also { result.has(name) }
-  claim every _, name in item.name { result.has(name) }
-
-  item.name.values() + item.also + [id]
-}
-
-fn index_spellings(file: RulesFile) -> Map<Text, Text> {
-  claim if succeeds {
-    every spelling: Text, id: Text {
-      (result.get(spelling) == id) == item_has_spelling(file, id, spelling)
-    }
-  }
-
-  var index = Map<Text, Text>()
-  for id, item in file.items {
-    invariant every spelling, owner in index { item_has_spelling(file, owner, spelling) }
-    invariant every spelling: Text, done: Text {
-      if item_has_spelling(file, done, spelling) { _rest.has(done) or index.get(spelling) == done }
-    }
-
-    spec before = index
-    listed = all_names(id, item)
-    prove every name in listed { item_has_spelling(file, id, names.plain_spelling(name)) }
-    for at, name in listed {
-      invariant every spelling, owner in index { item_has_spelling(file, owner, spelling) }
-      invariant every spelling, owner in before { index.get(spelling) == owner }
-      invariant every done in listed[..at] { index.get(names.plain_spelling(done)) == id }
-
-      spelling = names.plain_spelling(name)
-      if spelling.is_empty() { fail Mistake { message: "item {id}: a name is blank" } }
-      owner = index.get_or_insert(spelling, id)
-      if owner != id {
-        fail Mistake { message: "item {id}: {name} is also a name of {owner}" }
-      }
-    }
-  }
-
-  index
-}
-
-fn index_keys(file: RulesFile, dictionary: Dictionary) -> Map<Text, Set<Text>> {
-  claim every key: Text, id: Text {
-    leads_to(result, key, id) == item_has_key(file, dictionary, id, key)
-  }
-
-  var index = Map<Text, Set<Text>>()
-  for id, item in file.items {
-    invariant every key: Text, owner: Text {
-      if leads_to(index, key, owner) { item_has_key(file, dictionary, owner, key) }
-    }
-
-    invariant every key: Text, done: Text {
-      if item_has_key(file, dictionary, done, key) { _rest.has(done) or leads_to(index, key, done) }
-    }
-
-    spec before = index
-    listed = all_names(id, item)
-    prove every name in listed {
-      item_has_key(file, dictionary, id, names.item_key(name, dictionary))
-    }
-
-    for at, name in listed {
-      invariant every key: Text, owner: Text {
-        if leads_to(index, key, owner) { item_has_key(file, dictionary, owner, key) }
-      }
-
-      invariant every key: Text, owner: Text {
-        if leads_to(before, key, owner) { leads_to(index, key, owner) }
-      }
-
-      invariant every done in listed[..at] { leads_to(index, names.item_key(done, dictionary), id) }
-
-      index.get_or_insert(names.item_key(name, dictionary), Set()).add(id)
-    }
-  }
-
-  index
 }
 
 fn index_blocks(file: RulesFile) -> Map<Text, ListedBlock> {
@@ -218,13 +98,10 @@ fn Rulebook.check_cases(self, item_id: Str) {
 
 pub fn Rulebook.new(take file: RulesFile) -> Rulebook {
   file.check()
-  dictionary = Dictionary(file.readings)
   book = Rulebook {
-    items_by_spelling: index_spellings(file),
-    items_by_key: index_keys(file, dictionary),
+    items: ItemIndex(file),
     blocks_by_key: index_blocks(file),
     shop: shop_for(file),
-    dictionary,
     file,
   }
 
@@ -232,9 +109,9 @@ pub fn Rulebook.new(take file: RulesFile) -> Rulebook {
   book
 }
 
-// Returns the id of the item that has this name. Its spelling decides among items that sound alike.
+// Returns the id of the item that has this name.
 pub fn Rulebook.find_item(self, name: Str) -> Text? {
-  claim every id: Text { (result == id) == @is_name_of(name, id) }
+  claim every id: Text { (result == id) == item_index.is_name_of(@file, name, id) }
 
   // A name that's typed as the file has it finds its own item, whatever else sounds like it.
   claim every id, item in @file.items {
@@ -243,19 +120,12 @@ pub fn Rulebook.find_item(self, name: Str) -> Text? {
     }
   }
 
-  alike = try @items_by_key.get(names.item_key(name, @dictionary))
-  ids = alike.keys()
-  if ids is [only] { return only }
-  prove ids.is_empty() or (ids[0] != ids[1] and alike.has(ids[0]) and alike.has(ids[1]))
-  spelled = try @items_by_spelling.get(names.plain_spelling(name))
-  if alike.has(spelled) { spelled } else { none }
+  @items.find(name)
 }
 
-// Returns the ids of the items to offer for a name that finds none: all that sound like it, or else
-// the nearest misses. The last is for anything else.
+// Returns the ids of the items to offer for a name that finds none. The last is for anything else.
 pub fn Rulebook.suggest_items(self, name: Str) -> List<Text> {
-  key = names.item_key(name, @dictionary)
-  closest = @items_by_key.get(key)?.keys() else suggestions.closest_items(key, @items_by_key)
+  closest = @items.closest(name)
   unlisted = @file.unlisted_item else return closest
   closest.filter(id => id != unlisted) + [unlisted]
 }

@@ -2,24 +2,12 @@ import json
 import unicode
 import ./asking { ask, dated }
 import ./helpers {
-  date, holiday, moved, sample_book, sample_file, sample_with, sample_with_holidays, tokyo,
+  complaint, date, holiday, moved, sample_book, sample_file, sample_with, sample_with_holidays,
+  tokyo,
 }
 import ./rules_file { Holiday }
+import ./names
 
-// Returns what's said about the sample rules once one piece of their text is replaced.
-fn complaint(right: Str, wrong: Str) -> Text {
-  file = json.decode_strict<RulesFile>(sample_with(right, wrong)) catch e { return "{e}" }
-  _ = Rulebook(file) catch mistake { return "{mistake.message}" }
-  ""
-}
-
-test "an item is found by its id, a translation or a variant spelling" {
-  name = each("food-scraps", "Kitchen Waste", "음식물쓰레기", "生ゴミ", "なまごみ", "ﾅﾏｺﾞﾐ")
-  expect sample_book().find_item(name) == "food-scraps"
-}
-
-expect sample_book().find_item("ヵサ") == "umbrella"
-expect sample_book().find_item(each("", "・", "ペット", "ペットボトルロケット")) is none
 expect sample_book().language_for(each("en", "EN", "en-US")) == "en"
 expect sample_book().language_for("fr") == "ja"
 expect sample_book().language_for(none) == "ja"
@@ -67,17 +55,6 @@ test "a tag gets the longest language that begins it, or else the first that beg
   nearest = beginnings.sorted_by(tag => -tag.parts.size)
     + listed.filter(tag => tag.parts[0] == sent.parts[0])
   expect language_among(languages, sent.written()) == (nearest.first()?.written() else "ja")
-}
-
-test "two items can't share a name, however it's spelled" {
-  expect complaint("残飯", "ぺっとぼとる")
-    == `item pet-bottle: "ペットボトル" is also a name of food-scraps`
-}
-
-test "a 1.8-liter can isn't taken for the listed 18-liter one" {
-  book = helpers.book_from(sample_with("スチール缶", "18L缶"))
-  expect book.find_item("18L缶") is not none
-  expect book.find_item("1.8L缶") is none
 }
 
 test "a name's missing translation is named before a later mistake, and a blank name after it" {
@@ -438,10 +415,6 @@ test "every name and block in the sample finds its own entry, as written and res
   }
 }
 
-test "an item's name can't be another's id" {
-  expect complaint("残飯", "Other") == "item other: other is also a name of food-scraps"
-}
-
 // Whether the sample is refused whichever one `right` in it is changed to `wrong`.
 fn is_refused_everywhere(right: Str, wrong: Str) -> Bool {
   pieces = helpers.sample_rules.utf8_lossy().split_text(right).map(piece => "{piece}")
@@ -517,7 +490,7 @@ test "a reading is accepted just if both of its sides count for something in a n
   var file = sample_file()
   side = "{c}".repeat(each(0..3))
   file.readings = Map.of_pairs([each((side, "かみ"), ("紙", side))])
-  if names.item_key(side, Dictionary(Map())).is_empty() {
+  if names.item_key(side, names.Dictionary(Map())).is_empty() {
     expect file.check() fails Mistake { .. }
   } else {
     file.check()

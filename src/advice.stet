@@ -2,6 +2,7 @@
 part proofs/advice
 
 import time { Date, Timestamp }
+import ./block_index
 import ./calendar
 import ./details { Value }
 import ./item_index
@@ -274,7 +275,7 @@ fn Inquiry.reply(self, known: Map<Text, Value>, from: Date?) -> Reply {
 pub fn advise(book: Rulebook, request: Request, now: Moment) -> Reply {
   // A request for a listed block and item gets a reply that keeps rules 1 to 5, 7 and 8 for them.
   claim every area_id: Text, item_id: Text {
-    if book.is_block_of(request.block, area_id)
+    if block_index.is_block_of(book.file, request.block, area_id)
         and item_index.is_name_of(book.file, request.item, item_id) {
       promises.keeps_rules(
         book.file,
@@ -291,7 +292,7 @@ pub fn advise(book: Rulebook, request: Request, now: Moment) -> Reply {
 
   // No other is answered or asked about. With the claim above, that's rule 6.
   claim if result is :answer(_) | :question(_) {
-    (any area_id: Text { book.is_block_of(request.block, area_id) })
+    (any area_id: Text { block_index.is_block_of(book.file, request.block, area_id) })
       and any item_id: Text { item_index.is_name_of(book.file, request.item, item_id) }
   }
 

@@ -1,6 +1,6 @@
 // The association's rules, once they've been checked, and the lookups that a request needs.
 import time { Date }
-import ./blocks { Block }
+import ./block_index { BlockIndex }
 import ./calendar { Schedule }
 import ./item_index { ItemIndex }
 import ./promises
@@ -12,67 +12,18 @@ import ./stickers { Shop }
 // A request sorts every case that its item could be, so this bounds the work that it takes.
 const max_cases = 4096
 
-data ListedBlock { block: Block, area_id: Text }
-
 // Each id in `file` refers to something, and each wording has every language.
 pub type Rulebook {
   pub readonly file: RulesFile,
   pub readonly shop: Shop,
   items: ItemIndex,
-  blocks_by_key: Map<Text, ListedBlock>,
+  blocks: BlockIndex,
 }
   claim @file.defines_its_categories()
   claim @file.has_no_blank_wording()
   claim @shop.prices == @file.stickers.values().map(sticker => sticker.yen)
   claim @items.indexes(@file)
-  claim every key: Text, listed: ListedBlock {
-    (@blocks_by_key.get(key) == listed) == is_listed(@file, key, listed)
-  }
-
-spec fn is_listed(file: RulesFile, key: Str, listed: ListedBlock) -> Bool {
-  area = file.areas.get(listed.area_id) else return false
-  listed.block.key == key and any text in area.blocks { Block(text) == listed.block }
-}
-
-// Whether `typed` is a spelling of one of the area's blocks.
-pub spec fn Rulebook.is_block_of(self, typed: Str, area_id: Str) -> Bool {
-  area = @file.areas.get(area_id) else return false
-  any text in area.blocks { Block(text).matches(Block(typed)) }
-}
-
-fn index_blocks(file: RulesFile) -> Map<Text, ListedBlock> {
-  claim if succeeds {
-    every key: Text, listed: ListedBlock {
-      (result.get(key) == listed) == is_listed(file, key, listed)
-    }
-  }
-
-  var index = Map<Text, ListedBlock>()
-  for id, area in file.areas {
-    invariant every key, listed in index { is_listed(file, key, listed) }
-    invariant every key: Text, done: ListedBlock {
-      if is_listed(file, key, done) { _rest.has(done.area_id) or index.get(key) == done }
-    }
-
-    spec before = index
-    for at, text in area.blocks {
-      invariant every key, listed in before { index.get(key) == listed }
-      invariant every done in area.blocks[..at] {
-        index.get(Block(done).key) == ListedBlock { block: Block(done), area_id: id }
-      }
-
-      block = Block(text)
-      if block.key.is_empty() { fail Mistake { message: "area {id}: a block is blank" } }
-      if index.has(block.key) {
-        fail Mistake { message: "area {id}: block {text} is listed twice" }
-      }
-
-      index[block.key] = ListedBlock { block, area_id: id }
-    }
-  }
-
-  index
-}
+  claim @blocks.indexes(@file)
 
 fn shop_for(file: RulesFile) -> Shop {
   prices = file.stickers.values().map(sticker => sticker.yen)
@@ -98,12 +49,7 @@ fn Rulebook.check_cases(self, item_id: Str) {
 
 pub fn Rulebook.new(take file: RulesFile) -> Rulebook {
   file.check()
-  book = Rulebook {
-    items: ItemIndex(file),
-    blocks_by_key: index_blocks(file),
-    shop: shop_for(file),
-    file,
-  }
+  book = Rulebook { items: ItemIndex(file), blocks: BlockIndex(file), shop: shop_for(file), file }
 
   for id, _ in book.file.items { book.check_cases(id) }
   book
@@ -132,22 +78,15 @@ pub fn Rulebook.suggest_items(self, name: Str) -> List<Text> {
 
 // Returns the id of the area that this block is in.
 pub fn Rulebook.find_area(self, block: Str) -> Text? {
-  claim every id: Text { (result == id) == @is_block_of(block, id) }
+  claim every id: Text { (result == id) == block_index.is_block_of(@file, block, id) }
 
   // A block that's typed as the file has it finds its own area.
   claim every id, area in @file.areas {
     if area.blocks.has(block) { result == id }
   }
 
-  prove every id, area in @file.areas {
-    every text in area.blocks {
-      is_listed(@file, Block(text).key, ListedBlock { block: Block(text), area_id: id })
-    }
-  }
-
-  typed = Block(block)
-  listed = try @blocks_by_key.get(typed.key)
-  if listed.block.matches(typed) { listed.area_id } else { none }
+  proof block_index.every_block_is_indexed(@blocks, @file)
+  @blocks.find_area(block)
 }
 
 // Returns where the entry with a checked id comes in the file.

@@ -1,4 +1,5 @@
 import ./asking { ask, dated }
+import ./blocks { Unit }
 import ./helpers { complaint, sample_book, sample_file }
 import ./rulebook { Rulebook }
 
@@ -71,36 +72,35 @@ test "a number that's labeled as both a chome and a ban is taken for neither" {
   expect Rulebook(sample_with_blocks("1", each("2", "chome 2番"))).find_area(typed) == "west"
 }
 
-// The ways to write a block of one number, which goes in place of the #.
-table Label | forms: Str {
-  bare      | "#,(#)"
-  chome     | "#丁目,#-chome,# Chōme,chome #,chome (#)"
-  ban       | "#番,#番地,#-ban,# banchi,(#) ban"
-}
+const block_units: List<Unit> = [:bare, :chome, :ban]
 
-fn Label.written(self, town: Str, number: Str) -> List<Text> {
-  @forms.split(',').map(form => town.replace("#", form.replace("#", number)))
+// Returns the ways to write a block of one number, which goes in place of the town's #. "ban 2" is
+// left out, since a ban that follows no number is only a word.
+fn lone_blocks(unit: Unit, town: Str, number: Str) -> List<Text> {
+  unit.written(number)
+    .filter(text => not text.starts_with("ban"))
+    .map(text => town.replace("#", text))
 }
 
 test "one number finds its block unless one of them is a chome and the other a ban" {
   town = each("#", "Mita #", "三田 #", "麻布十番 #", "#, Mita")
-  listed = each(Label.all)
-  for west in listed.written(town, "2") {
-    book = Rulebook(sample_with_blocks(listed.written(town, "1")[0], west))
-    for label in Label.all {
-      is_same = label == listed or label is :bare or listed is :bare
-      for typed in label.written(town, "2") + label.written(town, "二") {
+  listed = each(block_units)
+  for west in lone_blocks(listed, town, "2") {
+    book = Rulebook(sample_with_blocks(lone_blocks(listed, town, "1")[0], west))
+    for unit in block_units {
+      is_same = unit == listed or unit is :bare or listed is :bare
+      for typed in lone_blocks(unit, town, "2") + lone_blocks(unit, town, "二") {
         expect book.find_area(typed) == if is_same { "west" } else { none }
       }
 
-      for typed in label.written(town, "3") { expect book.find_area(typed) is none }
+      for typed in lone_blocks(unit, town, "3") { expect book.find_area(typed) is none }
     }
   }
 }
 
 test "a file can't list one number twice, however each is labeled" {
-  east = each(Label.all).written("#", "2")[0]
-  west = each(Label.all).written("#", "2")[0]
+  east = each(block_units).written("2")[0]
+  west = each(block_units).written("2")[0]
   expect Rulebook(sample_with_blocks(east, west)) fails Mistake { .. }
 }
 

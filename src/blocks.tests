@@ -53,26 +53,29 @@ test "no two blocks share a key, however each is written" {
   }
 }
 
-table Unit | after: Str             | before: Str {
-  chome    | "丁目,-chome, chōme"   | "chome "
-  ban      | "番,番地,-ban, banchi" | "ban "
-  house    | "号,-go"               | "no. "
+// The ways to write a number with a word that says what it counts, or with none. The number goes in
+// place of the #.
+pub table Unit | forms: Str {
+  bare         | "#,(#)"
+  chome        | "#丁目,#-chome,# chōme,# Chōme,chome #,chome (#)"
+  ban          | "#番,#番地,#-ban,# banchi,(#) ban,ban #"
+  house        | "#号,#-go,no. #"
 }
 
-// Returns each way to write the number with a word that says what it counts.
-fn Unit.labeled(self, number: Int) -> List<Text> {
-  @after.split(',').map(word => "{number}{word}") + ["{@before}{number}"]
+pub fn Unit.written(self, number: Str) -> List<Text> {
+  @forms.split(',').map(form => form.replace("#", number))
 }
 
 test "two numbers are a block just if the first can be its chome and the second its ban" {
   town = each("", "Mita ", "三田 ", "麻布十番 ")
   gap = each(" ", ", ", "-")
   block = block_key("{town}2-1")
-  for unit in Unit.all {
-    for first in unit.labeled(2) {
+  units: List<Unit> = [:chome, :ban, :house]
+  for unit in units {
+    for first in unit.written("2") {
       expect (block_key("{town}{first}{gap}1") == block) == (unit is :chome)
-      for next in Unit.all {
-        for second in next.labeled(1) {
+      for next in units {
+        for second in next.written("1") {
           expect (block_key("{town}{first}{gap}{second}") == block)
             == (unit is :chome and next is :ban)
         }
@@ -80,8 +83,8 @@ test "two numbers are a block just if the first can be its chome and the second 
     }
 
     // A lone word between the numbers belongs to the first, and was tried above.
-    for word in unit.after.split(',') {
-      expect (block_key("{town}2{gap}1{word}") == block) == (unit is :ban)
+    for second in unit.written("1").filter(text => not text[0].is_letter()) {
+      expect (block_key("{town}2{gap}{second}") == block) == (unit is :ban)
     }
   }
 }

@@ -6,6 +6,7 @@ import ./block_index
 import ./calendar
 import ./details { Value }
 import ./item_index
+import ./languages
 import ./promises
 import ./protocol {
   Answer, Assumption, Collection, Fee, Named, Question, Refusal, Reply, Request, StickerCount,
@@ -281,7 +282,7 @@ pub fn advise(book: Rulebook, request: Request, now: Moment) -> Reply {
         book.file,
         area_id,
         item_id,
-        book.language_for(request.language),
+        languages.choose(book.file.languages, request.language),
         request.details,
         now,
         request.from,
@@ -306,7 +307,7 @@ pub fn advise(book: Rulebook, request: Request, now: Moment) -> Reply {
   // Rule 11: nobody is shown a blank in place of a warning, or of any other words.
   claim promises.shows_no_blank(result)
 
-  language = book.language_for(request.language)
+  language = languages.choose(book.file.languages, request.language)
   area_id = book.find_area(request.block)
     else return :error(Refusal { code: :unknown_block, message: "the rules don't list this block" })
   item_id = book.find_item(request.item) else {

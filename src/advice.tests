@@ -1,3 +1,4 @@
+import json
 import ./asking {
   all_that_can_be_said, answer_for, answer_in, ask, cost, dated, drawn_details, friday_noon, nth,
   request_for, sort,
@@ -82,6 +83,15 @@ test "nothing is asked to choose between steps that read the same in the residen
   in_japanese = Request { ..request_for("umbrella"), language: "ja" }
   expect advise(book, in_japanese, friday_noon) is :question(question)
     and question.detail == "condition"
+}
+
+test "a reply is in the nearest of the file's languages" {
+  var file = json.decode_strict<RulesFile>(sample_with(`"en": `, `"en-US": `))
+  file.languages = ["ja", "en-US"]
+  book = Rulebook(file)
+  (language, name) = each(("EN_gb", "umbrella"), ("fr", "傘"))
+  request = Request { ..request_for("umbrella"), language }
+  expect answer_in(advise(book, request, friday_noon)).item.name == name
 }
 
 test "bulky waste has a step for booking it, and a date" {

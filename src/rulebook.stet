@@ -304,17 +304,3 @@ pub fn Rulebook.schedule(self, area_id: Str, category_id: Str) -> Schedule? {
     last_date: @file.calendar_ends,
   }
 }
-
-fn plain_tag(tag: Str) -> Text { tag.lower_ascii().replace("_", "-") }
-
-// Chooses the language for a tag such as zh-Hant-TW: that one, zh-Hant, zh, or else the first other
-// kind of zh. The file's first is for all other readers.
-pub fn Rulebook.language_for(self, tag: Text?) -> Text {
-  claim @file.languages.has(result)
-
-  var wanted = plain_tag(tag else return @file.languages[0])
-  listed = @file.languages.map(plain_tag)
-  while not listed.has(wanted) and wanted.find_last('-') is some(at) { wanted.truncate(at) }
-  nearest = listed.find(wanted) else listed.find_where(each => each.cut('-').0 == wanted)
-  @file.languages[nearest else 0]
-}

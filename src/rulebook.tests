@@ -7,55 +7,6 @@ import ./helpers {
 import ./rules_file { Holiday }
 import ./names
 
-expect sample_book().language_for(each("en", "EN", "en-US")) == "en"
-expect sample_book().language_for("fr") == "ja"
-expect sample_book().language_for(none) == "ja"
-
-// Returns the language that a display gets, if the sample is written in these.
-fn language_among(languages: [Text], tag: Str) -> Text {
-  wordings = languages.filter(each => each is not "ja" | "en").map(each => `"` + each + `": "?", `)
-  var file = json.decode_strict<RulesFile>(sample_with(`"en": `, wordings.join("") + `"en": `))
-  file.languages = languages
-
-  // Items can't all have the same name.
-  for id in file.items.keys() { file.items[id].name = Map.of(languages, each => (each, id)) }
-  Rulebook(file).language_for(tag)
-}
-
-expect sample_book().language_for("en_US") == "en"
-
-test "a reader gets the nearest of the file's languages" {
-  (tag, nearest) = each(
-    ("en", "en-US"),
-    ("en-AU", "en-US"),
-    ("EN_gb", "en-GB"),
-    ("zh-Hant-TW", "zh-Hant"),
-    ("zh", "zh-Hans"),
-    ("fr", "ja"),
-  )
-  expect language_among(["ja", "en-US", "en-GB", "zh-Hans", "zh-Hant"], tag) == nearest
-}
-
-// One begins like another, to show that only whole parts match.
-type TagPart = en | eng | zh
-data Tag { parts: List<TagPart>, is_upper: Bool, has_underscores: Bool } where 1 <= parts.size <= 3
-
-fn Tag.written(self) -> Text {
-  text = @parts.map(each => each.name).join(if @has_underscores { "_" } else { "-" })
-  if @is_upper { text.upper_ascii() } else { text }
-}
-
-test "a tag gets the longest language that begins it, or else the first that begins alike" (
-  listed: [Tag; 4],
-  sent: Tag,
-) {
-  languages = Set.of(["ja"] + listed.map(tag => tag.written())).keys()
-  beginnings = listed.filter(tag => sent.parts.first_items(tag.parts.size) == tag.parts)
-  nearest = beginnings.sorted_by(tag => -tag.parts.size)
-    + listed.filter(tag => tag.parts[0] == sent.parts[0])
-  expect language_among(languages, sent.written()) == (nearest.first()?.written() else "ja")
-}
-
 test "a name's missing translation is named before a later mistake, and a blank name after it" {
   var file = sample_file()
   file.otherwise = "x"

@@ -14,6 +14,8 @@ import ./protocol {
 }
 import ./questions { Options }
 import ./rulebook { Rulebook }
+import ./schedules
+import ./sorters
 import ./sorting { Case, Outcome, Sorter }
 import ./stickers { Yen }
 
@@ -47,7 +49,7 @@ fn Inquiry.collection(self, category_id: Str, from: Date?) -> Collection? {
     every name in collection.holidays { promises.is_visible(name) }
   }
 
-  schedule = try @book.schedule(@area_id, category_id)
+  schedule = try schedules.for_category(@book.file, @area_id, category_id)
   date = try schedule.next_collection(@now, from)
   earliest = try schedule.earliest_date(@now, from)
   holidays = @book.file.holidays_for(@area_id, category_id)
@@ -85,7 +87,8 @@ spec fn Inquiry.is_outcome_of(self, case: Case, outcome: Outcome) -> Bool {
     and outcome.fee == promises.fee_of(@book.file, @area_id, @item_id, case)
     and outcome.instructions.strictly_sorted((a, b) => a < b)
     and every at: Size {
-      outcome.instructions.has(at) == @book.needs(@area_id, @item_id, @language, case, at)
+      outcome.instructions.has(at)
+        == sorters.needs(@book.file, @area_id, @item_id, @language, case, at)
     }
 }
 
@@ -113,10 +116,12 @@ fn Inquiry.answer(self, outcome: Outcome, from: Date?, take assumed: List<Assump
   }
 
   prove every step in @book.file.steps {
-    if step.text.get(@language) is some(text) { @book.has_first_alike(text, @language) }
+    if step.text.get(@language) is some(text) {
+      sorters.has_first_alike(@book.file, text, @language)
+    }
   } by {
     if step.text.get(@language) is some(text) {
-      rulebook.some_step_is_first(@book, text, @language)
+      sorters.some_step_is_first(@book.file, text, @language)
     }
   }
 
@@ -256,7 +261,7 @@ fn Inquiry.reply(self, known: Map<Text, Value>, from: Date?) -> Reply {
   claim promises.shows_no_blank(result)
 
   possible = @possible_options(known) catch refusal { return :error(refusal) }
-  sorter = @book.sorter(@area_id, @item_id, @language)
+  sorter = sorters.for_item(@book.file, @area_id, @item_id, @language)
   match questions.decide(sorter, possible) {
     :settled(outcome) => {
       prove every case: Case {

@@ -1,9 +1,10 @@
 import unicode
 import ./helpers {
-  complaint, date, holiday, moved, sample_book, sample_file, sample_rules, sample_with_holidays,
-  stickers_of, tokyo,
+  complaint, date, holiday, moved, sample_file, sample_rules, sample_with_holidays, stickers_of,
+  tokyo,
 }
 import ./rulebook { Rulebook }
+import ./schedules
 
 test "an area has days for each curbside category, and for no other without a booking" {
   expect complaint(`[{"weekday": "saturday"}]`, "[]") == "area east: pet has no days"
@@ -81,13 +82,13 @@ fn Reach.move_from(self, from: Date) -> Holiday {
 
 // Returns the collections that someone would have been offered on this day, as a mistake names
 // them.
-fn Reach.collections_on(self, day: Date, book: Rulebook) -> Set<Text> {
+fn Reach.collections_on(self, day: Date, file: RulesFile) -> Set<Text> {
   // A pickup is only offered some days ahead.
   times = [tokyo("{day}T00:00:00"), tokyo("{day}T00:00:00") - 24h * 7]
   var collections = Set<Text>()
-  for area in @areas else book.file.areas.keys() {
-    for id in @categories else book.file.categories.keys() {
-      schedule = book.schedule(area, id) else continue
+  for area in @areas else file.areas.keys() {
+    for id in @categories else file.categories.keys() {
+      schedule = schedules.for_category(file, area, id) else continue
       if times.any(now => schedule.next_collection(now) == day) {
         collections.add("area {area}: {id}")
       }
@@ -98,11 +99,11 @@ fn Reach.collections_on(self, day: Date, book: Rulebook) -> Set<Text> {
 }
 
 test "a move is accepted just if someone that it covers would have been offered its day" {
-  book = sample_book()
+  sample = sample_file()
   reach = each_reach()
   for from in days_of_march(31) {
     file = sample_with_holidays([reach.move_from(from)])
-    if reach.collections_on(from, book).is_empty() {
+    if reach.collections_on(from, sample).is_empty() {
       expect file.check() fails Mistake { .. }
     } else {
       file.check()
@@ -111,11 +112,11 @@ test "a move is accepted just if someone that it covers would have been offered 
 }
 
 test "two moves are refused just if they take the same collection, which is named" {
-  book = sample_book()
+  sample = sample_file()
   reaches = [each_reach(), each_reach()]
   for from in days_of_march(14) {
     file = sample_with_holidays(reaches.map(reach => reach.move_from(from)))
-    taken = reaches.map(reach => reach.collections_on(from, book))
+    taken = reaches.map(reach => reach.collections_on(from, sample))
     twice = taken[0].intersection(taken[1])
     if not twice.is_empty() {
       expect file.check() fails Mistake { message }

@@ -4,8 +4,8 @@ part of advice
 // An instruction is the first step with its text, so no other instruction can bring that text in.
 proof fn instruction_is_told(inquiry: Inquiry, case: Case, outcome: Outcome, at: Size, text: Text) {
   require inquiry.is_outcome_of(case, outcome)
-  require inquiry.book.is_first_alike(at, inquiry.language),
-    inquiry.book.step_text(at, inquiry.language) == text
+  require sorters.is_first_alike(inquiry.book.file, at, inquiry.language),
+    sorters.step_text(inquiry.book.file, at, inquiry.language) == text
 
   claim outcome.instructions.has(at) == promises.is_told(
     inquiry.book.file, inquiry.area_id, inquiry.item_id, inquiry.language, case, text,
@@ -28,7 +28,7 @@ proof fn different_outcomes_read_differently(
   odd = a.instructions.first_where(at => not b.instructions.has(at))
     else b.instructions.first_where(at => not a.instructions.has(at))
   if odd is some(at) {
-    if inquiry.book.step_text(at, inquiry.language) is some(text) {
+    if sorters.step_text(inquiry.book.file, at, inquiry.language) is some(text) {
       instruction_is_told(inquiry, one, a, at, text)    // Just one case is told this text,
       instruction_is_told(inquiry, other, b, at, text)  // since just one has its instruction.
     }
@@ -166,7 +166,7 @@ proof fn same_outcome_reads_alike(inquiry: Inquiry, one: Case, other: Case, outc
 
   prove every step in inquiry.book.file.steps {
     if step.text.get(inquiry.language) is some(text) {
-      inquiry.book.has_first_alike(text, inquiry.language)
+      sorters.has_first_alike(inquiry.book.file, text, inquiry.language)
     }
   }
 }

@@ -231,7 +231,7 @@ fn Inquiry.possible_options(self, known: Map<Text, Value>) -> List<Options> {
     }
   }
 
-  var possible = @book.possible_options(@item_id)
+  var possible = @book.trusted_options(@item_id)
   for id, value in known {
     invariant possible.size == @book.file.details.size
     invariant every place, each in @book.file.details.keys() {
@@ -241,7 +241,7 @@ fn Inquiry.possible_options(self, known: Map<Text, Value>) -> List<Options> {
             and if known.get(each) is some(said) and not _rest.has(each) {
               promises.means(@book.file.details[each], said, option_id)
             } else {
-              promises.is_presumed(@book.file, @item_id, each, option_id)
+              promises.is_trusted(@book.file, @item_id, each, option_id)
             })
       }
     }

@@ -193,7 +193,7 @@ pub spec fn means(detail: Detail, value: Value, option_id: Str) -> Bool {
 }
 
 // Whether the item may have this option, if the resident hasn't said. This is taken on trust.
-pub spec fn is_presumed(file: RulesFile, item_id: Str, detail_id: Str, option_id: Str) -> Bool {
+pub spec fn is_trusted(file: RulesFile, item_id: Str, detail_id: Str, option_id: Str) -> Bool {
   item = file.items.get(item_id) else return false
   detail = file.details.get(detail_id) else return false
   if item.details.get(detail_id) is some(listed) { return listed.has(option_id) }
@@ -208,7 +208,7 @@ pub spec fn could_be(file: RulesFile, item_id: Str, known: Map<Text, Value>, cas
       and if known.get(id) is some(value) {
         means(detail, value, option)
       } else {
-        is_presumed(file, item_id, id, option)
+        is_trusted(file, item_id, id, option)
       }
   }
 }
@@ -355,7 +355,7 @@ pub spec fn is_worth_telling(
     could_be(file, item_id, known, one)
       and differ_only_in(file, detail_id, one, other)
       and option_in(file, other, detail_id) is some(option)
-      and not is_presumed(file, item_id, detail_id, option)
+      and not is_trusted(file, item_id, detail_id, option)
       and are_told_apart(file, area_id, item_id, language, one, other)
   }
 }
@@ -373,7 +373,7 @@ pub spec fn is_assumption_as_written(
       assumption.taken.has(id)
         == (file.details.get(assumption.detail) is some(detail)
           and detail.options.has(id)
-          and is_presumed(file, item_id, assumption.detail, id))
+          and is_trusted(file, item_id, assumption.detail, id))
     }
 }
 

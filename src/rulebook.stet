@@ -37,7 +37,7 @@ fn shop_for(file: RulesFile) -> Shop {
 
 fn Rulebook.check_cases(self, item_id: Str) {
   var cases = 1
-  for options in @possible_options(item_id) {
+  for options in @trusted_options(item_id) {
     cases *= options.size
     if cases > max_cases {
       fail Mistake { message: "item {item_id}: its details have over {max_cases} combinations" }
@@ -87,12 +87,12 @@ pub fn Rulebook.find_area(self, block: Str) -> Text? {
   @blocks.find_area(block)
 }
 
-fn Rulebook.presumed_options(self, item_id: Str, detail_id: Str) -> Options {
+fn Rulebook.trusted_options_for(self, item_id: Str, detail_id: Str) -> Options {
   claim @file.details.has(detail_id)
   claim every at: Size {
     result.has(at)
       == (@file.details[detail_id].options.keys().get(at) is some(id)
-        and promises.is_presumed(@file, item_id, detail_id, id))
+        and promises.is_trusted(@file, item_id, detail_id, id))
   }
 
   detail = @file.details[detail_id]
@@ -104,16 +104,16 @@ fn Rulebook.presumed_options(self, item_id: Str, detail_id: Str) -> Options {
   sorters.option_positions(@file, detail_id, detail.options.keys())
 }
 
-// Returns what each detail may be, going by the item's entry alone.
-pub fn Rulebook.possible_options(self, item_id: Str) -> List<Options> {
+// Returns what each detail is taken on trust to be, before the resident has said anything.
+pub fn Rulebook.trusted_options(self, item_id: Str) -> List<Options> {
   claim result.size == @file.details.size
   claim every place, detail_id in @file.details.keys() {
     every at: Size {
       result[place].has(at)
         == (@file.details[detail_id].options.keys().get(at) is some(id)
-          and promises.is_presumed(@file, item_id, detail_id, id))
+          and promises.is_trusted(@file, item_id, detail_id, id))
     }
   }
 
-  @file.details.map((id, _) => @presumed_options(item_id, id))
+  @file.details.map((id, _) => @trusted_options_for(item_id, id))
 }

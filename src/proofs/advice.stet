@@ -106,7 +106,7 @@ spec fn Inquiry.are_trusted(self, detail_id: Str, options: Options) -> Bool {
   every at: Size {
     options.has(at)
       == (detail.options.keys().get(at) is some(id)
-        and promises.is_presumed(@book.file, @item_id, detail_id, id))
+        and promises.is_trusted(@book.file, @item_id, detail_id, id))
   }
 }
 
@@ -196,7 +196,7 @@ proof fn what_overturns_is_worth_telling(
   prove promises.could_be(file, inquiry.item_id, known, one)
   prove promises.differ_only_in(file, id, one, other)
   prove promises.option_in(file, other, id) is some(option_id)
-    and not promises.is_presumed(file, inquiry.item_id, id, option_id)
+    and not promises.is_trusted(file, inquiry.item_id, id, option_id)
   different_outcomes_read_differently(
     inquiry,
     one,

@@ -52,8 +52,27 @@ pub data Area { blocks: List<Text>, cutoff: TimeOfDay, rounds: Map<Text, Round> 
 // An optional list of ids limits an entry to those. If it's left out, the entry is for them all.
 pub type Ids = List<Text> where not it.is_empty(), "can't be empty"
 
-pub fn covers(limit: Ids?, id: Str) -> Bool {
+fn covers(limit: [Text]?, id: Str) -> Bool {
   if limit is some(ids) { ids.has(id) } else { true }
+}
+
+// What a rule, a step or a fee is limited to.
+pub data Scope { items: [Text]?, areas: [Text]?, categories: [Text]?, when: read OptionsByDetail }
+
+pub fn Rule.scope(self) -> Scope {
+  Scope { items: @items, areas: @areas, categories: none, when: @when }
+}
+
+pub fn Step.scope(self) -> Scope {
+  Scope { items: @items, areas: @areas, categories: @categories, when: @when }
+}
+
+pub fn Fee.scope(self) -> Scope {
+  Scope { items: @items, areas: @areas, categories: @categories, when: @when }
+}
+
+pub fn Scope.is_for(self, area_id: Str, item_id: Str) -> Bool {
+  covers(@areas, area_id) and covers(@items, item_id)
 }
 
 pub data Holiday { name: Wording, areas: Ids?, categories: Ids?, change: Change }
@@ -90,7 +109,7 @@ fn check_id<T>(place: LogLine, id: Str, kind: LogLine, entries: Map<Text, T>) {
   if not entries.has(id) { fail Mistake { message: "{place}: there's no {kind} {id}" } }
 }
 
-fn check_ids<T>(place: LogLine, limit: Ids?, kind: LogLine, entries: Map<Text, T>) {
+fn check_ids<T>(place: LogLine, limit: [Text]?, kind: LogLine, entries: Map<Text, T>) {
   ids = limit else return
   for id in ids { check_id(place, id, kind, entries) }
 }
@@ -162,28 +181,23 @@ fn RulesFile.check_item(self, place: LogLine, item: Item) {
   @check_options(place, item.details)
 }
 
+fn RulesFile.check_scope(self, place: LogLine, scope: Scope) {
+  check_ids(place, scope.items, "item", @items)
+  check_ids(place, scope.areas, "area", @areas)
+  check_ids(place, scope.categories, "category", @categories)
+  @check_options(place, scope.when)
+}
+
 fn RulesFile.check_rule(self, place: LogLine, rule: Rule) {
-  check_ids(place, rule.items, "item", @items)
-  check_ids(place, rule.areas, "area", @areas)
-  @check_options(place, rule.when)
+  @check_scope(place, rule.scope())
   check_id(place, rule.category, "category", @categories)
 }
 
 fn RulesFile.check_step(self, place: LogLine, step: Step) {
   claim if succeeds { @is_worded(step.text) }
 
-  check_ids(place, step.items, "item", @items)
-  check_ids(place, step.areas, "area", @areas)
-  check_ids(place, step.categories, "category", @categories)
-  @check_options(place, step.when)
+  @check_scope(place, step.scope())
   @check_wording(place, step.text)
-}
-
-fn RulesFile.check_fee(self, place: LogLine, fee: Fee) {
-  check_ids(place, fee.items, "item", @items)
-  check_ids(place, fee.areas, "area", @areas)
-  check_ids(place, fee.categories, "category", @categories)
-  @check_options(place, fee.when)
 }
 
 fn RulesFile.check_stickers(self) {
@@ -288,7 +302,7 @@ pub fn RulesFile.check(self) {
     @check_step("step {at + 1}", step)
   }
 
-  for at, fee in @fees { @check_fee("fee {at + 1}", fee) }
+  for at, fee in @fees { @check_scope("fee {at + 1}", fee.scope()) }
   @check_stickers()
   for at, holiday in @holidays {
     invariant every done in @holidays[..at] { @is_worded(done.name) }

@@ -3,7 +3,7 @@ part proofs/sorters
 
 import ./promises
 import ./questions { Options }
-import ./rules_file { OptionsByDetail, RulesFile, covers }
+import ./rules_file { OptionsByDetail, RulesFile, Scope }
 import ./sorting { Case, Condition, Sorter }
 
 // Returns where the entry with a checked id comes in the file.
@@ -31,6 +31,10 @@ fn conditions(file: RulesFile, when: OptionsByDetail) -> List<Condition> {
   })
 }
 
+fn categories_in(file: RulesFile, scope: Scope) -> List<Text> {
+  scope.categories else file.categories.keys()
+}
+
 // Returns the position of the file's first step that reads the same as this one. Each of a sorter's
 // instructions is such a position, so nobody is asked to choose between steps that read the same.
 fn first_alike(file: RulesFile, at: Size, language: Str) -> Size {
@@ -47,7 +51,7 @@ fn sorting_step(file: RulesFile, at: Size, language: Str) -> sorting.Step {
   step = file.steps[at]
   sorting.Step {
     conditions: conditions(file, step.when),
-    categories: file.categories.keys().filter(id => covers(step.categories, id)),
+    categories: categories_in(file, step.scope()),
     instruction: first_alike(file, at, language),
   }
 }
@@ -75,22 +79,18 @@ fn sorting_steps(file: RulesFile, area_id: Str, item_id: Str, language: Str) -> 
       }
     }
 
-    if covers(step.areas, area_id) and covers(step.items, item_id) {
-      steps.push(sorting_step(file, at, language))
-    }
+    if step.scope().is_for(area_id, item_id) { steps.push(sorting_step(file, at, language)) }
   }
 
   steps
 }
 
 fn sorting_fees(file: RulesFile, area_id: Str, item_id: Str) -> List<sorting.Fee> {
-  file.fees
-    .filter(fee => covers(fee.areas, area_id) and covers(fee.items, item_id))
-    .map(fee => sorting.Fee {
-      conditions: conditions(file, fee.when),
-      categories: fee.categories else file.categories.keys(),
-      yen: fee.yen,
-    })
+  file.fees.filter(fee => fee.scope().is_for(area_id, item_id)).map(fee => sorting.Fee {
+    conditions: conditions(file, fee.when),
+    categories: categories_in(file, fee.scope()),
+    yen: fee.yen,
+  })
 }
 
 pub fn for_item(file: RulesFile, area_id: Str, item_id: Str, language: Str) -> Sorter {
@@ -110,7 +110,7 @@ pub fn for_item(file: RulesFile, area_id: Str, item_id: Str, language: Str) -> S
   }
 
   rules = file.rules
-    .filter(rule => covers(rule.areas, area_id) and covers(rule.items, item_id))
+    .filter(rule => rule.scope().is_for(area_id, item_id))
     .map(rule => sorting.Rule { conditions: conditions(file, rule.when), category: rule.category })
   Sorter {
     rules,

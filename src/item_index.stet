@@ -79,8 +79,7 @@ fn index_spellings(file: RulesFile) -> Map<Text, Text> {
       invariant every spelling, owner in before { index.get(spelling) == owner }
       invariant every done in listed[..at] { index.get(names.plain_spelling(done)) == id }
 
-      spelling = names.plain_spelling(name)
-      if spelling.is_empty() { fail Mistake { message: "item {id}: a name is blank" } }
+      spelling = rules_file.checked_spelling(id, name)
       owner = index.get_or_insert(spelling, id)
       if owner != id {
         fail Mistake { message: "item {id}: {name} is also a name of {owner}" }

@@ -117,9 +117,6 @@ pub fn plain_spelling(text: Str) -> Text {
   plain
 }
 
-// Whether the text has nothing that counts in a name.
-pub fn is_blank(text: Str) -> Bool { plain_spelling(text).is_empty() }
-
 // Returns a plain spelling with each way of writing each of its long vowels. Each one doubles or
 // triples the list, so this is for the file's readings, and never for what a resident types.
 fn long_vowel_variants(plain: Str) -> List<Text> {

@@ -114,13 +114,25 @@ fn check_ids<T>(place: LogLine, limit: [Text]?, kind: LogLine, entries: Map<Text
   for id in ids { check_id(place, id, kind, entries) }
 }
 
-fn check_reading(kanji: Str, kana: Str) {
-  if names.is_blank(kanji) { fail Mistake { message: "readings: {kana} has no kanji" } }
-  if names.is_blank(kana) { fail Mistake { message: "readings: {kanji} has no kana" } }
+// A text can be blank in two ways. One that's only shown, such as a step, needs something that can
+// be seen, and ・ will do.
+fn shows_nothing(text: Str) -> Bool { text.char_list().all(names.is_invisible) }
+
+// A name or a reading is matched against what's typed, where punctuation doesn't count. So it needs
+// more than that, or an item called ・ would be found by typing nothing.
+fn spells_nothing(text: Str) -> Bool { names.plain_spelling(text).is_empty() }
+
+// Returns the plain spelling of one of an item's names, and fails if it spells nothing. The index
+// of names calls this, after all the other checks here, so that each name is only spelled once.
+pub fn checked_spelling(item_id: Str, name: Str) -> Text {
+  spelling = names.plain_spelling(name)
+  if spelling.is_empty() { fail Mistake { message: "item {item_id}: a name is blank" } }
+  spelling
 }
 
-fn untranslated(place: LogLine, language: Str) -> Mistake {
-  Mistake { message: "{place}: needs a translation for {language}" }
+fn check_reading(kanji: Str, kana: Str) {
+  if spells_nothing(kanji) { fail Mistake { message: "readings: {kana} has no kanji" } }
+  if spells_nothing(kana) { fail Mistake { message: "readings: {kanji} has no kana" } }
 }
 
 // Whether there's something to see in each of the file's languages.
@@ -134,14 +146,18 @@ spec fn RulesFile.is_detail_worded(self, detail: Detail) -> Bool {
   @is_worded(detail.question) and every _, option in detail.options { @is_worded(option.name) }
 }
 
-// A blank translation is as bad as a missing one.
+// Fails for the first of the file's languages that has no text, or one that's as bad as none.
+fn RulesFile.check_translated(self, place: LogLine, wording: Wording, is_as_bad: fn(Str) -> Bool) {
+  for language in @languages {
+    if wording.get(language) is some(text) and not is_as_bad(text) { continue }
+    fail Mistake { message: "{place}: needs a translation for {language}" }
+  }
+}
+
 fn RulesFile.check_wording(self, place: LogLine, wording: Wording) {
   claim succeeds == @is_worded(wording)
 
-  for language in @languages {
-    text = wording.get(language) else fail untranslated(place, language)
-    if text.char_list().all(names.is_invisible) { fail untranslated(place, language) }
-  }
+  @check_translated(place, wording, text => shows_nothing(text))
 }
 
 fn RulesFile.check_category(self, place: LogLine, category: Category) {
@@ -173,11 +189,7 @@ fn RulesFile.check_options(self, place: LogLine, options: OptionsByDetail) {
 }
 
 fn RulesFile.check_item(self, place: LogLine, item: Item) {
-  // A blank name has a message of its own, from the rulebook's index of spellings.
-  for language in @languages {
-    if not item.name.has(language) { fail untranslated(place, language) }
-  }
-
+  @check_translated(place, item.name, _ => false)  // A blank name is for `checked_spelling`.
   @check_options(place, item.details)
 }
 
@@ -238,7 +250,7 @@ fn RulesFile.check_holiday(self, place: LogLine, holiday: Holiday) {
 }
 
 // A collection that was moved twice would be offered on both of its new days.
-fn RulesFile.check_moves(self, area_id: Str, category_id: Str, round: Round) {
+fn RulesFile.check_none_moved_twice(self, area_id: Str, category_id: Str, round: Round) {
   var moved = Set<Date>()
   for holiday in @holidays_for(area_id, category_id) {
     :moved(move) = holiday.change else continue
@@ -249,7 +261,7 @@ fn RulesFile.check_moves(self, area_id: Str, category_id: Str, round: Round) {
 }
 
 // A move with nothing to move is mistyped, and leaves the collection that was meant where it was.
-fn RulesFile.check_moved_day(self, place: LogLine, holiday: Holiday) {
+fn RulesFile.check_has_collection_to_move(self, place: LogLine, holiday: Holiday) {
   :moved(move) = holiday.change else return
   for area_id, area in @areas {
     for category_id, round in area.rounds {
@@ -312,8 +324,8 @@ pub fn RulesFile.check(self) {
 
   for id, area in @areas {
     @check_area("area {id}", area)
-    for category_id, round in area.rounds { @check_moves(id, category_id, round) }
+    for category_id, round in area.rounds { @check_none_moved_twice(id, category_id, round) }
   }
 
-  for at, holiday in @holidays { @check_moved_day("holiday {at + 1}", holiday) }
+  for at, holiday in @holidays { @check_has_collection_to_move("holiday {at + 1}", holiday) }
 }

@@ -118,13 +118,6 @@ fn Schedule.is_planned(self, date: Date) -> Bool {
 }
 
 fn Schedule.collects_on(self, date: Date) -> Bool {
-  // Nobody is sent to the curb on a closed day, whatever other changes say.
-  claim every change in @changes {
-    if change is :closed(closure) and closure.from <= date <= closure.through { not result }
-  }
-
-  claim if @changes.is_empty() { result == @is_regular(date) }
-
   // These say which days the changes add and take away, without the helpers that the code uses.
   spec is_closed = any change in @changes {
     change is :closed(closure) and closure.from <= date <= closure.through
@@ -136,6 +129,8 @@ fn Schedule.collects_on(self, date: Date) -> Bool {
   }
 
   spec is_moved_from = any change in @changes { change is :moved(move) and move.from == date }
+
+  // Nobody is sent to the curb on a closed day, whatever other changes say.
   claim result
     == (not is_closed and (is_extra or is_moved_to or (@is_regular(date) and not is_moved_from)))
 
@@ -211,8 +206,9 @@ pub fn Schedule.deadline_for(self, date: Date) -> Moment? {
   in_tokyo(day, booking.until)
 }
 
-// This counts forward once, since counting back from each date would cross a closure many times.
-fn Booking.earliest_date(self, changes: [Change], now: Moment, last: Date) -> Date? {
+// Returns the first date through `last` that a pickup could still be booked for. This counts
+// forward once, since counting back from each date would cross a closure many times.
+fn Booking.first_bookable(self, changes: [Change], now: Moment, last: Date) -> Date? {
   claim every date: Date {
     if date <= last {
       @can_book(changes, date, now) == (result is some(first) and first <= date)
@@ -239,6 +235,27 @@ fn Booking.earliest_date(self, changes: [Change], now: Moment, last: Date) -> Da
   none
 }
 
+// Returns the calendar's first date whose cutoff hasn't passed.
+fn Schedule.first_before_cutoff(self, now: Moment) -> Date? {
+  claim every date: Date {
+    if date <= @last_date {
+      (now < @cutoff_on(date)) == (result is some(first) and first <= date)
+    }
+  }
+
+  // The date in UTC is today or yesterday in Tokyo, so it's early enough to start from.
+  for day in time.date(now).day_number()..@last_date.day_number() + 1 {
+    invariant every other: Date {
+      if now < @cutoff_on(other) { day <= other.day_number() }
+    }
+
+    date = Date.from_day_number(day)
+    if now < @cutoff_on(date) { return date }
+  }
+
+  none
+}
+
 spec fn Schedule.is_in_time_for(self, date: Date, now: Moment) -> Bool {
   now < @cutoff_on(date)
     and if @booking is some(booking) { booking.can_book(@changes, date, now) } else { true }
@@ -253,19 +270,8 @@ fn Schedule.first_in_time(self, now: Moment) -> Date? {
   }
 
   // A deadline is on an earlier day than its pickup, so it passes before the cutoff does.
-  if @booking is some(booking) { return booking.earliest_date(@changes, now, @last_date) }
-
-  // The date in UTC is today or yesterday in Tokyo, so it's early enough to start from.
-  for day in time.date(now).day_number()..@last_date.day_number() + 1 {
-    invariant every other: Date {
-      if now < @cutoff_on(other) { day <= other.day_number() }
-    }
-
-    date = Date.from_day_number(day)
-    if now < @cutoff_on(date) { return date }
-  }
-
-  none
+  if @booking is some(booking) { return booking.first_bookable(@changes, now, @last_date) }
+  @first_before_cutoff(now)
 }
 
 // Whether a resident who's home `from` that day is home on this date. With no day, they always are.

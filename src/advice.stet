@@ -50,10 +50,10 @@ fn Inquiry.collection(self, category_id: Str, from: Date?) -> Collection? {
   }
 
   schedule = try schedules.for_category(@book.file, @area_id, category_id)
-  date = try schedule.next_collection(@now, from)
-  earliest = try schedule.earliest_date(@now, from)
+  next = try schedule.next_collection(@now, from)
+  date = next.date
   holidays = @book.file.holidays_for(@area_id, category_id)
-    .filter(holiday => schedule.is_explained_by(holiday.change, earliest, date))
+    .filter(holiday => schedule.is_explained_by(holiday.change, next))
   prove every holiday in holidays { @book.file.holidays.has(holiday) }
   prove every holiday in holidays {
     holiday.name.get(@language) is some(name) and promises.is_visible(name)

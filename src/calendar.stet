@@ -281,7 +281,7 @@ pub spec fn is_home(from: Date?, date: Date) -> Bool {
 
 // Returns the first date that the resident is in time for and home for. It may be past the
 // calendar's end.
-pub fn Schedule.earliest_date(self, now: Moment, from: Date?) -> Date? {
+fn Schedule.earliest_date(self, now: Moment, from: Date?) -> Date? {
   claim every date: Date {
     if date <= @last_date {
       (@is_in_time_for(date, now) and is_home(from, date))
@@ -297,12 +297,20 @@ pub spec fn Schedule.can_catch(self, date: Date, now: Moment) -> Bool {
   @collects_on(date) and @is_in_time_for(date, now) and date <= @last_date
 }
 
-pub fn Schedule.next_collection(self, now: Moment, from: Date? = none) -> Date? {
-  claim if result is some(date) { @can_catch(date, now) and is_home(from, date) }
+// The collection that a resident is offered.
+pub type NextCollection {
+  pub readonly date: Date,
+  earliest: Date,  // the first date that they could have used, had it had a collection
+}
+
+pub fn Schedule.next_collection(self, now: Moment, from: Date? = none) -> NextCollection? {
+  claim if result is some(next) { @can_catch(next.date, now) and is_home(from, next.date) }
 
   // No collection that could still be caught is skipped, once the resident is home.
   claim every other: Date {
-    if @can_catch(other, now) and is_home(from, other) { result is some(date) and date <= other }
+    if @can_catch(other, now) and is_home(from, other) {
+      result is some(next) and next.date <= other
+    }
   }
 
   earliest = try @earliest_date(now, from)
@@ -312,19 +320,19 @@ pub fn Schedule.next_collection(self, now: Moment, from: Date? = none) -> Date? 
     }
 
     date = Date.from_day_number(day)
-    if @collects_on(date) { return date }
+    if @collects_on(date) { return NextCollection { date, earliest } }
   }
 
   none
 }
 
-// Whether `change` is a reason why the next collection is on `next`: it put one there, or took away
-// an earlier one that the resident could have used, which is one from the `earliest` date on.
-pub fn Schedule.is_explained_by(self, change: Change, earliest: Date, next: Date) -> Bool {
-  if @adds(change, next) and not @stays_regular(next) { return true }
-  earliest.through(next).any(date => {
+// Whether `change` is a reason for the next collection's date: it put one there, or took away an
+// earlier one that the resident could have used.
+pub fn Schedule.is_explained_by(self, change: Change, next: NextCollection) -> Bool {
+  if @adds(change, next.date) and not @stays_regular(next.date) { return true }
+  next.earliest.through(next.date).any(date => {
     is_lost =
       (change.closes(date) and @is_planned(date)) or (change.moves_away(date) and @is_regular(date))
-    is_lost and date < next
+    is_lost and date < next.date
   })
 }

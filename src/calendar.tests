@@ -9,36 +9,40 @@ fn wednesdays(weeks: Weeks = [2, 4]) -> Schedule {
   }
 }
 
+fn Schedule.next_date(self, now: Moment, from: Date? = none) -> Date? {
+  @next_collection(now, from)?.date
+}
+
 test "a fifth Wednesday doesn't shift the second and fourth" {
-  expect wednesdays().next_collection(tokyo("2027-03-01T12:00:00")) == date("2027-03-10")
-  expect wednesdays().next_collection(tokyo("2027-03-11T12:00:00")) == date("2027-03-24")
-  expect wednesdays().next_collection(tokyo("2027-03-25T12:00:00")) == date("2027-04-14")
+  expect wednesdays().next_date(tokyo("2027-03-01T12:00:00")) == date("2027-03-10")
+  expect wednesdays().next_date(tokyo("2027-03-11T12:00:00")) == date("2027-03-24")
+  expect wednesdays().next_date(tokyo("2027-03-25T12:00:00")) == date("2027-04-14")
 }
 
 test "a month that begins on Wednesday has its second on the 8th" {
-  expect wednesdays().next_collection(tokyo("2027-08-31T12:00:00")) == date("2027-09-08")
+  expect wednesdays().next_date(tokyo("2027-08-31T12:00:00")) == date("2027-09-08")
 }
 
 test "a fifth Wednesday's collection waits for a month that has one" {
-  expect wednesdays([5]).next_collection(tokyo("2027-04-01T12:00:00")) == date("2027-06-30")
+  expect wednesdays([5]).next_date(tokyo("2027-04-01T12:00:00")) == date("2027-06-30")
 }
 
 test "today's collection is offered until its cutoff, and not at it" {
   early = each("00:00:00", "07:59:59.999999")
   late = each("08:00:00", "08:59:59", "09:00:00", "23:59:59")
-  expect wednesdays().next_collection(tokyo("2027-03-10T{early}")) == date("2027-03-10")
-  expect wednesdays().next_collection(tokyo("2027-03-10T{late}")) == date("2027-03-24")
+  expect wednesdays().next_date(tokyo("2027-03-10T{early}")) == date("2027-03-10")
+  expect wednesdays().next_date(tokyo("2027-03-10T{late}")) == date("2027-03-24")
 }
 
 test "nothing is offered after the calendar's last date" {
   schedule = Schedule { ..wednesdays(), last_date: date("2027-03-10") }
-  expect schedule.next_collection(tokyo("2027-03-10T07:00:00")) == date("2027-03-10")
-  expect schedule.next_collection(tokyo("2027-03-10T08:00:00")) is none
-  expect schedule.next_collection(tokyo("9999-12-31T23:00:00")) is none
+  expect schedule.next_date(tokyo("2027-03-10T07:00:00")) == date("2027-03-10")
+  expect schedule.next_date(tokyo("2027-03-10T08:00:00")) is none
+  expect schedule.next_date(tokyo("9999-12-31T23:00:00")) is none
 }
 
 fn next_after_noon(today: Str, changes: List<Change>) -> Date? {
-  Schedule { ..wednesdays(), changes }.next_collection(tokyo("{today}T12:00:00"))
+  Schedule { ..wednesdays(), changes }.next_date(tokyo("{today}T12:00:00"))
 }
 
 test "a closure covers both of its ends, and shifts nothing" {
@@ -73,28 +77,24 @@ test "a closure cancels a collection that was added or moved to it" {
     == date("2027-03-10")
 }
 
-// Whether the change is named as a reason for `next`, to someone who asks at this time.
-fn Schedule.names(self, change: Change, next: Date, now: Moment, from: Date? = none) -> Bool {
-  @is_explained_by(change, @earliest_date(now, from) else panic("no date is left"), next)
-}
-
 test "a change explains the date only while the collection that it took away could be caught" {
   change = each(closed("2027-03-09", "2027-03-20"), moved("2027-03-10", "2027-03-08"))
   schedule = Schedule { ..wednesdays(), changes: [change] }
-  expect schedule.names(change, date("2027-03-24"), tokyo("2027-03-10T07:00:00"))
-  expect not schedule.names(change, date("2027-03-24"), tokyo("2027-03-10T08:00:00"))
+  (time_of_day, is_named) = each(("07:00:00", true), ("08:00:00", false))
+  next = try schedule.next_collection(tokyo("2027-03-10T{time_of_day}"))
+  expect next.date == date("2027-03-24") and schedule.is_explained_by(change, next) == is_named
 }
 
 test "a collection on the resident's first day home is offered, and none before it" {
   now = tokyo("2027-03-01T12:00:00")
-  expect wednesdays().next_collection(now, date("2027-03-10")) == date("2027-03-10")
-  expect wednesdays().next_collection(now, date("2027-03-11")) == date("2027-03-24")
-  expect wednesdays().next_collection(now, date(each("2028-03-23", "9999-12-31"))) is none
+  expect wednesdays().next_date(now, date("2027-03-10")) == date("2027-03-10")
+  expect wednesdays().next_date(now, date("2027-03-11")) == date("2027-03-24")
+  expect wednesdays().next_date(now, date(each("2028-03-23", "9999-12-31"))) is none
 }
 
 test "being home earlier doesn't bring back a collection whose cutoff has passed" {
   from = date(each("0000-01-01", "2027-03-09", "2027-03-10"))
-  expect wednesdays().next_collection(tokyo("2027-03-10T08:00:00"), from) == date("2027-03-24")
+  expect wednesdays().next_date(tokyo("2027-03-10T08:00:00"), from) == date("2027-03-24")
 }
 
 test "a move to before the resident is home is named only if they were home for the old day" {
@@ -102,8 +102,8 @@ test "a move to before the resident is home is named only if they were home for 
   schedule = Schedule { ..wednesdays(), changes: [move] }
   now = tokyo("2027-03-01T12:00:00")
   (from, is_named) = each(("2027-03-09", true), ("2027-03-10", true), ("2027-03-11", false))
-  expect schedule.next_collection(now, date(from)) == date("2027-03-24")
-  expect schedule.names(move, date("2027-03-24"), now, date(from)) == is_named
+  next = try schedule.next_collection(now, date(from))
+  expect next.date == date("2027-03-24") and schedule.is_explained_by(move, next) == is_named
 }
 
 // A position in three weeks that begin on Monday, February 21, 2028. They're few enough for changes
@@ -159,9 +159,9 @@ test "any changes give the dates on a wall calendar" (days: List<RegularDay>, ma
   schedule = marked_schedule(days, marks)
   var next: Date? = none
   for square, is_ringed in reverse ringed_squares(days, marks) {
-    expect schedule.next_collection(tokyo("{date_of(square)}T08:00:00")) == next
+    expect schedule.next_date(tokyo("{date_of(square)}T08:00:00")) == next
     if is_ringed { next = date_of(square) }
-    expect schedule.next_collection(tokyo("{date_of(square)}T07:59:59")) == next
+    expect schedule.next_date(tokyo("{date_of(square)}T07:59:59")) == next
   }
 }
 
@@ -176,7 +176,7 @@ test "a change explains the date if the date would be another without it" (
     for at, change in schedule.changes {
       var without = copy schedule
       without.changes.remove(at)
-      if without.next_collection(now) != next { expect schedule.names(change, next, now) }
+      if without.next_date(now) != next.date { expect schedule.is_explained_by(change, next) }
     }
   }
 }
@@ -199,8 +199,10 @@ test "a change explains the date only if it adds or takes away a collection by t
   schedule = marked_schedule(days, marks)
   wait = ringed_squares(days, marks)[today..].find(true) else return
   next = today + wait
+  offered = try schedule.next_collection(tokyo("{date_of(today)}T07:00:00"))
+  expect offered.date == date_of(next)
   for at, mark in marks {
-    if schedule.names(mark.change(), date_of(next), tokyo("{date_of(today)}T07:00:00")) {
+    if schedule.is_explained_by(mark.change(), offered) {
       expect mark.alters(days, marks[..at] + marks[at + 1..], today, next)
     }
   }
@@ -216,8 +218,8 @@ fn booked_wednesdays(changes: List<Change> = []) -> Schedule {
 test "a pickup is offered until its deadline, which is counted back in office days" {
   schedule = booked_wednesdays()
   expect schedule.deadline_for(date("2027-03-10")) == tokyo("2027-03-05T19:00:00")
-  expect schedule.next_collection(tokyo("2027-03-05T18:59:59.999999")) == date("2027-03-10")
-  expect schedule.next_collection(tokyo("2027-03-05T19:00:00")) == date("2027-03-24")
+  expect schedule.next_date(tokyo("2027-03-05T18:59:59.999999")) == date("2027-03-10")
+  expect schedule.next_date(tokyo("2027-03-05T19:00:00")) == date("2027-03-24")
   expect wednesdays().deadline_for(date("2027-03-10")) is none
 }
 
@@ -226,8 +228,8 @@ test "a closure that only shifts a deadline isn't named, even if the pickup is m
   schedule = booked_wednesdays([closure])
   now = tokyo("2027-03-05T12:00:00")
   expect schedule.deadline_for(date("2027-03-10")) == tokyo("2027-03-04T19:00:00")
-  expect schedule.next_collection(now) == date("2027-03-24")
-  expect not schedule.names(closure, date("2027-03-24"), now)
+  next = try schedule.next_collection(now)
+  expect next.date == date("2027-03-24") and not schedule.is_explained_by(closure, next)
 }
 
 test "moves and extra days don't open or shut the office" {
@@ -241,14 +243,14 @@ test "the longest notice, at an office that opens once a week, takes thirty week
   booking = Booking { notice: 30, until: o_clock(0), open: [:wednesday, :wednesday] }
   schedule = Schedule { ..wednesdays(), booking }
   expect schedule.deadline_for(date("2027-10-13")) == tokyo("2027-03-17T00:00:00")
-  expect schedule.next_collection(tokyo("2027-03-16T23:59:59")) == date("2027-10-13")
-  expect schedule.next_collection(tokyo("2027-03-17T00:00:00")) == date("2027-10-27")
+  expect schedule.next_date(tokyo("2027-03-16T23:59:59")) == date("2027-10-13")
+  expect schedule.next_date(tokyo("2027-03-17T00:00:00")) == date("2027-10-27")
 }
 
 test "counting office days stops at the first and the last of all dates" {
   schedule = Schedule { ..booked_wednesdays(), last_date: date("9999-12-31") }
   expect schedule.deadline_for(date("0000-01-02")) is none
-  expect schedule.next_collection(tokyo("9999-12-30T12:00:00")) is none
+  expect schedule.next_date(tokyo("9999-12-30T12:00:00")) is none
 }
 
 // Lists the office's days before a square on the wall calendar, and counts from the end.
@@ -296,13 +298,14 @@ test "any booking gives the pickups, deadlines and holidays on a wall calendar" 
       .filled_by(21, square => square)
       .filter(square => deadlines[square] is some(deadline) and now < deadline)
     first = in_time.first_where(square => ringed[square])
-    expect schedule.next_collection(now) == first.map(square => date_of(square))
+    offered = schedule.next_collection(now)
+    expect offered?.date == first.map(square => date_of(square))
     next = first else continue
     expect schedule.deadline_for(date_of(next)) == deadlines[next]
 
     earlier = in_time.filter(square => square < next)
     for mark in marks {
-      expect schedule.names(mark.change(), date_of(next), now)
+      expect schedule.is_explained_by(mark.change(), try offered)
         == mark.explains(days, marks, earlier, next)
     }
   }
@@ -326,11 +329,12 @@ test "any day home gives the collection and holidays on a wall calendar, booked 
   for home in 0..=20 {
     usable = in_time.filter(square => home <= square)
     first = usable.first_where(square => ringed[square])
-    expect schedule.next_collection(now, date_of(home)) == first.map(square => date_of(square))
+    offered = schedule.next_collection(now, date_of(home))
+    expect offered?.date == first.map(square => date_of(square))
     next = first else continue
     earlier = usable.filter(square => square < next)
     for mark in marks {
-      expect schedule.names(mark.change(), date_of(next), now, date_of(home))
+      expect schedule.is_explained_by(mark.change(), try offered)
         == mark.explains(days, marks, earlier, next)
     }
   }

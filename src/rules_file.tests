@@ -89,7 +89,7 @@ fn Reach.collections_on(self, day: Date, file: RulesFile) -> Set<Text> {
   for area in @areas else file.areas.keys() {
     for id in @categories else file.categories.keys() {
       schedule = schedules.for_category(file, area, id) else continue
-      if times.any(now => schedule.next_collection(now) == day) {
+      if times.any(now => schedule.next_collection(now)?.date == day) {
         collections.add("area {area}: {id}")
       }
     }

@@ -1,9 +1,9 @@
 // Works out the reply to a request.
 part proofs/advice
 
-import time { Date, Timestamp }
+import time { Date }
 import ./block_index
-import ./calendar
+import ./calendar { tokyo_timestamp }
 import ./details { Value }
 import ./item_index
 import ./languages
@@ -28,20 +28,6 @@ fn named_item(book: Rulebook, id: Str, language: Str) -> Named {
 }
 
 fn Inquiry.item(self) -> Named { named_item(@book, @item_id, @language) }
-
-fn tokyo_timestamp(moment: Moment) -> Text {
-  claim if time.min_millis <= moment.ms() <= time.max_millis { time.parse(result) == moment }
-
-  timestamp = Timestamp.of(moment)
-  spec parts = timestamp.to_parts()
-  proof time.fraction_digits_give_nanos(parts.1)
-  proof time.timestamp_round_trip(
-    parts.0,
-    time.without_trailing_zeros(zero_padded(parts.1, 9)),
-    540,
-  )
-  timestamp.format_with_offset(calendar.utc_offset_hours * 60)
-}
 
 fn Inquiry.collection(self, category_id: Str, from: Date?) -> Collection? {
   claim promises.is_next_collection(@book.file, @area_id, category_id, @now, from, result)

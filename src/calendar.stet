@@ -2,10 +2,11 @@
 part proofs/calendar
 
 import json { Json }
-import time { Date, TimeOfDay }
+import time { Date, TimeOfDay, Timestamp }
 
 // Japan has no daylight saving time.
-pub const utc_offset_hours = 9
+const utc_offset_hours = 9
+const utc_offset_minutes = utc_offset_hours * 60
 
 pub type Weekday = monday | tuesday | wednesday | thursday | friday | saturday | sunday
 
@@ -139,6 +140,23 @@ fn Schedule.collects_on(self, date: Date) -> Bool {
 
 fn in_tokyo(date: Date, time_of_day: TimeOfDay) -> Moment {
   date.at(time_of_day) - 1h * utc_offset_hours
+}
+
+// Writes a moment as Tokyo's clocks show it, such as 2027-01-13T08:00:00+09:00.
+pub fn tokyo_timestamp(moment: Moment) -> Text {
+  claim if time.min_millis <= moment.ms() <= time.max_millis { time.parse(result) == moment }
+
+  timestamp = Timestamp.of(moment)
+  spec seconds = timestamp.to_parts().0
+  spec nanos = timestamp.to_parts().1
+
+  // The digits after the point read back as the nanoseconds,
+  proof time.fraction_digits_give_nanos(nanos)
+
+  // and the whole text reads back as the seconds and those digits, whatever its offset.
+  spec fraction = time.without_trailing_zeros(zero_padded(nanos, 9))
+  proof time.timestamp_round_trip(seconds, fraction, utc_offset_minutes)
+  timestamp.format_with_offset(utc_offset_minutes)
 }
 
 // From this moment on, it's too late to put trash out for the date's collection.

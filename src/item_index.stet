@@ -75,7 +75,6 @@ fn index_spellings(file: RulesFile) -> Map<Text, Text> {
     listed = all_names(id, item)
     prove every name in listed { item_has_spelling(file, id, names.plain_spelling(name)) }
     for at, name in listed {
-      invariant every spelling, owner in index { item_has_spelling(file, owner, spelling) }
       invariant every spelling, owner in before { index.get(spelling) == owner }
       invariant every done in listed[..at] { index.get(names.plain_spelling(done)) == id }
 

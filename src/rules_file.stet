@@ -292,36 +292,16 @@ pub fn RulesFile.check(self) {
   claim if succeeds { @has_no_blank_wording() }
 
   for kanji, kana in @readings { check_reading(kanji, kana) }
-  for id, category in @categories {
-    invariant every done, each in @categories { _rest.has(done) or @is_worded(each.name) }
-
-    @check_category("category {id}", category)
-  }
-
-  for id, detail in @details {
-    invariant every done, each in @details { _rest.has(done) or @is_detail_worded(each) }
-
-    @check_detail("detail {id}", detail)
-  }
-
+  for id, category in @categories { @check_category("category {id}", category) }
+  for id, detail in @details { @check_detail("detail {id}", detail) }
   for id, item in @items { @check_item("item {id}", item) }
   if @unlisted_item is some(id) { check_id("unlisted_item", id, "item", @items) }
   for at, rule in @rules { @check_rule("rule {at + 1}", rule) }
   check_id("otherwise", @otherwise, "category", @categories)
-  for at, step in @steps {
-    invariant every done in @steps[..at] { @is_worded(done.text) }
-
-    @check_step("step {at + 1}", step)
-  }
-
+  for at, step in @steps { @check_step("step {at + 1}", step) }
   for at, fee in @fees { @check_scope("fee {at + 1}", fee.scope()) }
   @check_stickers()
-  for at, holiday in @holidays {
-    invariant every done in @holidays[..at] { @is_worded(done.name) }
-
-    @check_holiday("holiday {at + 1}", holiday)
-  }
-
+  for at, holiday in @holidays { @check_holiday("holiday {at + 1}", holiday) }
   for id, area in @areas {
     @check_area("area {id}", area)
     for category_id, round in area.rounds { @check_none_moved_twice(id, category_id, round) }

@@ -109,7 +109,7 @@ table ban_role(numbers_before: Size, is_after_chome: Bool, numbers_after: Size) 
 }
 
 // Counts the numbers in a row at the end of these parts, up to two.
-fn numbers_ending(parts: [Part]) -> Size {
+fn numbers_ending(parts: [read Part]) -> Size {
   match parts.last_items(2) {
     [:number(_), :number(_)] => 2
     [_, :number(_)] | [:number(_)] => 1
@@ -125,7 +125,7 @@ pub data Block { key: Text, label: Label }
 pub fn Block.new(text: Str) -> Block {
   parts = address_parts(text)
   first_chome = parts.find(:chome) else parts.size
-  var kept = List<Part>(), label: Label = :bare
+  var kept = List<read Part>(), label: Label = :bare
   var numbers_after = parts.count(part => part is :number(_))
   for at, part in parts {
     if part is :number(_) { numbers_after -= 1 }

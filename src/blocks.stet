@@ -31,8 +31,8 @@ fn plain_digits(number: [Char]) -> Text {
   if digits.to_int() is some(value) { "{value}" } else { digits }
 }
 
-// An address may have any dash that Unicode lists, of which only ⁓ isn't in the dashes' category.
-// `is_dash` has just those that are typed for ー, since in a name they make a vowel long.
+// An address may have any of Unicode's dashes, which include ⁓, though its category doesn't say so.
+// `is_dash` has only those that are typed for ー, since in a name they make a vowel long.
 fn is_any_dash(c: Char) -> Bool {
   is_dash(c) or c == '⁓' or unicode.category(c) is :dash_punctuation
 }
@@ -92,7 +92,8 @@ fn Label.plus(self, other: Label) -> Label {
 // be a chome and then a ban, so that such an address isn't taken for the block with those numbers.
 type Role = kept | dropped | labels_last_number(Label)
 
-// The role of an address's first chome. It's joined if the part just before it is a number.
+// In both tables, `numbers_before` counts those that end the key so far, and `numbers_after` all
+// that are still to come. A chome is joined if the part just before it is a number.
 table chome_role(numbers_before: Size, is_joined: Bool, numbers_after: Size) -> Role {
   1 or 2 | false | _ => :kept                        // 2 (chome 1)
   2      | true  | 0 => :kept                        // 2-1-chome

@@ -9,6 +9,8 @@ import ./helpers {
 }
 import ./rules_file { RulesFile }
 
+// Categories, and the questions that settle them.
+
 test "size is asked about only where it matters" {
   expect sort("frying pan") == "size?"
   expect sort("umbrella") == "unburnable"
@@ -60,6 +62,8 @@ test "a detail that the rules don't know is refused, and not ignored" {
     == "material has no such option"
 }
 
+// Steps, and their language.
+
 test "steps come from the details and the category, in the file's order" {
   expect answer_for("toy", `{"size":9,"material":"wood","battery":"removable"}`).steps
     == ["Take out the batteries, and sort them separately.", "Put it out in a see-through bag."]
@@ -94,60 +98,7 @@ test "a reply is in the nearest of the file's languages" {
   expect answer_in(advise(book, request, friday_noon)).item.name == name
 }
 
-test "bulky waste has a step for booking it, and a date" {
-  answer = answer_for("chair")
-  expect answer.method is :booking and answer.collection?.date == date("2027-01-12")
-  expect answer.steps == ["Book a pickup with the bulky waste center, and attach a fee sticker."]
-}
-
-test "a category with no booking has no deadline, and only a curbside one has a date" {
-  television = answer_for("television")
-  expect television.method is :booking and television.collection is none
-  expect answer_for("frying-pan", `{"size":26}`).collection is some(collection)
-    and collection.date == date("2027-01-13")
-    and collection.book_by is none
-  expect answer_for("frying-pan", `{"size":45}`).collection == answer_for("chair").collection
-}
-
-test "a pickup is offered until its deadline, and none is after the calendar's last" {
-  expect dated(ask("chair", now: tokyo("2027-01-08T18:59:59")))
-    == "2027-01-12 by 2027-01-08T19:00:00+09:00"
-  expect dated(ask("chair", now: tokyo("2027-01-08T19:00:00")))
-    == "2027-01-26 by 2027-01-22T19:00:00+09:00"
-  expect dated(ask("chair", now: tokyo("2028-03-24T18:59:59")))
-    == "2028-03-28 by 2028-03-24T19:00:00+09:00"
-  expect dated(ask("chair", now: tokyo("2028-03-24T19:00:00"))) == "none"
-}
-
-test "the office shuts for New Year, which brings a deadline forward and isn't named" {
-  expect dated(ask("chair", block: "2-1", now: tokyo("2027-12-29T18:00:00")))
-    == "2028-01-05 by 2027-12-29T19:00:00+09:00"
-  expect dated(ask("chair", block: "2-1", now: tokyo("2027-12-30T09:00:00")))
-    == "2028-01-19 by 2028-01-15T19:00:00+09:00"
-}
-
-test "a moved pickup has its own deadline, and the move is named until the old one passes" {
-  roadworks = holiday("Roadworks", moved("2027-01-26", "2027-01-23"), ["east"], ["bulky"])
-  book = Rulebook(sample_with_holidays([roadworks]))
-  (now, expected) = each(
-    ("2027-01-19T12:00:00", "2027-01-23 by 2027-01-20T19:00:00+09:00 Roadworks"),
-    ("2027-01-21T12:00:00", "2027-02-09 by 2027-02-05T19:00:00+09:00 Roadworks"),
-    ("2027-01-23T07:00:00", "2027-02-09 by 2027-02-05T19:00:00+09:00"),
-  )
-  expect dated(ask("chair", now: tokyo(now), book: book)) == expected
-}
-
-test "a closure shuts the office only for the areas and categories that it names" {
-  closure = closed("2027-01-25", "2027-01-25")
-  (roadworks, deadline) = each(
-    (holiday("Roadworks", closure, ["east"], ["bulky"]), "2027-01-21"),
-    (holiday("Roadworks", closure, areas: ["west"]), "2027-01-22"),
-    (holiday("Roadworks", closure, categories: ["burnable"]), "2027-01-22"),
-  )
-  book = Rulebook(sample_with_holidays([roadworks]))
-  expect dated(ask("chair", now: tokyo("2027-01-19T12:00:00"), book: book))
-    == "2027-01-26 by {deadline}T19:00:00+09:00"
-}
+// Assumptions.
 
 // Returns each assumed detail, with the options that were trusted.
 fn Answer.trusted(self) -> List<Text> {
@@ -197,6 +148,8 @@ test "for each item, an assumption is named just if correcting it alone could ch
     expect answer.assumed.map(assumption => assumption.detail) == correctable.keys()
   }
 }
+
+// Fees.
 
 // Returns what's said of a shelf, which is sorted as something else.
 fn shelf(more: Str = "") -> Text {
@@ -266,6 +219,8 @@ test "a tie between stickers goes to the file's first kind" {
   expect cost(answer_for("chair", book: Rulebook(file))) == "600 = 2 x 300"
 }
 
+// Dates, holidays and deadlines.
+
 fn noon_on(day: Str) -> Moment { tokyo("{day}T12:00:00") }
 
 const clean = `{"condition":"clean"}`
@@ -320,6 +275,110 @@ test "nothing is collected over the New Year" {
 test "once the calendar has run out, an item is still sorted but has no date" {
   expect dated(ask("food scraps", now: noon_on("2028-03-31"))) == "none"
 }
+
+test "bulky waste has a step for booking it, and a date" {
+  answer = answer_for("chair")
+  expect answer.method is :booking and answer.collection?.date == date("2027-01-12")
+  expect answer.steps == ["Book a pickup with the bulky waste center, and attach a fee sticker."]
+}
+
+test "a category with no booking has no deadline, and only a curbside one has a date" {
+  television = answer_for("television")
+  expect television.method is :booking and television.collection is none
+  expect answer_for("frying-pan", `{"size":26}`).collection is some(collection)
+    and collection.date == date("2027-01-13")
+    and collection.book_by is none
+  expect answer_for("frying-pan", `{"size":45}`).collection == answer_for("chair").collection
+}
+
+test "a pickup is offered until its deadline, and none is after the calendar's last" {
+  expect dated(ask("chair", now: tokyo("2027-01-08T18:59:59")))
+    == "2027-01-12 by 2027-01-08T19:00:00+09:00"
+  expect dated(ask("chair", now: tokyo("2027-01-08T19:00:00")))
+    == "2027-01-26 by 2027-01-22T19:00:00+09:00"
+  expect dated(ask("chair", now: tokyo("2028-03-24T18:59:59")))
+    == "2028-03-28 by 2028-03-24T19:00:00+09:00"
+  expect dated(ask("chair", now: tokyo("2028-03-24T19:00:00"))) == "none"
+}
+
+test "the office shuts for New Year, which brings a deadline forward and isn't named" {
+  expect dated(ask("chair", block: "2-1", now: tokyo("2027-12-29T18:00:00")))
+    == "2028-01-05 by 2027-12-29T19:00:00+09:00"
+  expect dated(ask("chair", block: "2-1", now: tokyo("2027-12-30T09:00:00")))
+    == "2028-01-19 by 2028-01-15T19:00:00+09:00"
+}
+
+test "a moved pickup has its own deadline, and the move is named until the old one passes" {
+  roadworks = holiday("Roadworks", moved("2027-01-26", "2027-01-23"), ["east"], ["bulky"])
+  book = Rulebook(sample_with_holidays([roadworks]))
+  (now, expected) = each(
+    ("2027-01-19T12:00:00", "2027-01-23 by 2027-01-20T19:00:00+09:00 Roadworks"),
+    ("2027-01-21T12:00:00", "2027-02-09 by 2027-02-05T19:00:00+09:00 Roadworks"),
+    ("2027-01-23T07:00:00", "2027-02-09 by 2027-02-05T19:00:00+09:00"),
+  )
+  expect dated(ask("chair", now: tokyo(now), book: book)) == expected
+}
+
+test "a closure shuts the office only for the areas and categories that it names" {
+  closure = closed("2027-01-25", "2027-01-25")
+  (roadworks, deadline) = each(
+    (holiday("Roadworks", closure, ["east"], ["bulky"]), "2027-01-21"),
+    (holiday("Roadworks", closure, areas: ["west"]), "2027-01-22"),
+    (holiday("Roadworks", closure, categories: ["burnable"]), "2027-01-22"),
+  )
+  book = Rulebook(sample_with_holidays([roadworks]))
+  expect dated(ask("chair", now: tokyo("2027-01-19T12:00:00"), book: book))
+    == "2027-01-26 by {deadline}T19:00:00+09:00"
+}
+
+// Reads the east area's non-burnable days off a wall calendar, by counting each month's Wednesdays.
+fn second_and_fourth_wednesdays_of_2027() -> List<Text> {
+  var dates = List<Text>(), days_to_wednesday = 5  // The year begins on a Friday.
+  for month, length in [31, 28, 31, 30, 31, 30, 31, 31, 30, 31, 30, 31] {
+    var seen = 0
+    for day in 1..=length {
+      if days_to_wednesday == 0 {
+        days_to_wednesday = 7
+        seen += 1
+        if seen is 2 | 4 {
+          dates.push("2027-{(month + 1).zero_pad(2)}-{day.zero_pad(2)}")
+        }
+      }
+
+      days_to_wednesday -= 1
+    }
+  }
+
+  dates
+}
+
+test "all year, each cutoff hands over to the next second or fourth Wednesday" {
+  book = sample_book()
+  dates = second_and_fourth_wednesdays_of_2027()
+  expect dates.size == 24
+  for at in 0..dates.size - 1 {
+    for (time_of_day, expected) in [("07:59:59", dates[at]), ("08:00:00", dates[at + 1])] {
+      reply = ask("かさ", now: tokyo("{dates[at]}T{time_of_day}"), book: book)
+      expect reply is :answer(answer)
+        and answer.collection?.put_out_by == "{expected}T08:00:00+09:00"
+    }
+  }
+}
+
+test "any name at any time gets a reply, and never a cutoff that has passed" (
+  name: Text,
+  now: Moment,
+) {
+  book = sample_book()
+  for item in [name, "umbrella"] {
+    if ask(item, now: now, book: book) is :answer(answer)
+        and answer.collection is some(collection) {
+      expect time.parse(collection.put_out_by) is some(cutoff) and now < cutoff
+    }
+  }
+}
+
+// A resident who's home `from` a later day.
 
 fn Reply.undated(self) -> Reply {
   :answer(answer) = self else return self
@@ -402,51 +461,4 @@ test "any day changes only the collection, and never gets an earlier one" (
   }
 
   if days_away <= 0 { expect reply == plain }
-}
-
-// Reads the east area's non-burnable days off a wall calendar, by counting each month's Wednesdays.
-fn second_and_fourth_wednesdays_of_2027() -> List<Text> {
-  var dates = List<Text>(), days_to_wednesday = 5  // The year begins on a Friday.
-  for month, length in [31, 28, 31, 30, 31, 30, 31, 31, 30, 31, 30, 31] {
-    var seen = 0
-    for day in 1..=length {
-      if days_to_wednesday == 0 {
-        days_to_wednesday = 7
-        seen += 1
-        if seen is 2 | 4 {
-          dates.push("2027-{(month + 1).zero_pad(2)}-{day.zero_pad(2)}")
-        }
-      }
-
-      days_to_wednesday -= 1
-    }
-  }
-
-  dates
-}
-
-test "all year, each cutoff hands over to the next second or fourth Wednesday" {
-  book = sample_book()
-  dates = second_and_fourth_wednesdays_of_2027()
-  expect dates.size == 24
-  for at in 0..dates.size - 1 {
-    for (time_of_day, expected) in [("07:59:59", dates[at]), ("08:00:00", dates[at + 1])] {
-      reply = ask("かさ", now: tokyo("{dates[at]}T{time_of_day}"), book: book)
-      expect reply is :answer(answer)
-        and answer.collection?.put_out_by == "{expected}T08:00:00+09:00"
-    }
-  }
-}
-
-test "any name at any time gets a reply, and never a cutoff that has passed" (
-  name: Text,
-  now: Moment,
-) {
-  book = sample_book()
-  for item in [name, "umbrella"] {
-    if ask(item, now: now, book: book) is :answer(answer)
-        and answer.collection is some(collection) {
-      expect time.parse(collection.put_out_by) is some(cutoff) and now < cutoff
-    }
-  }
 }

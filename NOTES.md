@@ -41,13 +41,7 @@
 ### Blocks
 - 1-2, 一丁目二番 and 1-chome 2 are the same block. An address with a house number, such as 1-2-3 or 2番1, isn't a block. Nor is one whose chome comes last, such as 2-ban 1-chome or 2-1-chome, since its order would be a guess. The file may still list such a spelling, and it's then found by rule 6.
 - Between a number and its chome, a wave dash or ー is a dash, and what can't be seen counts as nothing. A number in a town's name doesn't count, so "三田, chome 2" is 三田2丁目.
-- A block of one number isn't found if it's typed as a ban and the file has it as a chome, or the other way round, with or without a town's name. "chome 2" is a chome too. A number with no label, typed or in the file, matches either, so a file can't list both 2丁目 and 2番.
+- A block of one number isn't found if it's typed as a ban and the file has it as a chome, or the other way round, with or without a town's name. "chome 2" is a chome too. A number with no label, typed or in the file, matches either, so a file can't list both 2丁目 and 2番. One with both labels, as in "chome 2-ban", matches neither.
 
 ### The rules file
 - In a translation, characters that can't be seen count as spaces. One in a language that the file doesn't list is never shown, and may be blank unless it's an item's name.
-- A file with `fees` and no `stickers` is refused.
-- A file is refused if an item's details could be over 4,096 combinations, counting those that no rule uses. A `usually` or the item's own `details` narrows them.
-
-### Datagrams
-- A datagram gets no reply if it's too large, isn't JSON, repeats a field, or has neither a block nor an item as text.
-- Senders have no rate limit.
